@@ -1,6 +1,7 @@
 // Who may do what.
 import json { Json }
 import server/http
+import server/verbs
 
 // Each role may do all that the ones above it may. Its rank is what server/members stores.
 pub table Role | rank: Int {
@@ -15,4 +16,5 @@ pub fn role_with(rank: Int) -> Role {
   Role.all.first_where(role => role.rank == rank) else panic("members only get a Role's rank")
 }
 
+pub type Analyst = verbs.HasRole<Text, 1>
 pub type Admin = http.Staff<Text>

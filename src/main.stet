@@ -12,11 +12,13 @@ import server/saved_state
 import ./access { Role }
 import ./accounts
 import ./state { database }
+import ./tables
 import ./teams
 
 fn add_routes(edit router: http.Router<Text>) {
   accounts.add_routes(edit router)
   teams.add_routes(edit router)
+  tables.add_routes(edit router)
   router.health("/healthz", () => true)
 }
 

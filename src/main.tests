@@ -1,6 +1,6 @@
 // These tests run the real server on a simulated network, disk and clock.
 import json
-import server/scenarios { TestClient, anonymous, as_user, kill, start }
+import server/scenarios { Reply, TestClient, anonymous, as_user, kill, start }
 
 with scenarios
 
@@ -18,6 +18,26 @@ fn add_person(admin: TestClient, name: Str, role: Role) -> Text {
   body = json.object().put("name", name).put("password", "{name} password").put("role", role)
   admin.post("/people", body.finish()).text_at("id")
 }
+
+data Office { admin: TestClient, analyst: TestClient }
+
+// Makes an analyst, and the teams motor, home and large.
+fn open_office() -> Office {
+  admin = log_in("root")
+  for team in ["motor", "home", "large"] {
+    expect admin.post("/teams", json.object().put("team", team).put("name", team).finish()).status()
+      == 201
+  }
+
+  _ = add_person(admin, "ada", :analyst)
+  Office { admin, analyst: log_in("ada") }
+}
+
+fn post_table(client: TestClient, rules: Str) -> Reply {
+  client.post("/tables", `{"name":"a draft","rules":` + rules + "}")
+}
+
+const by_product = `[{"team":"motor","products":["motor"]},{"team":"home","products":["home"]}]`
 
 // People
 
@@ -66,5 +86,42 @@ test "a team is made once, and outlasts a crash" {
     expect admin.post("/teams", motor).text_at("error") == "team_exists"
     expect admin.post("/teams", `{"team":"fallback","name":"Mine"}`).status() == 409
     expect admin.post("/teams", `{"team":"Motor","name":"Motor"}`).status() == 400
+  })
+}
+
+// Tables
+
+test "an analyst writes drafts, which everyone can read" {
+  with_server(() => {
+    Office { admin, analyst, .. } = open_office()
+    _ = add_person(admin, "ann", :handler)
+    ann = log_in("ann")
+    expect post_table(ann, by_product).status() == 403
+
+    first = post_table(analyst, by_product).text_at("id")
+    second = post_table(analyst, "[]").text_at("id")
+    expect ann.get("/tables/{first}").text_at("rules.1.products.0") == "home"
+    expect ann.get("/tables/nothing").status() == 404
+
+    page = ann.get("/tables?limit=1")
+    expect page.text_at("items.0.id") == second
+    expect ann.get("/tables?from={page.text_at("next")}").text_at("items.0.id") == first
+  })
+}
+
+test "a draft with a mistake is refused, and the reply says where" {
+  with_server(() => {
+    analyst = open_office().analyst
+    for (rules, field) in [
+      (`[{"team":"motor"},{"team":"pet"}]`, "rules[1].team"),
+      (`[{"team":"motor","products":["Motor"]}]`, "rules[0].products[0]"),
+      (`[{"team":"motor","min_cents":-1}]`, "rules[0].min_cents"),
+      (`[{"team":"motor","product":["motor"]}]`, "rules[0].product"),
+    ] {
+      refused = post_table(analyst, rules)
+      expect refused.status() == 400 and refused.text_at("field") == field
+    }
+
+    expect analyst.get("/tables").int_at("items.size") == 0
   })
 }

@@ -1,13 +1,20 @@
 // The stored data, and the rules that every change to it follows.
 import server/saved_state { Tx }
 import server/store
-import ./routing { Code }
+import ./routing { Code, Rule }
 
 pub type Name = Text where 1 <= it.size <= 200
 
 pub data Team { name: Name }
 
-pub type State { pub teams: store.Table<Text, Team> = store.Table() }
+// A routing table. Its rules are Frozen so that routing a claim doesn't copy them.
+pub data Table { name: Name, rules: Frozen<List<Rule>>, author: Text, written_at: Moment }
+
+pub type State {
+  pub teams: store.Table<Text, Team> = store.Table(),
+  pub tables: store.Table<Text, Table> = store.Table(),
+}
+
 pub State is store.Tables
 
 pub const database = saved_state.Database<State>.new()
@@ -21,9 +28,18 @@ pub State is saved_state.Stored {
   // This runs after every change, whichever route made it. If a rule is broken, nothing is saved.
   fn rules(before: State, after: State, edit tx: Tx) {
     // A new table won't compile until it's listed here. Give it a rule, or write `name: _`.
-    State { teams } = after
+    State { teams, tables } = after
 
     teams_stay = teams.all_changes(before.teams, (_, _, team) => team is not none)
     tx.guard_rule("a team is never removed", teams_stay)
+
+    // So what was checked and replayed is what gets activated.
+    tx.guard_rule("a table never changes", tables.all_old_rows(before.tables, _ => false))
+
+    teams_are_real = tables.all_changes(before.tables, (_, _, table) => {
+      if table is some(new) { new.rules.all(rule => after.has_team(rule.team)) } else { true }
+    })
+
+    tx.guard_rule("a table names only real teams", teams_are_real)
   }
 }

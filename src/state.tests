@@ -1,0 +1,36 @@
+// These tests break each rule in `State.rules` on purpose. The routes never do, so nothing else
+// would notice if a rule were weakened or removed.
+
+// Returns the name of the rule that refuses this edit of `example()`, or "" if none does.
+fn broken_by(user_id: Str, make_edit: fn(edit State), role: Int = 0) -> Text {
+  before = example()
+  var after = copy before, tx = saved_state.fake_tx(user_id, Moment.epoch(), role)
+  make_edit(edit after)
+  saved_state.run_rules(before, after, edit tx)
+  if tx.broken_rule is some(broken) { broken.text() } else { "" }
+}
+
+fn table_for(team: Code) -> Table {
+  rules: List<Rule> = [Rule { team }]
+  Table { name: "all", rules: Frozen.of(rules), author: "ada", written_at: Moment.epoch() }
+}
+
+fn example() -> State {
+  var state = State {}
+  for team in ["home", "motor"] { state.teams.insert(team, Team { name: "a team" }) }
+  state.tables.insert("t1", table_for("motor"))
+  state
+}
+
+test "a team is never removed" {
+  expect broken_by("root", state => state.teams.remove("home")) == "a team is never removed"
+}
+
+test "a table never changes, and names only real teams" {
+  expect broken_by("ada", state => state.tables.insert("t2", table_for("home"))) == ""
+  expect broken_by("ada", state => state.tables.put("t1", table_for("home")))
+    == "a table never changes"
+  expect broken_by("ada", state => state.tables.remove("t1")) == "a table never changes"
+  expect broken_by("ada", state => state.tables.insert("t2", table_for("pet")))
+    == "a table names only real teams"
+}

@@ -1,0 +1,84 @@
+// The routes for routing tables. A table never changes: to edit one, an analyst posts another.
+import error
+import json { Json }
+import server/http { Created, Reply, Request, Response, SignedIn }
+import server/verbs { Verbs }
+import ./access { Analyst }
+import ./paging { Page, Wanted }
+import ./routing { Rule }
+import ./state { database, Name, State, Table }
+
+pub fn add_routes(edit router: http.Router<Text>) {
+  router.read("GET /tables", list)
+  router.read("GET /tables/:id", show)
+  router.with(http.Options { max_body: 1 << 20 }, group => group.write("POST /tables", create))
+}
+
+data TableView {
+  id: Text,
+  name: Text,
+  author: Text,
+  written_at: Moment,
+  rule_count: Int,
+  rules: List<Rule>? = none,  // A list of tables leaves these out.
+}
+
+TableView is Json
+
+fn view(id: Str, table: Table) -> TableView {
+  TableView {
+    id,
+    name: table.name,
+    author: table.author,
+    written_at: table.written_at,
+    rule_count: table.rules.size,
+  }
+}
+
+fn list(_: SignedIn<Text>, request: Request, wanted: Wanted) -> Page<TableView> {
+  database.read(request, state => {
+    newest_first = state.tables.all().reversed()
+    paging.reply(newest_first.page(wanted.from, wanted.limit, (id, table) => view(id, table)))
+  })
+}
+
+fn show(_: SignedIn<Text>, request: Request, id: Str) -> TableView {
+  database.read(request, state => {
+    table = error.found(state.tables.get(id))
+    TableView { ..view(id, table), rules: table.rules }
+  })
+}
+
+type Rules = List<Rule> where it.size <= 500, "can have at most 500 rules"
+data NewTable is Json { name: Name, rules: Rules }
+
+const max_tables = 10_000
+
+fn create(analyst: Analyst, request: Request, new: NewTable) -> Response {
+  database.write(request, analyst.caller, (state, tx) => {
+    check_teams(state, new.rules)
+    if state.tables.size() >= max_tables {
+      fail error.conflict("there can be only {max_tables} tables", code: "too_many_tables")
+    }
+
+    id = tx.new_id()
+    table = Table {
+      name: new.name,
+      rules: Frozen.of(new.rules),
+      author: tx.user_id,
+      written_at: tx.now,
+    }
+
+    state.tables.insert(id, table)
+    Created(view(id, table)).respond()
+  })
+}
+
+fn check_teams(state: State, rules: [Rule]) {
+  for at, rule in rules {
+    if not state.has_team(rule.team) {
+      unknown = error.bad_request("there is no such team", code: "unknown_team")
+      fail error.with_field(unknown, "rules[{at}].team")
+    }
+  }
+}
