@@ -18,6 +18,12 @@ spec fn allows(condition: Set<Code>?, code: Code) -> Bool {
 
 fn Codes.is_empty(self) -> Bool { self is :only(named) and named.is_empty() }
 
+fn Codes.named_count(self) -> Size {
+  match self {
+    :only(named) | :except(named) => named.size
+  }
+}
+
 fn Codes.within(self, other: Set<Code>) -> Codes {
   claim every code: Code {
     includes(result, code) == (includes(self, code) and other.has(code))
@@ -91,6 +97,16 @@ pub spec fn covers(area: Area, facts: Facts) -> Bool {
 pub spec fn any_covers(areas: [Area], facts: Facts) -> Bool {
   any area in areas { covers(area, facts) }
 }
+
+pub fn matched_by(rule: Rule) -> Area {
+  var area = Area { min_cents: rule.min_cents, max_cents: rule.max_cents }
+  if rule.products is some(products) { area.products = :only(products) }
+  if rule.regions is some(regions) { area.regions = :only(regions) }
+  area
+}
+
+// A measure of the memory that it takes: one for itself, and one for each code that it names.
+pub fn Area.size(self) -> Int { 1 + @products.named_count() + @regions.named_count() }
 
 // Returns a claim in this area that the rule matches, if there is one.
 pub fn Area.example(self, rule: Rule) -> Facts? {
