@@ -1,6 +1,7 @@
 // Finds a table's gaps and dead rules. It starts with the area of all possible claims and lets each
 // rule take its share in turn. A rule that finds nothing to take is dead, and what's left at the
 // end is the gaps.
+import json { Json }
 import ./areas { any_covers, Area }
 import ./routing { applies, Facts, fires, none_applies, Rule }
 
@@ -89,7 +90,7 @@ fn take_share(edit open: List<Area>, rule: Rule, max_size: Int) -> Facts? {
   taken
 }
 
-pub data DeadRule { rule: Int, hidden_by: List<Int> }
+pub data DeadRule is Json { rule: Int, hidden_by: List<Int> }
 
 // Each is hidden by the live rules above it that match some of the same claims. If there are none,
 // its own conditions match nothing.

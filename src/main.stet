@@ -14,11 +14,13 @@ import ./accounts
 import ./state { database }
 import ./tables
 import ./teams
+import ./trials
 
 fn add_routes(edit router: http.Router<Text>) {
   accounts.add_routes(edit router)
   teams.add_routes(edit router)
   tables.add_routes(edit router)
+  trials.add_routes(edit router)
   router.health("/healthz", () => true)
 }
 

@@ -125,3 +125,21 @@ test "a draft with a mistake is refused, and the reply says where" {
     expect analyst.get("/tables").int_at("items.size") == 0
   })
 }
+
+test "a draft's check shows its dead rules and its gaps" {
+  with_server(() => {
+    analyst = open_office().analyst
+    rules = `[{"team":"large","min_cents":1000},{"team":"motor","products":["motor"]},`
+      + `{"team":"home","products":["motor"],"regions":["north"]}]`
+
+    table = post_table(analyst, rules)
+    expect table.int_at("dead_rule_count") == 1 and table.int_at("gap_count") == 1
+
+    report = analyst.get("/tables/{table.text_at("id")}/check")
+    expect report.json_at("dead_rules") == `[{"rule":3,"hidden_by":[1,2]}]`
+    expect report.json_at("gaps")
+      == `[{"products":{"except":["motor"]},"regions":{"except":[]},"min_cents":0,"max_cents":999}]`
+    expect report.json_at("live_rules.1")
+      == `{"rule":2,"example":{"product":"motor","region":"other","amount_cents":0}}`
+  })
+}

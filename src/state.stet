@@ -8,7 +8,14 @@ pub type Name = Text where 1 <= it.size <= 200
 pub data Team { name: Name }
 
 // A routing table. Its rules are Frozen so that routing a claim doesn't copy them.
-pub data Table { name: Name, rules: Frozen<List<Rule>>, author: Text, written_at: Moment }
+pub data Table {
+  name: Name,
+  rules: Frozen<List<Rule>>,
+  dead_rule_count: Int,
+  gap_count: Int,
+  author: Text,
+  written_at: Moment,
+}
 
 pub type State {
   pub teams: store.Table<Text, Team> = store.Table(),

@@ -12,7 +12,14 @@ fn broken_by(user_id: Str, make_edit: fn(edit State), role: Int = 0) -> Text {
 
 fn table_for(team: Code) -> Table {
   rules: List<Rule> = [Rule { team }]
-  Table { name: "all", rules: Frozen.of(rules), author: "ada", written_at: Moment.epoch() }
+  Table {
+    name: "all",
+    rules: Frozen.of(rules),
+    dead_rule_count: 0,
+    gap_count: 0,
+    author: "ada",
+    written_at: Moment.epoch(),
+  }
 }
 
 fn example() -> State {

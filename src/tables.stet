@@ -7,11 +7,15 @@ import ./access { Analyst }
 import ./paging { Page, Wanted }
 import ./routing { Rule }
 import ./state { database, Name, State, Table }
+import ./trials
 
 pub fn add_routes(edit router: http.Router<Text>) {
   router.read("GET /tables", list)
   router.read("GET /tables/:id", show)
-  router.with(http.Options { max_body: 1 << 20 }, group => group.write("POST /tables", create))
+  router.with(
+    http.Options { ..trials.long_work, max_body: 1 << 20 },
+    group => group.write("POST /tables", create),
+  )
 }
 
 data TableView {
@@ -20,6 +24,8 @@ data TableView {
   author: Text,
   written_at: Moment,
   rule_count: Int,
+  dead_rule_count: Int,
+  gap_count: Int,
   rules: List<Rule>? = none,  // A list of tables leaves these out.
 }
 
@@ -32,6 +38,8 @@ fn view(id: Str, table: Table) -> TableView {
     author: table.author,
     written_at: table.written_at,
     rule_count: table.rules.size,
+    dead_rule_count: table.dead_rule_count,
+    gap_count: table.gap_count,
   }
 }
 
@@ -55,6 +63,11 @@ data NewTable is Json { name: Name, rules: Rules }
 const max_tables = 10_000
 
 fn create(analyst: Analyst, request: Request, new: NewTable) -> Response {
+  (dead_rule_count, gap_count) = request.compute(() => {
+    found = trials.coverage_of(new.rules)
+    (found.examples.count(example => example is none), found.gaps.size)
+  })
+
   database.write(request, analyst.caller, (state, tx) => {
     check_teams(state, new.rules)
     if state.tables.size() >= max_tables {
@@ -65,6 +78,8 @@ fn create(analyst: Analyst, request: Request, new: NewTable) -> Response {
     table = Table {
       name: new.name,
       rules: Frozen.of(new.rules),
+      dead_rule_count,
+      gap_count,
       author: tx.user_id,
       written_at: tx.now,
     }
