@@ -11,6 +11,7 @@ import server/members
 import server/saved_state
 import ./access { Role }
 import ./accounts
+import ./activations
 import ./state { database }
 import ./tables
 import ./teams
@@ -21,6 +22,7 @@ fn add_routes(edit router: http.Router<Text>) {
   teams.add_routes(edit router)
   tables.add_routes(edit router)
   trials.add_routes(edit router)
+  activations.add_routes(edit router)
   router.health("/healthz", () => true)
 }
 

@@ -37,6 +37,13 @@ fn post_table(client: TestClient, rules: Str) -> Reply {
   client.post("/tables", `{"name":"a draft","rules":` + rules + "}")
 }
 
+// Writes a table and activates it, and returns its id.
+fn switch_on(analyst: TestClient, rules: Str) -> Text {
+  id = post_table(analyst, rules).text_at("id")
+  expect analyst.post("/tables/{id}/activate", "").status() == 200
+  id
+}
+
 const by_product = `[{"team":"motor","products":["motor"]},{"team":"home","products":["home"]}]`
 
 // People
@@ -141,5 +148,24 @@ test "a draft's check shows its dead rules and its gaps" {
       == `[{"products":{"except":["motor"]},"regions":{"except":[]},"min_cents":0,"max_cents":999}]`
     expect report.json_at("live_rules.1")
       == `{"rule":2,"example":{"product":"motor","region":"other","amount_cents":0}}`
+  })
+}
+
+// Activation
+
+test "one table is active at a time, and an older one can come back" {
+  with_server(() => {
+    Office { admin, analyst, .. } = open_office()
+    first = switch_on(analyst, by_product)
+    second = switch_on(analyst, "[]")
+    expect analyst.get("/tables/{first}").json_at("active") == "false"
+    expect analyst.post("/tables/{second}/activate", "").text_at("error") == "already_active"
+    expect analyst.post("/tables/nothing/activate", "").status() == 404
+
+    _ = add_person(admin, "ann", :handler)
+    expect log_in("ann").post("/tables/{first}/activate", "").status() == 403
+    expect analyst.post("/tables/{first}/activate", "").int_at("number") == 3
+    expect analyst.get("/tables/{first}").json_at("active") == "true"
+    expect analyst.get("/activations").text_at("items.1.table") == second
   })
 }

@@ -1,6 +1,7 @@
 // The stored data, and the rules that every change to it follows.
 import server/saved_state { Tx }
 import server/store
+import ./access { Role }
 import ./routing { Code, Rule }
 
 pub type Name = Text where 1 <= it.size <= 200
@@ -17,9 +18,16 @@ pub data Table {
   written_at: Moment,
 }
 
+// Activations are numbered from 1. Before the first, there's no table.
+pub data Active { number: Int = 0, table: Text? = none }
+
+pub data Activation { table: Text, by: Text, at: Moment }
+
 pub type State {
   pub teams: store.Table<Text, Team> = store.Table(),
   pub tables: store.Table<Text, Table> = store.Table(),
+  pub active: Active = Active {},
+  pub activations: store.Table<Int, Activation> = store.Table(),
 }
 
 pub State is store.Tables
@@ -35,7 +43,7 @@ pub State is saved_state.Stored {
   // This runs after every change, whichever route made it. If a rule is broken, nothing is saved.
   fn rules(before: State, after: State, edit tx: Tx) {
     // A new table won't compile until it's listed here. Give it a rule, or write `name: _`.
-    State { teams, tables } = after
+    State { teams, tables, active, activations: _ } = after
 
     teams_stay = teams.all_changes(before.teams, (_, _, team) => team is not none)
     tx.guard_rule("a team is never removed", teams_stay)
@@ -48,5 +56,11 @@ pub State is saved_state.Stored {
     })
 
     tx.guard_rule("a table names only real teams", teams_are_real)
+
+    may_activate = tx.role >= Role.analyst.rank and active.table is some(id) and tables.has(id)
+    tx.guard_rule(
+      "only an analyst activates, and only a real table",
+      active == before.active or may_activate,
+    )
   }
 }

@@ -41,3 +41,11 @@ test "a table never changes, and names only real teams" {
   expect broken_by("ada", state => state.tables.insert("t2", table_for("pet")))
     == "a table names only real teams"
 }
+
+test "only an analyst activates, and only a real table" {
+  rule = "only an analyst activates, and only a real table"
+  (real, missing) = (Active { number: 2, table: "t1" }, Active { number: 2, table: "t9" })
+  expect broken_by("ada", state => state.active = real, Role.analyst.rank) == ""
+  expect broken_by("ann", state => state.active = real) == rule
+  expect broken_by("ada", state => state.active = missing, Role.analyst.rank) == rule
+}

@@ -21,6 +21,7 @@ pub fn add_routes(edit router: http.Router<Text>) {
 data TableView {
   id: Text,
   name: Text,
+  active: Bool,
   author: Text,
   written_at: Moment,
   rule_count: Int,
@@ -31,10 +32,11 @@ data TableView {
 
 TableView is Json
 
-fn view(id: Str, table: Table) -> TableView {
+fn view(state: State, id: Str, table: Table) -> TableView {
   TableView {
     id,
     name: table.name,
+    active: state.active.table == id,
     author: table.author,
     written_at: table.written_at,
     rule_count: table.rules.size,
@@ -46,14 +48,16 @@ fn view(id: Str, table: Table) -> TableView {
 fn list(_: SignedIn<Text>, request: Request, wanted: Wanted) -> Page<TableView> {
   database.read(request, state => {
     newest_first = state.tables.all().reversed()
-    paging.reply(newest_first.page(wanted.from, wanted.limit, (id, table) => view(id, table)))
+    paging.reply(
+      newest_first.page(wanted.from, wanted.limit, (id, table) => view(state, id, table))
+    )
   })
 }
 
 fn show(_: SignedIn<Text>, request: Request, id: Str) -> TableView {
   database.read(request, state => {
     table = error.found(state.tables.get(id))
-    TableView { ..view(id, table), rules: table.rules }
+    TableView { ..view(state, id, table), rules: table.rules }
   })
 }
 
@@ -85,7 +89,7 @@ fn create(analyst: Analyst, request: Request, new: NewTable) -> Response {
     }
 
     state.tables.insert(id, table)
-    Created(view(id, table)).respond()
+    Created(view(state, id, table)).respond()
   })
 }
 
