@@ -12,6 +12,7 @@ import server/saved_state
 import ./access { Role }
 import ./accounts
 import ./activations
+import ./claims
 import ./state { database }
 import ./tables
 import ./teams
@@ -23,6 +24,7 @@ fn add_routes(edit router: http.Router<Text>) {
   tables.add_routes(edit router)
   trials.add_routes(edit router)
   activations.add_routes(edit router)
+  claims.add_routes(edit router)
   router.health("/healthz", () => true)
 }
 

@@ -44,6 +44,11 @@ fn switch_on(analyst: TestClient, rules: Str) -> Text {
   id
 }
 
+fn post_claim(client: TestClient, reference: Str, product: Str, cents: Int = 500) -> Reply {
+  body = json.object().put("reference", reference).put("product", product).put("region", "north")
+  client.post("/claims", body.put("amount_cents", cents).finish())
+}
+
 const by_product = `[{"team":"motor","products":["motor"]},{"team":"home","products":["home"]}]`
 
 // People
@@ -148,6 +153,41 @@ test "a draft's check shows its dead rules and its gaps" {
       == `[{"products":{"except":["motor"]},"regions":{"except":[]},"min_cents":0,"max_cents":999}]`
     expect report.json_at("live_rules.1")
       == `{"rule":2,"example":{"product":"motor","region":"other","amount_cents":0}}`
+  })
+}
+
+// Filing claims
+
+test "a claim goes to its first matching rule's team, or else to the fallback queue" {
+  with_server(() => {
+    analyst = open_office().analyst
+    early = post_claim(analyst, "C1", "motor")
+    expect early.json_at("routed") == `{"table":null,"rule":null,"team":"fallback"}`
+
+    table = switch_on(analyst, by_product)
+    _ = post_table(analyst, `[{"team":"large"}]`)
+    home = post_claim(analyst, "C2", "home")
+    expect home.status() == 201 and home.text_at("team") == "home"
+    expect home.text_at("routed.table") == table and home.int_at("routed.rule") == 2
+    expect post_claim(analyst, "C3", "pet").text_at("team") == "fallback"
+
+    id = home.text_at("id")
+    expect analyst.get("/claims/{id}").body == home.body
+    expect analyst.get("/claims?reference=C2").text_at("items.0.id") == id
+    expect analyst.get("/claims").text_at("items.0.reference") == "C3"
+    expect analyst.get("/claims/{id}/history").text_at("items.0.to") == "home"
+  })
+}
+
+test "a claim is refused if it was filed before, or can't be read" {
+  with_server(() => {
+    admin = log_in("root")
+    expect post_claim(admin, "C1", "motor", 1_000_000_000_000_000).status() == 201
+    expect post_claim(admin, "C1", "home").text_at("error") == "already_filed"
+    expect post_claim(admin, "C2", "Motor").status() == 400
+    expect post_claim(admin, "C2", "motor", -1).status() == 400
+    expect post_claim(admin, "C2", "motor", 1_000_000_000_000_001).status() == 400
+    expect admin.get("/claims").int_at("items.size") == 1
   })
 }
 

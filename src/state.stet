@@ -2,7 +2,7 @@
 import server/saved_state { Tx }
 import server/store
 import ./access { Role }
-import ./routing { Code, Rule }
+import ./routing { Code, Facts, Route, Rule }
 
 pub type Name = Text where 1 <= it.size <= 200
 
@@ -23,11 +23,47 @@ pub data Active { number: Int = 0, table: Text? = none }
 
 pub data Activation { table: Text, by: Text, at: Moment }
 
+// Where the rules sent a claim, and under which activation. `rule` is none if it fell back.
+pub data Routing { active: Active, rule: Int?, team: Code }
+
+// The insurer's own number for a claim.
+pub type Reference = Text where 1 <= it.size <= 100
+
+// The work on one insurance claim. (`claim` is a keyword.)
+pub data Job {
+  reference: Reference,
+  facts: Facts,
+  filed_at: Moment,
+  routed: Routing,
+  team: Code,
+  event_count: Int = 0,
+}
+
+pub data JobIndexes { reference: store.Index<Text> }
+
+pub JobIndexes is store.Indexes<Text, Job> {
+  fn add_keys(edit self, _id: Text, job: Job) { @reference.add_unique(job.reference) }
+}
+
+pub type Action = filed
+
+// `from` and `to` are the job's team before and after.
+pub data Event {
+  action: Action,
+  at: Moment,
+  by: Text?,
+  from: Code? = none,
+  to: Code,
+  routed: Routing? = none,
+}
+
 pub type State {
   pub teams: store.Table<Text, Team> = store.Table(),
   pub tables: store.Table<Text, Table> = store.Table(),
   pub active: Active = Active {},
   pub activations: store.Table<Int, Activation> = store.Table(),
+  pub jobs: store.Table<Text, Job, store.InMemory, JobIndexes> = store.Table(),
+  pub history: store.Table<(Text, Int), Event> = store.Table(),  // by job, and then from 1 up
 }
 
 pub State is store.Tables
@@ -37,13 +73,31 @@ pub const database = saved_state.Database<State>.new()
 // The fallback team has no row.
 pub fn State.has_team(self, team: Str) -> Bool { team == routing.fallback or @teams.has(team) }
 
+// Where the active table sends a claim.
+pub fn State.routing_for(self, facts: Facts) -> Routing {
+  Route { rule, team } = if @active.table is some(id) {
+    table = @tables.get(id) else panic("the active table exists")
+    routing.route(table.rules, facts)
+  } else {
+    routing.route([], facts)
+  }
+
+  Routing { active: @active, rule, team }
+}
+
+// Whether this holds of every job that a change added or edited. It's given the job's id, and the
+// job before and after.
+fn all_saved(before: State, after: State, holds: fn(Text, Job?, Job) -> Bool) -> Bool {
+  after.jobs.all_changes(before.jobs, (id, was, now) => now is not some(job) or holds(id, was, job))
+}
+
 pub State is saved_state.Stored {
   keeps_members = true
 
   // This runs after every change, whichever route made it. If a rule is broken, nothing is saved.
   fn rules(before: State, after: State, edit tx: Tx) {
     // A new table won't compile until it's listed here. Give it a rule, or write `name: _`.
-    State { teams, tables, active, activations: _ } = after
+    State { teams, tables, active, activations: _, jobs, history } = after
 
     teams_stay = teams.all_changes(before.teams, (_, _, team) => team is not none)
     tx.guard_rule("a team is never removed", teams_stay)
@@ -62,5 +116,31 @@ pub State is saved_state.Stored {
       "only an analyst activates, and only a real table",
       active == before.active or may_activate,
     )
+
+    by_first_match = all_saved(before, after, (_, was, job) => {
+      was?.routed == job.routed
+        or (job.routed == after.routing_for(job.facts) and job.team == job.routed.team)
+    })
+
+    tx.guard_rule("a claim is routed by the active table", by_first_match)
+
+    claims_stay = jobs.all_changes(before.jobs, (_, was, now) => {
+      now is some(job)
+        and (was is not some(earlier)
+          or (earlier.facts == job.facts and earlier.reference == job.reference))
+    })
+
+    tx.guard_rule("a claim is never removed or rewritten", claims_stay)
+
+    moves_are_recorded = all_saved(before, after, (id, was, job) => {
+      was?.team == job.team
+        or (not before.history.has((id, job.event_count))
+          and history.get((id, job.event_count)) is some(event)
+          and event.from == was?.team
+          and event.to == job.team)
+    })
+
+    tx.guard_rule("every move is recorded", moves_are_recorded)
+    tx.guard_rule("history never changes", history.all_old_rows(before.history, _ => false))
   }
 }

@@ -26,7 +26,29 @@ fn example() -> State {
   var state = State {}
   for team in ["home", "motor"] { state.teams.insert(team, Team { name: "a team" }) }
   state.tables.insert("t1", table_for("motor"))
+  state.active = Active { number: 1, table: "t1" }
+  add_job(edit state, "waiting", "motor")
   state
+}
+
+// Adds a job as if the active table's first rule had sent it to this team.
+fn add_job(edit state: State, id: Reference, team: Code) {
+  facts = Facts { product: "car", region: "north", amount_cents: 5 }
+  routed = Routing { active: state.active, rule: 1, team }
+  state.jobs.insert(id, Job {
+    reference: id,
+    facts,
+    filed_at: Moment.epoch(),
+    routed,
+    team,
+    event_count: 1,
+  })
+
+  state.history.insert((id, 1), Event { action: :filed, at: Moment.epoch(), by: "ann", to: team })
+}
+
+fn edit_job(edit state: State, id: Str, change: fn(edit Job)) {
+  expect state.jobs.update(id, change)
 }
 
 test "a team is never removed" {
@@ -48,4 +70,28 @@ test "only an analyst activates, and only a real table" {
   expect broken_by("ada", state => state.active = real, Role.analyst.rank) == ""
   expect broken_by("ann", state => state.active = real) == rule
   expect broken_by("ada", state => state.active = missing, Role.analyst.rank) == rule
+}
+
+test "a claim is routed by the active table" {
+  expect broken_by("ann", state => add_job(edit state, "new", "motor")) == ""
+  expect broken_by("ann", state => add_job(edit state, "new", "home"))
+    == "a claim is routed by the active table"
+}
+
+test "a claim is never removed or rewritten" {
+  rule = "a claim is never removed or rewritten"
+  expect broken_by("ann", state => state.jobs.remove("waiting")) == rule
+  expect broken_by(
+    "ann",
+    state => edit_job(edit state, "waiting", job => job.facts.amount_cents = 6),
+  ) == rule
+}
+
+test "every move is recorded, for good" {
+  expect broken_by("ann", state => {
+    add_job(edit state, "new", "motor")
+    state.history.remove(("new", 1))
+  }) == "every move is recorded"
+
+  expect broken_by("ann", state => state.history.remove(("waiting", 1))) == "history never changes"
 }

@@ -1,0 +1,105 @@
+// The routes for claims.
+import error
+import json { Json }
+import server/http { Created, Reply, Request, Response, SignedIn }
+import server/verbs { Verbs }
+import ./paging { Page, Wanted }
+import ./routing { Cents, Code, Facts }
+import ./state { Action, database, Job, Reference, Routing, State }
+import ./work
+
+pub fn add_routes(edit router: http.Router<Text>) {
+  router.write("POST /claims", file)
+  router.read("GET /claims", list)
+  router.read("GET /claims/:id", show)
+  router.read("GET /claims/:id/history", history)
+}
+
+data ClaimView {
+  id: Text,
+  reference: Text,
+  product: Text,
+  region: Text,
+  amount_cents: Int,
+  filed_at: Moment,
+  team: Text,
+  routed: RoutingView,
+}
+
+ClaimView is Json { writes_null = true }
+
+data RoutingView { table: Text?, rule: Int?, team: Text }
+RoutingView is Json { writes_null = true }
+
+fn routing_view(routed: Routing) -> RoutingView {
+  RoutingView { table: routed.active.table, rule: routed.rule, team: routed.team }
+}
+
+fn view(id: Str, job: Job) -> ClaimView {
+  ClaimView {
+    id,
+    reference: job.reference,
+    product: job.facts.product,
+    region: job.facts.region,
+    amount_cents: job.facts.amount_cents,
+    filed_at: job.filed_at,
+    team: job.team,
+    routed: routing_view(job.routed),
+  }
+}
+
+fn view_of(state: State, id: Str) -> ClaimView { view(id, error.found(state.jobs.get(id))) }
+
+data NewClaim is Json { reference: Reference, product: Code, region: Code, amount_cents: Cents }
+
+fn file(caller: SignedIn<Text>, request: Request, new: NewClaim) -> Response {
+  database.write(request, caller, (state, tx) => {
+    facts = Facts { product: new.product, region: new.region, amount_cents: new.amount_cents }
+    id = work.file(edit state, edit tx, new.reference, facts)
+    Created(view_of(state, id)).respond()
+  })
+}
+
+data Search is http.Query { reference: Reference? }
+
+fn list(_: SignedIn<Text>, request: Request, wanted: Wanted, search: Search) -> Page<ClaimView> {
+  database.read(request, state => {
+    if search.reference is some(reference) {
+      found = state.jobs.all_with_key(it => it.reference, reference)
+      return paging.reply(found.page(wanted.from, wanted.limit, (id, job) => view(id, job)))
+    }
+
+    newest_first = state.jobs.all().reversed()
+    paging.reply(newest_first.page(wanted.from, wanted.limit, (id, job) => view(id, job)))
+  })
+}
+
+fn show(_: SignedIn<Text>, request: Request, id: Str) -> ClaimView {
+  database.read(request, state => view_of(state, id))
+}
+
+data EventView is Json {
+  action: Action,
+  at: Moment,
+  by: Text?,
+  from: Text?,
+  to: Text,
+  routed: RoutingView?,
+}
+
+fn history(_: SignedIn<Text>, request: Request, id: Str, wanted: Wanted) -> Page<EventView> {
+  database.read(request, state => {
+    if not state.jobs.has(id) { fail error.not_found() }
+    events = state.history.all().under(id)
+    paging.reply(events.page(wanted.from, wanted.limit, (_, event) => {
+      EventView {
+        action: event.action,
+        at: event.at,
+        by: event.by,
+        from: event.from,
+        to: event.to,
+        routed: event.routed.map(routed => routing_view(routed)),
+      }
+    }))
+  })
+}
