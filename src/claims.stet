@@ -13,6 +13,9 @@ pub fn add_routes(edit router: http.Router<Text>) {
   router.read("GET /claims", list)
   router.read("GET /claims/:id", show)
   router.read("GET /claims/:id/history", history)
+  router.read("GET /teams/:team/queue", queue)
+  router.write("POST /teams/:team/next", take_next)
+  router.read("GET /people/:id/claims", held)
 }
 
 data ClaimView {
@@ -23,6 +26,8 @@ data ClaimView {
   amount_cents: Int,
   filed_at: Moment,
   team: Text,
+  status: Literal,
+  holder: Text?,
   routed: RoutingView,
 }
 
@@ -44,6 +49,11 @@ fn view(id: Str, job: Job) -> ClaimView {
     amount_cents: job.facts.amount_cents,
     filed_at: job.filed_at,
     team: job.team,
+    status: match job.status {
+      :waiting => "waiting"
+      :claimed(_) => "claimed"
+    },
+    holder: job.holder(),
     routed: routing_view(job.routed),
   }
 }
@@ -101,5 +111,30 @@ fn history(_: SignedIn<Text>, request: Request, id: Str, wanted: Wanted) -> Page
         routed: event.routed.map(routed => routing_view(routed)),
       }
     }))
+  })
+}
+
+fn queue(_: SignedIn<Text>, request: Request, team: Str, wanted: Wanted) -> Page<ClaimView> {
+  database.read(request, state => {
+    if not state.has_team(team) { fail error.not_found() }
+    waiting = state.jobs.all_with_key(it => it.waiting_in, team)
+    paging.reply(waiting.page(wanted.from, wanted.limit, (id, job) => view(id, job)))
+  })
+}
+
+fn take_next(caller: SignedIn<Text>, request: Request, team: Str) -> Response {
+  database.write(request, caller, (state, tx) => {
+    if not state.has_team(team) { fail error.not_found() }
+    id = work.take_next(edit state, tx, team) else return http.empty(204)
+    http.json_of(200, view_of(state, id))
+  })
+}
+
+// This is how a handler finds a claim again if the reply to `take_next` was lost.
+fn held(_: SignedIn<Text>, request: Request, id: Str, wanted: Wanted) -> Page<ClaimView> {
+  if database.members().get(id) is none { fail error.not_found() }
+  database.read(request, state => {
+    jobs = state.jobs.all_with_key(it => it.held_by, id)
+    paging.reply(jobs.page(wanted.from, wanted.limit, (job_id, job) => view(job_id, job)))
   })
 }

@@ -1,5 +1,6 @@
 // These tests run the real server on a simulated network, disk and clock.
 import json
+import tasks
 import server/scenarios { Reply, TestClient, anonymous, as_user, kill, start }
 
 with scenarios
@@ -32,6 +33,19 @@ fn open_office() -> Office {
   _ = add_person(admin, "ada", :analyst)
   Office { admin, analyst: log_in("ada") }
 }
+
+data Handler { client: TestClient, id: Text }
+
+fn hire(admin: TestClient, name: Str, teams: [Str]) -> Handler {
+  id = add_person(admin, name, :handler)
+  for team in teams {
+    expect admin.put("/teams/{team}/members/{id}", "").status() == 204
+  }
+
+  Handler { client: log_in(name), id }
+}
+
+fn Handler.next(self, team: Str) -> Reply { @client.post("/teams/{team}/next", "") }
 
 fn post_table(client: TestClient, rules: Str) -> Reply {
   client.post("/tables", `{"name":"a draft","rules":` + rules + "}")
@@ -188,6 +202,62 @@ test "a claim is refused if it was filed before, or can't be read" {
     expect post_claim(admin, "C2", "motor", -1).status() == 400
     expect post_claim(admin, "C2", "motor", 1_000_000_000_000_001).status() == 400
     expect admin.get("/claims").int_at("items.size") == 1
+  })
+}
+
+// Working on claims
+
+test "a handler gets their team's oldest waiting claim" {
+  with_server(() => {
+    Office { admin, analyst } = open_office()
+    _ = switch_on(analyst, by_product)
+    ann = hire(admin, "ann", ["motor"])
+    for (reference, product) in [("C1", "pet"), ("C2", "motor"), ("C3", "motor")] {
+      _ = post_claim(admin, reference, product)
+    }
+
+    expect ann.next("fallback").text_at("error") == "not_in_team"
+    expect ann.next("pet").status() == 404
+    first = ann.next("motor")
+    expect first.text_at("reference") == "C2" and first.text_at("holder") == ann.id
+    expect ann.client.get("/people/{ann.id}/claims").text_at("items.0.reference") == "C2"
+    expect ann.client.get("/teams/fallback/queue").text_at("items.0.reference") == "C1"
+
+    teams = ann.client.get("/teams")
+    expect teams.text_at("teams.0.team") == "fallback" and teams.int_at("teams.0.waiting") == 1
+    expect teams.text_at("teams.3.members.0") == ann.id
+    expect teams.int_at("teams.3.waiting") == 1 and teams.int_at("teams.3.claimed") == 1
+
+    expect ann.next("motor").text_at("reference") == "C3"
+    expect ann.next("motor").status() == 204
+  })
+}
+
+test "a handler can leave a team, but not with one of its claims" {
+  with_server(() => {
+    admin = open_office().admin
+    ann = hire(admin, "ann", ["motor", "fallback"])
+    _ = post_claim(admin, "C1", "pet")
+    expect ann.next("fallback").status() == 200
+    expect admin.delete("/teams/fallback/members/{ann.id}").text_at("error") == "holds_claims"
+    expect admin.delete("/teams/motor/members/{ann.id}").status() == 204
+    expect ann.next("motor").status() == 403
+  })
+}
+
+test "handlers who ask at once never get the same claim" {
+  with_server(() => {
+    admin = log_in("root")
+    handlers = ["ann", "bo", "cy"].map(name => hire(admin, name, ["fallback"]))
+    for reference in ["C1", "C2"] { _ = post_claim(admin, reference, "pet") }
+    replies = simulate(only: [], () => tasks.map_index(3, i => handlers[i].next("fallback")))
+    got = replies.map(reply => if reply.status() == 204 {
+      Text()
+    } else {
+      reply.text_at("reference")
+    })
+
+    expect got.sorted() == ["", "C1", "C2"]
   })
 }
 

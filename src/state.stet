@@ -8,6 +8,9 @@ pub type Name = Text where 1 <= it.size <= 200
 
 pub data Team { name: Name }
 
+// A person's place in a team, which lets them take claims from its queue.
+pub data Seat { since: Moment }
+
 // A routing table. Its rules are Frozen so that routing a claim doesn't copy them.
 pub data Table {
   name: Name,
@@ -29,6 +32,9 @@ pub data Routing { active: Active, rule: Int?, team: Code }
 // The insurer's own number for a claim.
 pub type Reference = Text where 1 <= it.size <= 100
 
+// A claimed job has the id of the handler who holds it.
+pub type Status = waiting | claimed(Text)
+
 // The work on one insurance claim. (`claim` is a keyword.)
 pub data Job {
   reference: Reference,
@@ -36,16 +42,35 @@ pub data Job {
   filed_at: Moment,
   routed: Routing,
   team: Code,
+  status: Status = :waiting,
   event_count: Int = 0,
 }
 
-pub data JobIndexes { reference: store.Index<Text> }
-
-pub JobIndexes is store.Indexes<Text, Job> {
-  fn add_keys(edit self, _id: Text, job: Job) { @reference.add_unique(job.reference) }
+pub fn Job.holder(self) -> Text? {
+  if @status is :claimed(holder) { holder } else { none }
 }
 
-pub type Action = filed
+pub data JobIndexes {
+  reference: store.Index<Text>,
+  waiting_in: store.Index<Text>,  // A team's queue. Ids put it in the order of filing.
+  claimed_in: store.Index<Text>,
+  held_by: store.Index<Text>,
+}
+
+pub JobIndexes is store.Indexes<Text, Job> {
+  fn add_keys(edit self, _id: Text, job: Job) {
+    @reference.add_unique(job.reference)
+    match job.status {
+      :waiting => @waiting_in.add(job.team)
+      :claimed(holder) => {
+        @claimed_in.add(job.team)
+        @held_by.add(holder)
+      }
+    }
+  }
+}
+
+pub type Action = filed | claimed
 
 // `from` and `to` are the job's team before and after.
 pub data Event {
@@ -59,6 +84,7 @@ pub data Event {
 
 pub type State {
   pub teams: store.Table<Text, Team> = store.Table(),
+  pub seats: store.Table<(Text, Text), Seat> = store.Table(),  // by team and person
   pub tables: store.Table<Text, Table> = store.Table(),
   pub active: Active = Active {},
   pub activations: store.Table<Int, Activation> = store.Table(),
@@ -97,7 +123,7 @@ pub State is saved_state.Stored {
   // This runs after every change, whichever route made it. If a rule is broken, nothing is saved.
   fn rules(before: State, after: State, edit tx: Tx) {
     // A new table won't compile until it's listed here. Give it a rule, or write `name: _`.
-    State { teams, tables, active, activations: _, jobs, history } = after
+    State { teams, seats, tables, active, activations: _, jobs, history } = after
 
     teams_stay = teams.all_changes(before.teams, (_, _, team) => team is not none)
     tx.guard_rule("a team is never removed", teams_stay)
@@ -142,5 +168,13 @@ pub State is saved_state.Stored {
 
     tx.guard_rule("every move is recorded", moves_are_recorded)
     tx.guard_rule("history never changes", history.all_old_rows(before.history, _ => false))
+
+    taken_fairly = all_saved(before, after, (_, was, job) => {
+      job.status is not :claimed(holder)
+        or was?.status == job.status
+        or (was?.status == :waiting and holder == tx.user_id and seats.has((job.team, holder)))
+    })
+
+    tx.guard_rule("a handler takes only a waiting claim of their own team", taken_fairly)
   }
 }

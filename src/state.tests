@@ -28,6 +28,12 @@ fn example() -> State {
   state.tables.insert("t1", table_for("motor"))
   state.active = Active { number: 1, table: "t1" }
   add_job(edit state, "waiting", "motor")
+  add_job(edit state, "held", "motor")
+  edit_job(edit state, "held", job => job.status = :claimed("ann"))
+  for person in ["ann", "bo"] {
+    state.seats.insert(("motor", person), Seat { since: Moment.epoch() })
+  }
+
   state
 }
 
@@ -94,4 +100,16 @@ test "every move is recorded, for good" {
   }) == "every move is recorded"
 
   expect broken_by("ann", state => state.history.remove(("waiting", 1))) == "history never changes"
+}
+
+fn give(edit state: State, id: Str, person: Str) {
+  edit_job(edit state, id, job => job.status = :claimed(person))
+}
+
+test "a handler takes only a waiting claim of their own team" {
+  rule = "a handler takes only a waiting claim of their own team"
+  expect broken_by("bo", state => give(edit state, "waiting", "bo")) == ""
+  expect broken_by("bo", state => give(edit state, "waiting", "ann")) == rule
+  expect broken_by("cy", state => give(edit state, "waiting", "cy")) == rule
+  expect broken_by("bo", state => give(edit state, "held", "bo")) == rule
 }

@@ -2,7 +2,7 @@
 import error
 import server/saved_state { Tx }
 import ./routing { Facts }
-import ./state { Event, Job, Reference, State }
+import ./state { Action, Event, Job, Reference, State }
 
 // Returns the new claim's id.
 pub fn file(edit state: State, edit tx: Tx, reference: Reference, facts: Facts) -> Text {
@@ -22,6 +22,23 @@ pub fn file(edit state: State, edit tx: Tx, reference: Reference, facts: Facts) 
   })
 
   id
+}
+
+// Gives the caller the team's oldest waiting claim, and returns its id, or none if none is waiting.
+pub fn take_next(edit state: State, tx: Tx, team: Str) -> Text? {
+  if not state.seats.has((team, tx.user_id)) {
+    fail error.forbidden("you aren't in that team", code: "not_in_team")
+  }
+
+  queue = state.jobs.all_with_key(it => it.waiting_in, team)
+  [(id, job)] = queue.limit(1).to_list() else return none
+  save(edit state, id, Job { ..job, status: :claimed(tx.user_id) }, event_on(job, :claimed, tx))
+  id
+}
+
+// An event by the caller that leaves the job in its team.
+fn event_on(job: Job, action: Action, tx: Tx) -> Event {
+  Event { action, at: tx.now, by: tx.user_id, from: job.team, to: job.team }
 }
 
 // Saves a job along with the event that changed it.
