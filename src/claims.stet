@@ -5,7 +5,7 @@ import server/http { Created, Reply, Request, Response, SignedIn }
 import server/verbs { Verbs }
 import ./paging { Page, Wanted }
 import ./routing { Cents, Code, Facts }
-import ./state { Action, database, Job, Reference, Routing, State }
+import ./state { Action, database, Job, Reason, Reference, Routing, State }
 import ./work
 
 pub fn add_routes(edit router: http.Router<Text>) {
@@ -13,6 +13,9 @@ pub fn add_routes(edit router: http.Router<Text>) {
   router.read("GET /claims", list)
   router.read("GET /claims/:id", show)
   router.read("GET /claims/:id/history", history)
+  router.write("POST /claims/:id/transfer", transfer)
+  router.write("POST /claims/:id/resolve", resolve)
+  router.write("POST /claims/:id/release", release)
   router.read("GET /teams/:team/queue", queue)
   router.write("POST /teams/:team/next", take_next)
   router.read("GET /people/:id/claims", held)
@@ -28,6 +31,7 @@ data ClaimView {
   team: Text,
   status: Literal,
   holder: Text?,
+  transfers: Int,
   routed: RoutingView,
 }
 
@@ -52,8 +56,10 @@ fn view(id: Str, job: Job) -> ClaimView {
     status: match job.status {
       :waiting => "waiting"
       :claimed(_) => "claimed"
+      :resolved(_) => "resolved"
     },
     holder: job.holder(),
+    transfers: job.transfers,
     routed: routing_view(job.routed),
   }
 }
@@ -95,6 +101,7 @@ data EventView is Json {
   from: Text?,
   to: Text,
   routed: RoutingView?,
+  reason: Text?,
 }
 
 fn history(_: SignedIn<Text>, request: Request, id: Str, wanted: Wanted) -> Page<EventView> {
@@ -109,8 +116,32 @@ fn history(_: SignedIn<Text>, request: Request, id: Str, wanted: Wanted) -> Page
         from: event.from,
         to: event.to,
         routed: event.routed.map(routed => routing_view(routed)),
+        reason: event.reason,
       }
     }))
+  })
+}
+
+data Transfer is Json { team: Code, reason: Reason? }
+
+fn transfer(caller: SignedIn<Text>, request: Request, id: Str, wanted: Transfer) -> Response {
+  database.write(request, caller, (state, tx) => {
+    work.transfer(edit state, tx, id, wanted.team, wanted.reason)
+    http.json_of(200, view_of(state, id))
+  })
+}
+
+fn resolve(caller: SignedIn<Text>, request: Request, id: Str) -> Response {
+  database.write(request, caller, (state, tx) => {
+    work.resolve(edit state, tx, id)
+    http.json_of(200, view_of(state, id))
+  })
+}
+
+fn release(caller: SignedIn<Text>, request: Request, id: Str) -> Response {
+  database.write(request, caller, (state, tx) => {
+    work.release(edit state, tx, id)
+    http.json_of(200, view_of(state, id))
   })
 }
 

@@ -47,6 +47,26 @@ fn hire(admin: TestClient, name: Str, teams: [Str]) -> Handler {
 
 fn Handler.next(self, team: Str) -> Reply { @client.post("/teams/{team}/next", "") }
 
+fn Handler.transfer(self, id: Str, team: Str) -> Reply {
+  @client.post(
+    "/claims/{id}/transfer",
+    json.object().put("team", team).put("reason", "not ours").finish(),
+  )
+}
+
+fn Handler.resolve(self, id: Str) -> Reply { @client.post("/claims/{id}/resolve", "") }
+
+fn Handler.release(self, id: Str) -> Reply { @client.post("/claims/{id}/release", "") }
+
+// Each of a claim's events, as its action and the team that it left the claim in.
+fn history_of(client: TestClient, id: Str) -> List<Text> {
+  events = client.get("/claims/{id}/history")
+  List.filled_by(
+    events.int_at("items.size"),
+    i => "{events.text_at("items.{i}.action")} {events.text_at("items.{i}.to")}",
+  )
+}
+
 fn post_table(client: TestClient, rules: Str) -> Reply {
   client.post("/tables", `{"name":"a draft","rules":` + rules + "}")
 }
@@ -230,6 +250,49 @@ test "a handler gets their team's oldest waiting claim" {
 
     expect ann.next("motor").text_at("reference") == "C3"
     expect ann.next("motor").status() == 204
+  })
+}
+
+test "a claim that bounces has every transfer on record" {
+  with_server(() => {
+    Office { admin, analyst } = open_office()
+    _ = switch_on(analyst, by_product)
+    (ann, bo) = (hire(admin, "ann", ["motor"]), hire(admin, "bo", ["large"]))
+    id = post_claim(admin, "C1", "motor").text_at("id")
+    expect ann.transfer(id, "large").text_at("error") == "not_claimed"
+
+    _ = ann.next("motor")
+    expect bo.transfer(id, "large").text_at("error") == "not_holder"
+    expect bo.resolve(id).text_at("error") == "not_holder"
+    expect ann.transfer(id, "motor").text_at("error") == "same_team"
+    expect ann.transfer(id, "pet").text_at("error") == "unknown_team"
+    expect ann.transfer(id, "large").int_at("transfers") == 1
+
+    _ = bo.next("large")
+    expect bo.resolve(id).text_at("status") == "resolved"
+    expect bo.resolve(id).status() == 409 and bo.release(id).status() == 409
+    expect history_of(admin, id)
+      == ["filed motor", "claimed motor", "transferred large", "claimed large", "resolved large"]
+
+    events = admin.get("/claims/{id}/history")
+    expect events.text_at("items.2.from") == "motor" and events.text_at("items.2.by") == ann.id
+    expect events.text_at("items.2.reason") == "not ours"
+  })
+}
+
+test "its holder or an admin can release a claim, and it keeps its place" {
+  with_server(() => {
+    Office { admin, analyst } = open_office()
+    ann = hire(admin, "ann", ["fallback"])
+    id = post_claim(admin, "C1", "pet").text_at("id")
+    _ = post_claim(admin, "C2", "pet")
+    _ = ann.next("fallback")
+    expect ann.release(id).text_at("status") == "waiting"
+
+    expect ann.next("fallback").text_at("id") == id
+    expect analyst.post("/claims/{id}/release", "").status() == 403
+    expect admin.post("/claims/{id}/release", "").json_at("holder") == "null"
+    expect ann.resolve(id).status() == 409
   })
 }
 

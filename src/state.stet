@@ -32,8 +32,11 @@ pub data Routing { active: Active, rule: Int?, team: Code }
 // The insurer's own number for a claim.
 pub type Reference = Text where 1 <= it.size <= 100
 
+// Claims are numbered from 1 in the order that they're resolved.
+pub data Resolution { number: Int, at: Moment }
+
 // A claimed job has the id of the handler who holds it.
-pub type Status = waiting | claimed(Text)
+pub type Status = waiting | claimed(Text) | resolved(Resolution)
 
 // The work on one insurance claim. (`claim` is a keyword.)
 pub data Job {
@@ -43,8 +46,9 @@ pub data Job {
   routed: Routing,
   team: Code,
   status: Status = :waiting,
+  transfers: Size = 0,
   event_count: Int = 0,
-}
+} where transfers > 0 or team == routed.team
 
 pub fn Job.holder(self) -> Text? {
   if @status is :claimed(holder) { holder } else { none }
@@ -55,6 +59,7 @@ pub data JobIndexes {
   waiting_in: store.Index<Text>,  // A team's queue. Ids put it in the order of filing.
   claimed_in: store.Index<Text>,
   held_by: store.Index<Text>,
+  resolution: store.Index<Int>,
 }
 
 pub JobIndexes is store.Indexes<Text, Job> {
@@ -66,11 +71,14 @@ pub JobIndexes is store.Indexes<Text, Job> {
         @claimed_in.add(job.team)
         @held_by.add(holder)
       }
+      :resolved(resolution) => @resolution.add_unique(resolution.number)
     }
   }
 }
 
-pub type Action = filed | claimed
+pub type Action = filed | claimed | released | transferred | resolved
+
+pub type Reason = Text where 1 <= it.size <= 2_000
 
 // `from` and `to` are the job's team before and after.
 pub data Event {
@@ -80,6 +88,7 @@ pub data Event {
   from: Code? = none,
   to: Code,
   routed: Routing? = none,
+  reason: Reason? = none,
 }
 
 pub type State {
@@ -90,6 +99,7 @@ pub type State {
   pub activations: store.Table<Int, Activation> = store.Table(),
   pub jobs: store.Table<Text, Job, store.InMemory, JobIndexes> = store.Table(),
   pub history: store.Table<(Text, Int), Event> = store.Table(),  // by job, and then from 1 up
+  pub resolved_count: Int = 0,
 }
 
 pub State is store.Tables
@@ -123,7 +133,7 @@ pub State is saved_state.Stored {
   // This runs after every change, whichever route made it. If a rule is broken, nothing is saved.
   fn rules(before: State, after: State, edit tx: Tx) {
     // A new table won't compile until it's listed here. Give it a rule, or write `name: _`.
-    State { teams, seats, tables, active, activations: _, jobs, history } = after
+    State { teams, seats, tables, active, activations: _, jobs, history, resolved_count: _ } = after
 
     teams_stay = teams.all_changes(before.teams, (_, _, team) => team is not none)
     tx.guard_rule("a team is never removed", teams_stay)
@@ -176,5 +186,26 @@ pub State is saved_state.Stored {
     })
 
     tx.guard_rule("a handler takes only a waiting claim of their own team", taken_fairly)
+
+    held_jobs_stay = all_saved(before, after, (_, was, job) => {
+      was?.status is not some(:claimed(holder))
+        or holder == tx.user_id
+        or (tx.role >= Role.admin.rank and job.status is :waiting)
+    })
+
+    tx.guard_rule(
+      "only its holder changes a claimed job, though an admin can release it",
+      held_jobs_stay,
+    )
+
+    done_by_holder = all_saved(before, after, (_, was, job) => {
+      was?.status == :claimed(tx.user_id)
+        or (job.transfers == (was?.transfers else 0) and job.status is not :resolved(_))
+    })
+
+    tx.guard_rule("only its holder transfers or resolves a claim", done_by_holder)
+
+    resolved_jobs_stay = jobs.all_old_rows(before.jobs, job => job.status is not :resolved(_))
+    tx.guard_rule("a resolved claim never changes", resolved_jobs_stay)
   }
 }

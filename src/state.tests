@@ -30,6 +30,8 @@ fn example() -> State {
   add_job(edit state, "waiting", "motor")
   add_job(edit state, "held", "motor")
   edit_job(edit state, "held", job => job.status = :claimed("ann"))
+  add_job(edit state, "done", "motor")
+  finish(edit state, "done")
   for person in ["ann", "bo"] {
     state.seats.insert(("motor", person), Seat { since: Moment.epoch() })
   }
@@ -112,4 +114,53 @@ test "a handler takes only a waiting claim of their own team" {
   expect broken_by("bo", state => give(edit state, "waiting", "ann")) == rule
   expect broken_by("cy", state => give(edit state, "waiting", "cy")) == rule
   expect broken_by("bo", state => give(edit state, "held", "bo")) == rule
+}
+
+fn put_back(edit state: State, id: Str) { edit_job(edit state, id, job => job.status = :waiting) }
+
+fn finish(edit state: State, id: Str) {
+  resolution = Resolution { number: state.resolved_count + 1, at: Moment.epoch() }
+  state.resolved_count += 1
+  edit_job(edit state, id, job => job.status = :resolved(resolution))
+}
+
+// Moves a job from motor to home, and records that it went to `recorded`.
+fn send_home(edit state: State, id: Str, recorded: Code = "home") {
+  edit_job(edit state, id, job => job = Job {
+    ..job,
+    team: "home",
+    status: :waiting,
+    transfers: 1,
+    event_count: 2,
+  })
+
+  event = Event { action: :transferred, at: Moment.epoch(), by: "ann", from: "motor", to: recorded }
+  state.history.insert((id, 2), event)
+}
+
+test "only its holder changes a claimed job, though an admin can release it" {
+  rule = "only its holder changes a claimed job, though an admin can release it"
+  expect broken_by("ann", state => put_back(edit state, "held")) == ""
+  expect broken_by("root", state => put_back(edit state, "held"), Role.admin.rank) == ""
+  expect broken_by("ada", state => put_back(edit state, "held"), Role.analyst.rank) == rule
+  expect broken_by("", state => put_back(edit state, "held")) == rule
+  expect broken_by("root", state => finish(edit state, "held"), Role.admin.rank) == rule
+}
+
+test "only its holder transfers or resolves a claim" {
+  rule = "only its holder transfers or resolves a claim"
+  expect broken_by("ann", state => send_home(edit state, "held")) == ""
+  expect broken_by("ann", state => finish(edit state, "held")) == ""
+  expect broken_by("ann", state => send_home(edit state, "waiting")) == rule
+  expect broken_by("ann", state => finish(edit state, "waiting")) == rule
+  expect broken_by("root", state => send_home(edit state, "held"), Role.admin.rank) == rule
+}
+
+test "a transfer's record has to name the right team" {
+  expect broken_by("ann", state => send_home(edit state, "held", "fallback"))
+    == "every move is recorded"
+}
+
+test "a resolved claim never changes" {
+  expect broken_by("ann", state => put_back(edit state, "done")) == "a resolved claim never changes"
 }

@@ -1,8 +1,9 @@
 // What can happen to a live claim. Each function is one step of a change to the store.
 import error
 import server/saved_state { Tx }
-import ./routing { Facts }
-import ./state { Action, Event, Job, Reference, State }
+import ./access { Role }
+import ./routing { Code, Facts }
+import ./state { Action, Event, Job, Reason, Reference, Resolution, State }
 
 // Returns the new claim's id.
 pub fn file(edit state: State, edit tx: Tx, reference: Reference, facts: Facts) -> Text {
@@ -34,6 +35,59 @@ pub fn take_next(edit state: State, tx: Tx, team: Str) -> Text? {
   [(id, job)] = queue.limit(1).to_list() else return none
   save(edit state, id, Job { ..job, status: :claimed(tx.user_id) }, event_on(job, :claimed, tx))
   id
+}
+
+// Puts a claim that the caller holds in another team's queue.
+pub fn transfer(edit state: State, tx: Tx, id: Str, to: Code, reason: Reason?) {
+  job = held_by_caller(state, tx, id)
+  if not state.has_team(to) {
+    fail error.with_field(error.bad_request("there is no such team", code: "unknown_team"), "team")
+  }
+
+  if to == job.team {
+    fail error.conflict("it's in that team already", code: "same_team")
+  }
+
+  moved = Job { ..job, team: to, status: :waiting, transfers: job.transfers + 1 }
+  save(edit state, id, moved, Event { ..event_on(job, :transferred, tx), to, reason })
+}
+
+// Ends the work on a claim that the caller holds. Its team is then the one that a replay calls
+// right.
+pub fn resolve(edit state: State, tx: Tx, id: Str) {
+  job = held_by_caller(state, tx, id)
+  state.resolved_count += 1
+  resolution = Resolution { number: state.resolved_count, at: tx.now }
+  save(edit state, id, Job { ..job, status: :resolved(resolution) }, event_on(job, :resolved, tx))
+}
+
+// Puts a claimed job back in the queue. An admin can do that for a handler who is away.
+pub fn release(edit state: State, tx: Tx, id: Str) {
+  job = if tx.role >= Role.admin.rank {
+    claimed_job(state, id)
+  } else {
+    held_by_caller(state, tx, id)
+  }
+
+  save(edit state, id, Job { ..job, status: :waiting }, event_on(job, :released, tx))
+}
+
+fn claimed_job(state: State, id: Str) -> Job {
+  job = error.found(state.jobs.get(id))
+  if job.holder() is none {
+    fail error.conflict("nobody holds that claim", code: "not_claimed")
+  }
+
+  job
+}
+
+fn held_by_caller(state: State, tx: Tx, id: Str) -> Job {
+  job = claimed_job(state, id)
+  if job.holder() != tx.user_id {
+    fail error.forbidden("someone else holds that claim", code: "not_holder")
+  }
+
+  job
 }
 
 // An event by the caller that leaves the job in its team.
