@@ -2,20 +2,34 @@
 import error
 import json { Json }
 import server/http { Request, Response, SignedIn }
+import server/jobs
+import server/saved_state { Tx }
 import server/verbs { Verbs }
 import ./access { Analyst }
 import ./paging { Page, Wanted }
-import ./state { Activation, Active, database }
+import ./state { Activation, Active, database, State }
+import ./work
 
 pub fn add_routes(edit router: http.Router<Text>) {
   router.write("POST /tables/:id/activate", activate)
   router.read("GET /activations", list)
+  router.background(() => {
+    jobs.when_due(database, state => state.activations.times(it => it.next_batch), run_batch)
+  })
 }
 
-data ActivationView is Json { number: Int, table: Text, by: Text, at: Moment }
+data ActivationView is Json {
+  number: Int,
+  table: Text,
+  by: Text,
+  at: Moment,
+  moved: Int,
+  rerouting: Bool,
+}
 
 fn view(number: Int, activation: Activation) -> ActivationView {
-  ActivationView { number, table: activation.table, by: activation.by, at: activation.at }
+  Activation { table, by, at, moved, next_batch_at } = activation
+  ActivationView { number, table, by, at, moved, rerouting: next_batch_at is not none }
 }
 
 fn activate(analyst: Analyst, request: Request, id: Str) -> Response {
@@ -26,11 +40,31 @@ fn activate(analyst: Analyst, request: Request, id: Str) -> Response {
     }
 
     number = state.active.number + 1
-    activation = Activation { table: id, by: tx.user_id, at: tx.now }
     state.active = Active { number, table: id }
-    state.activations.insert(number, activation)
-    http.json_of(200, view(number, activation))
+    state.activations.insert(number, Activation { table: id, by: tx.user_id, at: tx.now })
+    run_batch(edit state, edit tx, number)
+    http.json_of(200, view(number, activation_at(state, number)))
   })
+}
+
+fn activation_at(state: State, number: Int) -> Activation {
+  state.activations.get(number) else panic("an activation is never removed")
+}
+
+// Other writers wait for a change, so a long backlog is routed this many claims at a time.
+const batch_size = 1_000
+
+// Moves some of the waiting claims, and schedules itself again if there are more. An activation
+// that has been replaced leaves the rest to the newer one.
+fn run_batch(edit state: State, edit tx: Tx, number: Int) {
+  var activation = activation_at(state, number)
+  activation.next_batch_at = none
+  if number == state.active.number {
+    activation.moved += work.reroute_batch(edit state, tx, batch_size)
+    if work.has_more_to_reroute(state) { activation.next_batch_at = tx.now + 1ms }
+  }
+
+  state.activations.put(number, activation)
 }
 
 fn list(_: SignedIn<Text>, request: Request, wanted: Wanted) -> Page<ActivationView> {

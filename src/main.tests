@@ -1,7 +1,7 @@
 // These tests run the real server on a simulated network, disk and clock.
 import json
 import tasks
-import server/scenarios { Reply, TestClient, anonymous, as_user, kill, start }
+import server/scenarios { Reply, TestClient, anonymous, as_user, becomes_true, kill, start }
 
 with scenarios
 
@@ -340,5 +340,73 @@ test "one table is active at a time, and an older one can come back" {
     expect analyst.post("/tables/{first}/activate", "").int_at("number") == 3
     expect analyst.get("/tables/{first}").json_at("active") == "true"
     expect analyst.get("/activations").text_at("items.1.table") == second
+  })
+}
+
+const all_to_large = `[{"team":"large"}]`
+
+test "an activation moves waiting claims, but not claimed, transferred or resolved ones" {
+  with_server(() => {
+    Office { admin, analyst } = open_office()
+    _ = switch_on(analyst, by_product)
+    ann = hire(admin, "ann", ["motor"])
+    [held, sent, done, waiting] = ["C1", "C2", "C3", "C4"].map(
+      reference => post_claim(admin, reference, "motor").text_at("id")
+    ) else panic("there are four")
+
+    for _ in 0..3 { _ = ann.next("motor") }
+    _ = ann.transfer(sent, "home")
+    _ = ann.resolve(done)
+    untouched = [held, sent, done].map(id => admin.get("/claims/{id}").body)
+
+    _ = switch_on(analyst, all_to_large)
+    expect [held, sent, done].map(id => admin.get("/claims/{id}").body) == untouched
+    expect history_of(admin, waiting) == ["filed motor", "rerouted large"]
+    expect admin.get("/activations").int_at("items.0.moved") == 1
+
+    // Once it's released, it's waiting like any other.
+    expect ann.release(held).text_at("team") == "large"
+    expect history_of(admin, held)
+      == ["filed motor", "claimed motor", "released motor", "rerouted large"]
+  })
+}
+
+test "when an activation races a handler, the claim is either taken or moved" {
+  with_server(() => {
+    Office { admin, analyst } = open_office()
+    ann = hire(admin, "ann", ["fallback"])
+    id = post_claim(admin, "C1", "pet").text_at("id")
+    table = post_table(analyst, all_to_large).text_at("id")
+    statuses = simulate(only: [], () => tasks.map_index(2, i => {
+      if i == 0 {
+        ann.next("fallback").status()
+      } else {
+        analyst.post("/tables/{table}/activate", "").status()
+      }
+    }))
+
+    expect (statuses == [200, 200]
+        and history_of(admin, id) == ["filed fallback", "claimed fallback"])
+      or (statuses == [204, 200] and history_of(admin, id) == ["filed fallback", "rerouted large"])
+  })
+}
+
+test "a backlog of several batches is all moved, despite a crash partway" {
+  set_time_limit(5m)
+  with_server(() => {
+    Office { admin, analyst } = open_office()
+    for i in 0..2_001 { _ = post_claim(admin, "C{i}", "pet") }
+    table = post_table(analyst, all_to_large).text_at("id")
+    activation = analyst.post("/tables/{table}/activate", "")
+    expect activation.int_at("moved") == 1_000 and activation.json_at("rerouting") == "true"
+
+    kill()
+    start([])
+    expect becomes_true(
+      10s,
+      () => admin.get("/activations").json_at("items.0.rerouting") == "false",
+    )
+    expect admin.get("/activations").int_at("items.0.moved") == 2_001
+    expect admin.get("/teams").int_at("teams.0.waiting") == 0
   })
 }

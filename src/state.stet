@@ -24,7 +24,21 @@ pub data Table {
 // Activations are numbered from 1. Before the first, there's no table.
 pub data Active { number: Int = 0, table: Text? = none }
 
-pub data Activation { table: Text, by: Text, at: Moment }
+pub data Activation {
+  table: Text,
+  by: Text,
+  at: Moment,
+  moved: Int = 0,                 // how many waiting claims it has sent to another team
+  next_batch_at: Moment? = none,  // set while it has more of them to route
+}
+
+pub data ActivationIndexes { next_batch: store.Due }
+
+pub ActivationIndexes is store.Indexes<Int, Activation> {
+  fn add_keys(edit self, _number: Int, activation: Activation) {
+    @next_batch.add(activation.next_batch_at)
+  }
+}
 
 // Where the rules sent a claim, and under which activation. `rule` is none if it fell back.
 pub data Routing { active: Active, rule: Int?, team: Code }
@@ -54,17 +68,22 @@ pub fn Job.holder(self) -> Text? {
   if @status is :claimed(holder) { holder } else { none }
 }
 
+// Once a handler has chosen a claim's team, the rules leave it alone.
+pub fn Job.follows_rules(self) -> Bool { @status is :waiting and @transfers == 0 }
+
 pub data JobIndexes {
   reference: store.Index<Text>,
   waiting_in: store.Index<Text>,  // A team's queue. Ids put it in the order of filing.
   claimed_in: store.Index<Text>,
   held_by: store.Index<Text>,
   resolution: store.Index<Int>,
+  routed_under: store.Index<Int>,  // The activation that last routed a job that follows the rules.
 }
 
 pub JobIndexes is store.Indexes<Text, Job> {
   fn add_keys(edit self, _id: Text, job: Job) {
     @reference.add_unique(job.reference)
+    if job.follows_rules() { @routed_under.add(job.routed.active.number) }
     match job.status {
       :waiting => @waiting_in.add(job.team)
       :claimed(holder) => {
@@ -76,7 +95,7 @@ pub JobIndexes is store.Indexes<Text, Job> {
   }
 }
 
-pub type Action = filed | claimed | released | transferred | resolved
+pub type Action = filed | rerouted | claimed | released | transferred | resolved
 
 pub type Reason = Text where 1 <= it.size <= 2_000
 
@@ -96,7 +115,7 @@ pub type State {
   pub seats: store.Table<(Text, Text), Seat> = store.Table(),  // by team and person
   pub tables: store.Table<Text, Table> = store.Table(),
   pub active: Active = Active {},
-  pub activations: store.Table<Int, Activation> = store.Table(),
+  pub activations: store.Table<Int, Activation, store.InMemory, ActivationIndexes> = store.Table(),
   pub jobs: store.Table<Text, Job, store.InMemory, JobIndexes> = store.Table(),
   pub history: store.Table<(Text, Int), Event> = store.Table(),  // by job, and then from 1 up
   pub resolved_count: Int = 0,
@@ -207,5 +226,18 @@ pub State is saved_state.Stored {
 
     resolved_jobs_stay = jobs.all_old_rows(before.jobs, job => job.status is not :resolved(_))
     tx.guard_rule("a resolved claim never changes", resolved_jobs_stay)
+
+    only_waiting_move =
+      active == before.active or jobs.all_old_rows(before.jobs, job => job.status is :waiting)
+    tx.guard_rule("an activation never touches a claimed job", only_waiting_move)
+
+    transfers_stand = all_saved(before, after, (_, was, job) => {
+      was is not some(earlier)
+        or earlier.transfers == 0
+        or earlier.team == job.team
+        or earlier.status == :claimed(tx.user_id)
+    })
+
+    tx.guard_rule("only a handler moves a claim that was transferred", transfers_stand)
   }
 }

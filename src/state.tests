@@ -32,6 +32,8 @@ fn example() -> State {
   edit_job(edit state, "held", job => job.status = :claimed("ann"))
   add_job(edit state, "done", "motor")
   finish(edit state, "done")
+  add_job(edit state, "sent", "motor")
+  send_home(edit state, "sent")
   for person in ["ann", "bo"] {
     state.seats.insert(("motor", person), Seat { since: Moment.epoch() })
   }
@@ -163,4 +165,19 @@ test "a transfer's record has to name the right team" {
 
 test "a resolved claim never changes" {
   expect broken_by("ann", state => put_back(edit state, "done")) == "a resolved claim never changes"
+}
+
+test "an activation never touches a claimed job, even the analyst's own" {
+  expect broken_by("ann", state => {
+    state.active.number = 2
+    put_back(edit state, "held")
+  }, Role.analyst.rank) == "an activation never touches a claimed job"
+}
+
+test "only a handler moves a claim that was transferred" {
+  expect broken_by("", state => {
+    edit_job(edit state, "sent", job => job = Job { ..job, team: "motor", event_count: 3 })
+    event = Event { action: :rerouted, at: Moment.epoch(), by: none, from: "home", to: "motor" }
+    state.history.insert(("sent", 3), event)
+  }) == "only a handler moves a claim that was transferred"
 }

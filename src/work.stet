@@ -70,6 +70,41 @@ pub fn release(edit state: State, tx: Tx, id: Str) {
   }
 
   save(edit state, id, Job { ..job, status: :waiting }, event_on(job, :released, tx))
+  _ = reroute(edit state, tx, id)  // Another table may have been activated while it was held.
+}
+
+// Routes up to `limit` of the waiting claims that an earlier table placed, and returns how many of
+// them changed teams.
+pub fn reroute_batch(edit state: State, tx: Tx, limit: Int) -> Int {
+  var moved = 0
+  for id in placed_earlier(state, limit) {
+    if reroute(edit state, tx, id) { moved += 1 }
+  }
+
+  moved
+}
+
+pub fn has_more_to_reroute(state: State) -> Bool { not placed_earlier(state, 1).is_empty() }
+
+fn placed_earlier(state: State, limit: Int) -> List<Text> {
+  state.jobs.all_by(it => it.routed_under).before(state.active.number).limit(limit).keys()
+}
+
+// Routes a claim by the active table, if it follows the rules. Returns whether it changed teams.
+fn reroute(edit state: State, tx: Tx, id: Str) -> Bool {
+  job = state.jobs.get(id) else panic("a claim is never removed")
+  if not job.follows_rules() { return false }
+
+  routed = state.routing_for(job.facts)
+  rerouted = Job { ..job, routed, team: routed.team }
+  if routed.team == job.team {
+    state.jobs.put(id, rerouted)
+    return false
+  }
+
+  event = Event { action: :rerouted, at: tx.now, by: none, from: job.team, to: routed.team, routed }
+  save(edit state, id, rerouted, event)
+  true
 }
 
 fn claimed_job(state: State, id: Str) -> Job {
