@@ -13,6 +13,7 @@ import ./access { Role }
 import ./accounts
 import ./activations
 import ./claims
+import ./replays
 import ./state { database }
 import ./tables
 import ./teams
@@ -23,6 +24,7 @@ fn add_routes(edit router: http.Router<Text>) {
   teams.add_routes(edit router)
   tables.add_routes(edit router)
   trials.add_routes(edit router)
+  replays.add_routes(edit router)
   activations.add_routes(edit router)
   claims.add_routes(edit router)
   router.health("/healthz", () => true)

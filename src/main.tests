@@ -1,7 +1,7 @@
 // These tests run the real server on a simulated network, disk and clock.
 import json
 import tasks
-import server/scenarios { Reply, TestClient, anonymous, as_user, becomes_true, kill, start }
+import server/scenarios { Reply, TestClient, anonymous, as_user, becomes_true, kill, start, wait }
 
 with scenarios
 
@@ -408,5 +408,90 @@ test "a backlog of several batches is all moved, despite a crash partway" {
     )
     expect admin.get("/activations").int_at("items.0.moved") == 2_001
     expect admin.get("/teams").int_at("teams.0.waiting") == 0
+  })
+}
+
+// Replays
+
+// Files a claim, and has the handler work it until it's resolved in `team`.
+fn Handler.settle(self, reference: Str, product: Str, cents: Int, team: Str) {
+  filed = post_claim(@client, reference, product, cents)
+  id = filed.text_at("id")
+  expect @next(filed.text_at("team")).text_at("id") == id
+  if filed.text_at("team") != team {
+    _ = @transfer(id, team)
+    expect @next(team).text_at("id") == id
+  }
+
+  expect @resolve(id).status() == 200
+}
+
+// Resolves four claims under `by_product`, an hour apart. Under `large_first`, each has another
+// outcome.
+fn make_history(office: Office) -> Handler {
+  _ = switch_on(office.analyst, by_product)
+  ann = hire(office.admin, "ann", ["motor", "home", "large", "fallback"])
+  for (reference, product, cents, team) in [
+    ("still_right", "motor", 999, "motor"),
+    ("fixed", "motor", 1000, "large"),
+    ("broken", "home", 5000, "home"),
+    ("still_wrong", "pet", 5, "home"),
+  ] {
+    ann.settle(reference, product, cents, team)
+    wait(1h)
+  }
+
+  ann
+}
+
+const large_first = `[{"team":"large","min_cents":1000},{"team":"motor","products":["motor"]}]`
+
+test "a replay counts where past claims would have landed, and leaves live work alone" {
+  with_server(() => {
+    office = open_office()
+    (analyst, ann) = (office.analyst, make_history(office))
+    for reference in ["held", "waiting"] { _ = post_claim(analyst, reference, "motor", 9000) }
+    _ = ann.next("motor")
+    live_work = analyst.get("/claims").body
+
+    table = post_table(analyst, large_first).text_at("id")
+    expect ann.client.post("/tables/{table}/replays", "").status() == 403
+    report = analyst.post("/tables/{table}/replays", "")
+    expect report.int_at("replayed") == 4
+    expect report.json_at("outcomes") == `{"still_right":1,"fixed":1,"broken":1,"still_wrong":1}`
+    expect report.json_at("teams")
+      == `[{"team":"fallback","before":1,"after":1,"shift":0,"resolved":0},`
+        + `{"team":"home","before":1,"after":0,"shift":-1,"resolved":2},`
+        + `{"team":"large","before":0,"after":2,"shift":2,"resolved":1},`
+        + `{"team":"motor","before":2,"after":1,"shift":-1,"resolved":1}]`
+
+    expect report.json_at("rules")
+      == `[{"rule":1,"fired":2,"right":1},{"rule":2,"fired":1,"right":1}]`
+    expect report.json_at("unmatched") == `{"fired":1,"right":0}`
+    expect analyst.get("/claims").body == live_work
+
+    kill()
+    start([])
+    expect analyst.get("/tables/{table}/replays/{report.text_at("id")}").body == report.body
+    expect analyst.get("/tables/{table}/replays").text_at("items.0.id") == report.text_at("id")
+  })
+}
+
+test "a replay's period includes its start but not its end" {
+  with_server(() => {
+    office = open_office()
+    analyst = office.analyst
+    _ = make_history(office)
+    [early, late] = ["fixed", "still_wrong"].map(reference => {
+      id = analyst.get("/claims?reference={reference}").text_at("items.0.id")
+      analyst.get("/claims/{id}/history").text_at("items.4.at")
+    }) else panic("there are two")
+
+    replays = "/tables/{post_table(analyst, large_first).text_at("id")}/replays"
+    between = analyst.post("{replays}?from={early}&until={late}", "")
+    expect between.json_at("outcomes") == `{"still_right":0,"fixed":1,"broken":1,"still_wrong":0}`
+    expect analyst.post("{replays}?from=9999-01-01T00:00:00Z", "").int_at("replayed") == 0
+    expect analyst.post("{replays}?from={late}&until={early}", "").status() == 400
+    expect analyst.post("{replays}?from=yesterday", "").status() == 400
   })
 }

@@ -2,6 +2,7 @@
 import server/saved_state { Tx }
 import server/store
 import ./access { Role }
+import ./replay { Tally }
 import ./routing { Code, Facts, Route, Rule }
 
 pub type Name = Text where 1 <= it.size <= 200
@@ -20,6 +21,12 @@ pub data Table {
   author: Text,
   written_at: Moment,
 }
+
+// Which claims a replay covers: those that had been resolved when it ran, at or after `from` and
+// before `until`.
+pub data Scope { from: Moment?, until: Moment?, last_resolution: Int }
+
+pub data Replay { by: Text, at: Moment, scope: Scope, tally: Tally }
 
 // Activations are numbered from 1. Before the first, there's no table.
 pub data Active { number: Int = 0, table: Text? = none }
@@ -76,7 +83,6 @@ pub data JobIndexes {
   waiting_in: store.Index<Text>,  // A team's queue. Ids put it in the order of filing.
   claimed_in: store.Index<Text>,
   held_by: store.Index<Text>,
-  resolution: store.Index<Int>,
   routed_under: store.Index<Int>,  // The activation that last routed a job that follows the rules.
 }
 
@@ -90,7 +96,7 @@ pub JobIndexes is store.Indexes<Text, Job> {
         @claimed_in.add(job.team)
         @held_by.add(holder)
       }
-      :resolved(resolution) => @resolution.add_unique(resolution.number)
+      :resolved(_) => {}
     }
   }
 }
@@ -114,6 +120,7 @@ pub type State {
   pub teams: store.Table<Text, Team> = store.Table(),
   pub seats: store.Table<(Text, Text), Seat> = store.Table(),  // by team and person
   pub tables: store.Table<Text, Table> = store.Table(),
+  pub replays: store.Table<(Text, Text), Replay> = store.Table(),  // by table and id
   pub active: Active = Active {},
   pub activations: store.Table<Int, Activation, store.InMemory, ActivationIndexes> = store.Table(),
   pub jobs: store.Table<Text, Job, store.InMemory, JobIndexes> = store.Table(),
@@ -152,7 +159,17 @@ pub State is saved_state.Stored {
   // This runs after every change, whichever route made it. If a rule is broken, nothing is saved.
   fn rules(before: State, after: State, edit tx: Tx) {
     // A new table won't compile until it's listed here. Give it a rule, or write `name: _`.
-    State { teams, seats, tables, active, activations: _, jobs, history, resolved_count: _ } = after
+    State {
+      teams,
+      seats,
+      tables,
+      replays,
+      active,
+      activations: _,
+      jobs,
+      history,
+      resolved_count: _,
+    } = after
 
     teams_stay = teams.all_changes(before.teams, (_, _, team) => team is not none)
     tx.guard_rule("a team is never removed", teams_stay)
@@ -239,5 +256,11 @@ pub State is saved_state.Stored {
     })
 
     tx.guard_rule("only a handler moves a claim that was transferred", transfers_stand)
+
+    tries_nothing = tables.all_changes(before.tables, (_, _, _) => false)
+      and replays.all_changes(before.replays, (_, _, _) => false)
+
+    leaves_live_work = active == before.active and jobs.all_changes(before.jobs, (_, _, _) => false)
+    tx.guard_rule("trying a draft never changes live work", tries_nothing or leaves_live_work)
   }
 }

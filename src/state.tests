@@ -181,3 +181,27 @@ test "only a handler moves a claim that was transferred" {
     state.history.insert(("sent", 3), event)
   }) == "only a handler moves a claim that was transferred"
 }
+
+fn add_replay(edit state: State, table: Str) {
+  scope = Scope { from: none, until: none, last_resolution: 0 }
+  state.replays.put((table, "r1"), Replay {
+    by: "ada",
+    at: Moment.epoch(),
+    scope,
+    tally: Tally([]),
+  })
+}
+
+test "trying a draft never changes live work" {
+  rule = "trying a draft never changes live work"
+  expect broken_by("bo", state => add_replay(edit state, "t1")) == ""
+  expect broken_by("bo", state => {
+    add_replay(edit state, "t1")
+    give(edit state, "waiting", "bo")
+  }) == rule
+
+  expect broken_by("ada", state => {
+    state.tables.insert("t2", table_for("home"))
+    state.active.number = 2
+  }, Role.analyst.rank) == rule
+}

@@ -1,4 +1,4 @@
-// The routes that try a routing table, whether or not it's active.
+// The routes that check a routing table, whether or not it's active.
 import error
 import json { Json }
 import server/http { Request }

@@ -1,0 +1,160 @@
+// The routes that replay a table against the claims that have been resolved.
+import error
+import json { Json }
+import server/http { Created, Reply, Request, Response }
+import server/verbs { Verbs }
+import ./access { Analyst }
+import ./paging { Page, Wanted }
+import ./replay { Hits, Load, Outcomes, Past, Tally }
+import ./routing { Rule }
+import ./state { database, Job, Replay, Scope, State }
+import ./trials
+
+pub fn add_routes(edit router: http.Router<Text>) {
+  router.read("GET /tables/:id/replays", list)
+  router.read("GET /tables/:id/replays/:replay_id", show)
+  router.with(trials.long_work, group => group.write("POST /tables/:id/replays", run))
+}
+
+fn is_in(scope: Scope, job: Job) -> Bool {
+  job.status is :resolved(resolution)
+    and resolution.number <= scope.last_resolution
+    and resolution.at >= (scope.from else resolution.at)
+    and (scope.until is not some(until) or resolution.at < until)
+}
+
+fn past(job: Job) -> Past {
+  Past { facts: job.facts, routed_to: job.routed.team, resolved_in: job.team }
+}
+
+spec fn count_in(scope: Scope, jobs: SpecMap<Text, Job>) -> Int {
+  jobs.entry_list().sum(entry => Int(is_in(scope, entry.value)))
+}
+
+fn tally_of(state: State, rules: [Rule], scope: Scope) -> Tally {
+  claim result.replayed == count_in(scope, state.jobs.contents())
+
+  var tally = Tally(rules)
+  spec var left = state.jobs.contents()
+  for row in state.jobs.all() {
+    invariant tally.rules.size == rules.size
+    invariant every id: Text { identical(left.get(id), _rest.rows_left().get(id)) }
+    invariant tally.replayed + count_in(scope, left) == count_in(scope, state.jobs.contents())
+
+    job = row.value()
+    if is_in(scope, job) { tally.add(rules, past(job)) }
+    proof map_sum_without(left.entry_list(), row.key(), entry => Int(is_in(scope, entry.value)))
+    spec left = left.without(row.key())
+  }
+
+  tally
+}
+
+data Period is http.Query { from: Moment?, until: Moment? }
+
+const max_replays = 100_000
+
+fn run(analyst: Analyst, request: Request, id: Str, period: Period) -> Response {
+  if period.from is some(from) and period.until is some(until) and until <= from {
+    fail error.with_field(error.bad_request("must be later than `from`"), "until")
+  }
+
+  // The long part is a read, so live work goes on meanwhile. Neither a table nor a resolved claim
+  // ever changes, so its result is still true when it's saved.
+  (scope, tally) = database.read(request, state => {
+    table = error.found(state.tables.get(id))
+    in_scope = Scope {
+      from: period.from,
+      until: period.until,
+      last_resolution: state.resolved_count,
+    }
+
+    (in_scope, tally_of(state, table.rules, in_scope))
+  })
+
+  database.write(request, analyst.caller, (state, tx) => {
+    if state.replays.size() >= max_replays {
+      fail error.conflict("there can be only {max_replays} replays", code: "too_many_replays")
+    }
+
+    replay_id = tx.new_id()
+    saved = Replay { by: tx.user_id, at: tx.now, scope, tally }
+    state.replays.insert((id, replay_id), saved)
+    Created(report(replay_id, saved)).respond()
+  })
+}
+
+data TeamShift { team: Text, before: Int, after: Int, shift: Int, resolved: Int }
+data RuleHits { rule: Int, fired: Int, right: Int }
+
+data Report is Json {
+  id: Text,
+  by: Text,
+  at: Moment,
+  from: Moment?,
+  until: Moment?,
+  replayed: Int,
+  outcomes: Outcomes,
+  teams: List<TeamShift>,
+  rules: List<RuleHits>,
+  unmatched: Hits,
+}
+
+fn report(id: Str, saved: Replay) -> Report {
+  claim result.replayed == saved.tally.replayed and result.outcomes == saved.tally.outcomes
+  claim result.teams.sum(team => team.before) == result.replayed
+  claim result.teams.sum(team => team.after) == result.replayed
+  claim result.teams.sum(team => team.resolved) == result.replayed
+  claim result.teams.sum(team => team.shift) == 0
+  claim result.rules.sum(rule => rule.fired) + result.unmatched.fired == result.replayed
+
+  tally = saved.tally
+  by_name = tally.teams.entry_list().sorted_by(entry => entry.key[..])
+  proof permutation_sum(by_name, tally.teams.entry_list(), entry => entry.value.after)
+  proof permutation_sum(by_name, tally.teams.entry_list(), entry => entry.value.resolved)
+  teams = by_name.map(entry => {
+    Load { before, after, resolved } = entry.value
+    TeamShift { team: entry.key, before, after, shift: after - before, resolved }
+  })
+
+  var rules = List<RuleHits>()
+  for at, hits in tally.rules {
+    invariant rules.sum(rule => rule.fired) == tally.rules[..at].sum(each => each.fired)
+
+    rules.push(RuleHits { rule: at + 1, fired: hits.fired, right: hits.right })
+  }
+
+  Report {
+    id,
+    by: saved.by,
+    at: saved.at,
+    from: saved.scope.from,
+    until: saved.scope.until,
+    replayed: tally.replayed,
+    outcomes: tally.outcomes,
+    teams,
+    rules,
+    unmatched: tally.unmatched,
+  }
+}
+
+fn list(_: Analyst, request: Request, id: Str, wanted: Wanted) -> Page<Report> {
+  database.read(request, state => {
+    if not state.tables.has(id) { fail error.not_found() }
+    newest_first = state.replays.all().under(id).reversed()
+    paging.reply(
+      newest_first.page(
+        wanted.from,
+        wanted.limit,
+        ((_, replay_id), saved) => report(replay_id, saved),
+      )
+    )
+  })
+}
+
+fn show(_: Analyst, request: Request, id: Str, replay_id: Str) -> Report {
+  database.read(
+    request,
+    state => report(replay_id, error.found(state.replays.get((id, replay_id)))),
+  )
+}
