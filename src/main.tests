@@ -495,3 +495,24 @@ test "a replay's period includes its start but not its end" {
     expect analyst.post("{replays}?from=yesterday", "").status() == 400
   })
 }
+
+test "a replay lists the claims behind its counts, even after more are resolved" {
+  with_server(() => {
+    office = open_office()
+    (analyst, ann) = (office.analyst, make_history(office))
+    replays = "/tables/{post_table(analyst, large_first).text_at("id")}/replays"
+    listing = "{replays}/{analyst.post(replays, "").text_at("id")}/claims"
+    ann.settle("later", "motor", 2000, "large")
+
+    expect analyst.get(listing).int_at("items.size") == 4
+    for outcome in ["still_right", "fixed", "broken", "still_wrong"] {
+      page = analyst.get("{listing}?outcome={outcome}")
+      expect page.int_at("items.size") == 1 and page.text_at("items.0.reference") == outcome
+    }
+
+    broken = analyst.get("{listing}?outcome=broken")
+    expect broken.text_at("items.0.resolved_in") == "home"
+    expect broken.text_at("items.0.would_go_to") == "large" and broken.int_at("items.0.rule") == 1
+    expect analyst.get("{listing}?outcome=great").status() == 400
+  })
+}

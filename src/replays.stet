@@ -5,7 +5,7 @@ import server/http { Created, Reply, Request, Response }
 import server/verbs { Verbs }
 import ./access { Analyst }
 import ./paging { Page, Wanted }
-import ./replay { Hits, Load, Outcomes, Past, Tally }
+import ./replay { Hits, Load, Outcome, Outcomes, Past, Tally }
 import ./routing { Rule }
 import ./state { database, Job, Replay, Scope, State }
 import ./trials
@@ -13,7 +13,10 @@ import ./trials
 pub fn add_routes(edit router: http.Router<Text>) {
   router.read("GET /tables/:id/replays", list)
   router.read("GET /tables/:id/replays/:replay_id", show)
-  router.with(trials.long_work, group => group.write("POST /tables/:id/replays", run))
+  router.with(trials.long_work, group => {
+    group.write("POST /tables/:id/replays", run)
+    group.read("GET /tables/:id/replays/:replay_id/claims", list_claims)
+  })
 }
 
 fn is_in(scope: Scope, job: Job) -> Bool {
@@ -157,4 +160,50 @@ fn show(_: Analyst, request: Request, id: Str, replay_id: Str) -> Report {
     request,
     state => report(replay_id, error.found(state.replays.get((id, replay_id)))),
   )
+}
+
+data ReplayedClaim {
+  id: Text,
+  reference: Text,
+  routed_to: Text,
+  transfers: Int,
+  resolved_in: Text,
+  would_go_to: Text,
+  rule: Int?,
+  outcome: Outcome,
+}
+
+ReplayedClaim is Json { writes_null = true }
+
+data Filter is http.Query { outcome: Outcome? }
+
+// These aren't stored. The scope picks out the same claims again, however many are resolved later.
+fn list_claims(
+  _: Analyst,
+  request: Request,
+  id: Str,
+  replay_id: Str,
+  filter: Filter,
+  wanted: Wanted,
+) -> Page<ReplayedClaim> {
+  database.read(request, state => {
+    scope = error.found(state.replays.get((id, replay_id))).scope
+    table = state.tables.get(id) else panic("a table is never removed")
+    paging.reply(state.jobs.all().page(wanted.from, wanted.limit, (job_id, job) => {
+      if not is_in(scope, job) { return none }
+      replay.Verdict { route, outcome } = replay.judge(table.rules, past(job))
+      if filter.outcome is some(only) and outcome != only { return none }
+
+      ReplayedClaim {
+        id: job_id,
+        reference: job.reference,
+        routed_to: job.routed.team,
+        transfers: job.transfers,
+        resolved_in: job.team,
+        would_go_to: route.team,
+        rule: route.rule,
+        outcome,
+      }
+    }))
+  })
 }
