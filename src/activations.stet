@@ -39,6 +39,10 @@ fn activate(analyst: Analyst, request: Request, id: Str) -> Response {
       fail error.conflict("it's active already", code: "already_active")
     }
 
+    if state.replays.count_under(id) == 0 {
+      fail error.conflict("replay the table before you activate it", code: "not_replayed")
+    }
+
     number = state.active.number + 1
     state.active = Active { number, table: id }
     state.activations.insert(number, Activation { table: id, by: tx.user_id, at: tx.now })

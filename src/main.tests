@@ -71,9 +71,15 @@ fn post_table(client: TestClient, rules: Str) -> Reply {
   client.post("/tables", `{"name":"a draft","rules":` + rules + "}")
 }
 
-// Writes a table and activates it, and returns its id.
-fn switch_on(analyst: TestClient, rules: Str) -> Text {
+// Writes a table and replays it, and returns its id.
+fn try_out(analyst: TestClient, rules: Str) -> Text {
   id = post_table(analyst, rules).text_at("id")
+  expect analyst.post("/tables/{id}/replays", "").status() == 201
+  id
+}
+
+fn switch_on(analyst: TestClient, rules: Str) -> Text {
+  id = try_out(analyst, rules)
   expect analyst.post("/tables/{id}/activate", "").status() == 200
   id
 }
@@ -343,6 +349,17 @@ test "one table is active at a time, and an older one can come back" {
   })
 }
 
+test "a table can't be activated until it has been replayed" {
+  with_server(() => {
+    analyst = open_office().analyst
+    _ = try_out(analyst, by_product)
+    table = post_table(analyst, by_product).text_at("id")
+    expect analyst.post("/tables/{table}/activate", "").text_at("error") == "not_replayed"
+    _ = analyst.post("/tables/{table}/replays", "")
+    expect analyst.post("/tables/{table}/activate", "").status() == 200
+  })
+}
+
 const all_to_large = `[{"team":"large"}]`
 
 test "an activation moves waiting claims, but not claimed, transferred or resolved ones" {
@@ -376,7 +393,7 @@ test "when an activation races a handler, the claim is either taken or moved" {
     Office { admin, analyst } = open_office()
     ann = hire(admin, "ann", ["fallback"])
     id = post_claim(admin, "C1", "pet").text_at("id")
-    table = post_table(analyst, all_to_large).text_at("id")
+    table = try_out(analyst, all_to_large)
     statuses = simulate(only: [], () => tasks.map_index(2, i => {
       if i == 0 {
         ann.next("fallback").status()
@@ -396,7 +413,7 @@ test "a backlog of several batches is all moved, despite a crash partway" {
   with_server(() => {
     Office { admin, analyst } = open_office()
     for i in 0..2_001 { _ = post_claim(admin, "C{i}", "pet") }
-    table = post_table(analyst, all_to_large).text_at("id")
+    table = try_out(analyst, all_to_large)
     activation = analyst.post("/tables/{table}/activate", "")
     expect activation.int_at("moved") == 1_000 and activation.json_at("rerouting") == "true"
 

@@ -183,9 +183,12 @@ pub State is saved_state.Stored {
 
     tx.guard_rule("a table names only real teams", teams_are_real)
 
-    may_activate = tx.role >= Role.analyst.rank and active.table is some(id) and tables.has(id)
+    may_activate = tx.role >= Role.analyst.rank
+      and active.table is some(id)
+      and tables.has(id)
+      and replays.count_under(id) > 0
     tx.guard_rule(
-      "only an analyst activates, and only a real table",
+      "only an analyst activates, and only a replayed table",
       active == before.active or may_activate,
     )
 

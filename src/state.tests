@@ -26,6 +26,8 @@ fn example() -> State {
   var state = State {}
   for team in ["home", "motor"] { state.teams.insert(team, Team { name: "a team" }) }
   state.tables.insert("t1", table_for("motor"))
+  add_replay(edit state, "t1")
+  state.tables.insert("untried", table_for("home"))
   state.active = Active { number: 1, table: "t1" }
   add_job(edit state, "waiting", "motor")
   add_job(edit state, "held", "motor")
@@ -74,12 +76,15 @@ test "a table never changes, and names only real teams" {
     == "a table names only real teams"
 }
 
-test "only an analyst activates, and only a real table" {
-  rule = "only an analyst activates, and only a real table"
+test "only an analyst activates, and only a replayed table" {
+  rule = "only an analyst activates, and only a replayed table"
   (real, missing) = (Active { number: 2, table: "t1" }, Active { number: 2, table: "t9" })
   expect broken_by("ada", state => state.active = real, Role.analyst.rank) == ""
   expect broken_by("ann", state => state.active = real) == rule
   expect broken_by("ada", state => state.active = missing, Role.analyst.rank) == rule
+
+  untried = Active { number: 2, table: "untried" }
+  expect broken_by("ada", state => state.active = untried, Role.analyst.rank) == rule
 }
 
 test "a claim is routed by the active table" {
@@ -194,9 +199,9 @@ fn add_replay(edit state: State, table: Str) {
 
 test "trying a draft never changes live work" {
   rule = "trying a draft never changes live work"
-  expect broken_by("bo", state => add_replay(edit state, "t1")) == ""
+  expect broken_by("bo", state => add_replay(edit state, "untried")) == ""
   expect broken_by("bo", state => {
-    add_replay(edit state, "t1")
+    add_replay(edit state, "untried")
     give(edit state, "waiting", "bo")
   }) == rule
 
