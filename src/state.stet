@@ -1,4 +1,6 @@
-// The stored data, and the rules that every change to it follows.
+// The stored data. state_rules.stet has the rules that every change to it follows.
+part state_rules
+
 import server/saved_state { Tx }
 import server/store
 import ./access { Role }
@@ -145,125 +147,4 @@ pub fn State.routing_for(self, facts: Facts) -> Routing {
   }
 
   Routing { active: @active, rule, team }
-}
-
-// Whether this holds of every job that a change added or edited. It's given the job's id, and the
-// job before and after.
-fn all_saved(before: State, after: State, holds: fn(Text, Job?, Job) -> Bool) -> Bool {
-  after.jobs.all_changes(before.jobs, (id, was, now) => now is not some(job) or holds(id, was, job))
-}
-
-pub State is saved_state.Stored {
-  keeps_members = true
-
-  // This runs after every change, whichever route made it. If a rule is broken, nothing is saved.
-  fn rules(before: State, after: State, edit tx: Tx) {
-    // A new table won't compile until it's listed here. Give it a rule, or write `name: _`.
-    State {
-      teams,
-      seats,
-      tables,
-      replays,
-      active,
-      activations: _,
-      jobs,
-      history,
-      resolved_count: _,
-    } = after
-
-    teams_stay = teams.all_changes(before.teams, (_, _, team) => team is not none)
-    tx.guard_rule("a team is never removed", teams_stay)
-
-    // So what was checked and replayed is what gets activated.
-    tx.guard_rule("a table never changes", tables.all_old_rows(before.tables, _ => false))
-
-    teams_are_real = tables.all_changes(before.tables, (_, _, table) => {
-      if table is some(new) { new.rules.all(rule => after.has_team(rule.team)) } else { true }
-    })
-
-    tx.guard_rule("a table names only real teams", teams_are_real)
-
-    may_activate = tx.role >= Role.analyst.rank
-      and active.table is some(id)
-      and tables.has(id)
-      and replays.count_under(id) > 0
-    tx.guard_rule(
-      "only an analyst activates, and only a replayed table",
-      active == before.active or may_activate,
-    )
-
-    by_first_match = all_saved(before, after, (_, was, job) => {
-      was?.routed == job.routed
-        or (job.routed == after.routing_for(job.facts) and job.team == job.routed.team)
-    })
-
-    tx.guard_rule("a claim is routed by the active table", by_first_match)
-
-    claims_stay = jobs.all_changes(before.jobs, (_, was, now) => {
-      now is some(job)
-        and (was is not some(earlier)
-          or (earlier.facts == job.facts and earlier.reference == job.reference))
-    })
-
-    tx.guard_rule("a claim is never removed or rewritten", claims_stay)
-
-    moves_are_recorded = all_saved(before, after, (id, was, job) => {
-      was?.team == job.team
-        or (not before.history.has((id, job.event_count))
-          and history.get((id, job.event_count)) is some(event)
-          and event.from == was?.team
-          and event.to == job.team)
-    })
-
-    tx.guard_rule("every move is recorded", moves_are_recorded)
-    tx.guard_rule("history never changes", history.all_old_rows(before.history, _ => false))
-
-    taken_fairly = all_saved(before, after, (_, was, job) => {
-      job.status is not :claimed(holder)
-        or was?.status == job.status
-        or (was?.status == :waiting and holder == tx.user_id and seats.has((job.team, holder)))
-    })
-
-    tx.guard_rule("a handler takes only a waiting claim of their own team", taken_fairly)
-
-    held_jobs_stay = all_saved(before, after, (_, was, job) => {
-      was?.status is not some(:claimed(holder))
-        or holder == tx.user_id
-        or (tx.role >= Role.admin.rank and job.status is :waiting)
-    })
-
-    tx.guard_rule(
-      "only its holder changes a claimed job, though an admin can release it",
-      held_jobs_stay,
-    )
-
-    done_by_holder = all_saved(before, after, (_, was, job) => {
-      was?.status == :claimed(tx.user_id)
-        or (job.transfers == (was?.transfers else 0) and job.status is not :resolved(_))
-    })
-
-    tx.guard_rule("only its holder transfers or resolves a claim", done_by_holder)
-
-    resolved_jobs_stay = jobs.all_old_rows(before.jobs, job => job.status is not :resolved(_))
-    tx.guard_rule("a resolved claim never changes", resolved_jobs_stay)
-
-    only_waiting_move =
-      active == before.active or jobs.all_old_rows(before.jobs, job => job.status is :waiting)
-    tx.guard_rule("an activation never touches a claimed job", only_waiting_move)
-
-    transfers_stand = all_saved(before, after, (_, was, job) => {
-      was is not some(earlier)
-        or earlier.transfers == 0
-        or earlier.team == job.team
-        or earlier.status == :claimed(tx.user_id)
-    })
-
-    tx.guard_rule("only a handler moves a claim that was transferred", transfers_stand)
-
-    tries_nothing = tables.all_changes(before.tables, (_, _, _) => false)
-      and replays.all_changes(before.replays, (_, _, _) => false)
-
-    leaves_live_work = active == before.active and jobs.all_changes(before.jobs, (_, _, _) => false)
-    tx.guard_rule("trying a draft never changes live work", tries_nothing or leaves_live_work)
-  }
 }
