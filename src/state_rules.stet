@@ -38,7 +38,9 @@ pub State is saved_state.Stored {
       and replays.all_changes(before.replays, (_, _, _) => false)
 
     leaves_live_work = active == before.active and jobs.all_changes(before.jobs, (_, _, _) => false)
-    tx.guard_rule("trying a draft never changes live work", tries_nothing or leaves_live_work)
+    kept =
+      tx.keeps_rule("trying a draft never changes live work", tries_nothing or leaves_live_work)
+    proved require kept
 
     // Routing
 
@@ -57,12 +59,15 @@ pub State is saved_state.Stored {
         or (job.routed == after.routing_for(job.facts) and job.team == job.routed.team)
     })
 
-    tx.guard_rule("a claim is routed by the active table", by_first_match)
+    kept_by_first_match = tx.keeps_rule("a claim is routed by the active table", by_first_match)
+    proved require kept_by_first_match
 
     only_waiting_move =
       active == before.active or jobs.all_old_rows(before.jobs, job => job.status is :waiting)
 
-    tx.guard_rule("an activation never touches a claimed job", only_waiting_move)
+    kept_only_waiting_move =
+      tx.keeps_rule("an activation never touches a claimed job", only_waiting_move)
+    proved require kept_only_waiting_move
 
     transfers_stand = all_saved(before, after, (_, was, job) => {
       was is not some(earlier)
@@ -71,7 +76,9 @@ pub State is saved_state.Stored {
         or earlier.status == :claimed(tx.user_id)
     })
 
-    tx.guard_rule("only a handler moves a claim that was transferred", transfers_stand)
+    kept_transfers_stand =
+      tx.keeps_rule("only a handler moves a claim that was transferred", transfers_stand)
+    proved require kept_transfers_stand
 
     // Holding a claim
 
@@ -81,7 +88,9 @@ pub State is saved_state.Stored {
         or (was?.status == :waiting and holder == tx.user_id and seats.has((job.team, holder)))
     })
 
-    tx.guard_rule("a handler takes only a waiting claim of their own team", taken_fairly)
+    kept_taken_fairly =
+      tx.keeps_rule("a handler takes only a waiting claim of their own team", taken_fairly)
+    proved require kept_taken_fairly
 
     held_jobs_stay = all_saved(before, after, (_, was, job) => {
       was?.status is not some(:claimed(holder))
@@ -89,17 +98,20 @@ pub State is saved_state.Stored {
         or (tx.role >= Role.admin.rank and job.status is :waiting)
     })
 
-    tx.guard_rule(
+    kept_held_jobs_stay = tx.keeps_rule(
       "only its holder changes a claimed job, though an admin can release it",
       held_jobs_stay,
     )
+    proved require kept_held_jobs_stay
 
     done_by_holder = all_saved(before, after, (_, was, job) => {
       was?.status == :claimed(tx.user_id)
         or (job.transfers == (was?.transfers else 0) and job.status is not :resolved(_))
     })
 
-    tx.guard_rule("only its holder transfers or resolves a claim", done_by_holder)
+    kept_done_by_holder =
+      tx.keeps_rule("only its holder transfers or resolves a claim", done_by_holder)
+    proved require kept_done_by_holder
 
     // The record
 
@@ -109,10 +121,12 @@ pub State is saved_state.Stored {
           or (earlier.facts == job.facts and earlier.reference == job.reference))
     })
 
-    tx.guard_rule("a claim is never removed or rewritten", claims_stay)
+    kept_claims_stay = tx.keeps_rule("a claim is never removed or rewritten", claims_stay)
+    proved require kept_claims_stay
 
     resolved_jobs_stay = jobs.all_old_rows(before.jobs, job => job.status is not :resolved(_))
-    tx.guard_rule("a resolved claim never changes", resolved_jobs_stay)
+    kept_resolved_jobs_stay = tx.keeps_rule("a resolved claim never changes", resolved_jobs_stay)
+    proved require kept_resolved_jobs_stay
 
     moves_are_recorded = all_saved(before, after, (job_id, was, job) => {
       was?.team == job.team
@@ -122,10 +136,12 @@ pub State is saved_state.Stored {
           and event.to == job.team)
     })
 
-    tx.guard_rule("every move is recorded", moves_are_recorded)
+    kept_moves_are_recorded = tx.keeps_rule("every move is recorded", moves_are_recorded)
+    proved require kept_moves_are_recorded
 
     history_stays = history.all_old_rows(before.history, _ => false)
-    tx.guard_rule("history never changes", history_stays)
+    kept_history_stays = tx.keeps_rule("history never changes", history_stays)
+    proved require kept_history_stays
   }
 }
 

@@ -13,15 +13,10 @@ pub fn file(edit state: State, edit tx: Tx, reference: Reference, facts: Facts) 
 
   id = tx.new_id()
   routed = state.routing_for(facts)
-  job = Job { reference, facts, filed_at: tx.now, routed, team: routed.team }
-  save(edit state, id, job, Event {
-    action: :filed,
-    at: tx.now,
-    by: tx.user_id,
-    to: routed.team,
-    routed,
-  })
-
+  job = Job { reference, facts, filed_at: tx.now, routed, team: routed.team, event_count: 1 }
+  event = Event { action: :filed, at: tx.now, by: tx.user_id, to: routed.team, routed }
+  state.jobs.insert(id, job)
+  state.history.insert((id, 1), event)
   id
 }
 
@@ -76,12 +71,41 @@ pub fn release(edit state: State, tx: Tx, id: Str) {
 // Routes up to `limit` of the waiting claims that an earlier table placed, and returns how many of
 // them changed teams.
 pub fn reroute_batch(edit state: State, tx: Tx, limit: Int) -> Int {
+  claim every id: Text {
+    if (old state).jobs.row(id) is some(job) and job.status is not :waiting {
+      identical(state.jobs.row(id), some(job))
+    }
+  }
+
+  claim every id: Text { is_move_recorded(old state, state, id) }
+
   var moved = 0
   for id in placed_earlier(state, limit) {
+    // No claim is moved twice in one change.
+    invariant every other: Text {
+      identical(state.jobs.row(other), (old state).jobs.row(other))
+        or state.jobs.row(other)?.routed.active == state.active
+    }
+
+    invariant every key: (Text, Int) {
+      if (old state).history.row(key) is not none { state.history.row(key) is not none }
+    }
+
+    invariant every other: Text { is_move_recorded(old state, state, other) }
+
     if reroute(edit state, tx, id) { moved += 1 }
   }
 
   moved
+}
+
+spec fn is_move_recorded(before: State, after: State, id: Text) -> Bool {
+  if after.jobs.row(id) is some(job) and before.jobs.row(id)?.team != job.team {
+    before.history.row((id, job.event_count)) is none
+      and after.history.row((id, job.event_count)) is some(event)
+      and event.from == before.jobs.row(id)?.team
+      and event.to == job.team
+  }
 }
 
 pub fn has_more_to_reroute(state: State) -> Bool { not placed_earlier(state, 1).is_empty() }
@@ -90,10 +114,11 @@ fn placed_earlier(state: State, limit: Int) -> List<Text> {
   state.jobs.all_by(it => it.routed_under).before(state.active.number).limit(limit).keys()
 }
 
-// Routes a claim by the active table, if it follows the rules. Returns whether it changed teams.
+// Routes a claim by the active table, if it follows the rules and an earlier table placed it.
+// Returns whether it changed teams.
 fn reroute(edit state: State, tx: Tx, id: Str) -> Bool {
   job = state.jobs.get(id) else panic("a claim is never removed")
-  if not job.follows_rules() { return false }
+  if not job.follows_rules() or job.routed.active == state.active { return false }
 
   routed = state.routing_for(job.facts)
   rerouted = Job { ..job, routed, team: routed.team }
