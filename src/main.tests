@@ -533,3 +533,199 @@ test "a replay lists the claims behind its counts, even after more are resolved"
     expect analyst.get("{listing}?outcome=great").status() == 400
   })
 }
+
+// The whole server against a model, which is written from the spec and calls none of the code
+
+type Desk = motor | home | fallback
+type Product = car | pet
+type Person = ann | bo
+type Amount = Int where 0 <= it <= 2
+data ModelRule { team: Desk, product: Product?, least: Amount }
+type ModelRules = List<ModelRule> where it.size <= 3
+
+data ModelClaim {
+  id: Text,
+  product: Product,
+  amount: Amount,
+  routed_to: Desk,
+  team: Desk,
+  holder: Person? = none,
+  was_transferred: Bool = false,
+  is_resolved: Bool = false,
+  moves: List<Desk>,
+}
+
+type Step =
+  | file(Product, Amount)
+  | next(Person, Desk)
+  | transfer(Person, Desk)
+  | resolve(Person)
+  | release(Person)
+  | try_draft(ModelRules)
+  | activate(ModelRules)
+  | crash
+
+type Steps = List<Step> where it.size <= 24
+
+fn first_match(rules: [ModelRule], job: ModelClaim) -> Desk {
+  for rule in rules {
+    if (rule.product else job.product) == job.product and job.amount >= rule.least {
+      return rule.team
+    }
+  }
+
+  :fallback
+}
+
+fn ModelClaim.is_waiting(self) -> Bool { @holder is none and not @is_resolved }
+
+fn rules_json(rules: [ModelRule]) -> Text {
+  each_rule = rules.map(rule => {
+    var object = json.object().put("team", rule.team.name).put("min_cents", rule.least)
+    if rule.product is some(product) { object = object.put("products", [product.name]) }
+    object.finish()
+  })
+
+  "[{each_rule.join(",")}]"
+}
+
+fn expect_replay(analyst: TestClient, rules: [ModelRule], model: [ModelClaim]) {
+  table = post_table(analyst, rules_json(rules)).text_at("id")
+  report = analyst.post("/tables/{table}/replays", "")
+  done = model.filter(job => job.is_resolved)
+  expect report.int_at("replayed") == done.size
+  for (outcome, was_right, is_right) in [
+    ("still_right", true, true),
+    ("fixed", false, true),
+    ("broken", true, false),
+    ("still_wrong", false, false),
+  ] {
+    expect report.int_at("outcomes.{outcome}") == done.count(job => {
+      (job.routed_to == job.team) == was_right and (first_match(rules, job) == job.team) == is_right
+    })
+  }
+
+  for i in 0..report.int_at("teams.size") {
+    team = report.text_at("teams.{i}.team")
+    expect report.int_at("teams.{i}.before") == done.count(job => job.routed_to.name == team)
+    expect report.int_at("teams.{i}.after")
+      == done.count(job => first_match(rules, job).name == team)
+    expect report.int_at("teams.{i}.resolved") == done.count(job => job.team.name == team)
+  }
+}
+
+fn expect_claim(client: TestClient, job: ModelClaim) {
+  shown = client.get("/claims/{job.id}")
+  status = if job.is_resolved {
+    "resolved"
+  } else if job.is_waiting() {
+    "waiting"
+  } else {
+    "claimed"
+  }
+
+  expect shown.text_at("team") == job.team.name and shown.text_at("status") == status
+
+  moves = history_of(client, job.id).filter_map(event => {
+    (action, team) = event.cut(' ')
+    if action is "filed" | "rerouted" | "transferred" { Desk.from_name(try team) } else { none }
+  })
+
+  expect moves == job.moves
+}
+
+fn run_against_model(steps: [Step]) {
+  Office { admin, analyst } = open_office()
+  people = Person.all.map(person => hire(admin, person.name, ["motor", "home", "fallback"]))
+  var model = List<ModelClaim>(), active = List<ModelRule>()
+  for number, step in steps {
+    match step {
+      :file(product, amount) => {
+        id = post_claim(admin, "C{number}", product.name, amount).text_at("id")
+        var job = ModelClaim {
+          id,
+          product,
+          amount,
+          routed_to: :fallback,
+          team: :fallback,
+          moves: [],
+        }
+
+        team = first_match(active, job)
+        model.push(ModelClaim { ..job, routed_to: team, team, moves: [team] })
+      }
+      :next(person, team) => {
+        reply = people[Int(person)].next(team.name)
+        if edit model.first_where(job => job.is_waiting() and job.team == team) is some(job) {
+          expect reply.text_at("id") == job.id
+          job.holder = person
+        } else {
+          expect reply.status() == 204
+        }
+      }
+      :transfer(person, team) => if edit model.first_where(job => job.holder == person)
+          is some(job) {
+        expect people[Int(person)].transfer(job.id, team.name).status()
+          == if team == job.team { 409 } else { 200 }
+        if team != job.team {
+          job = ModelClaim { ..job, team, holder: none, was_transferred: true }
+          job.moves.push(team)
+        }
+      }
+      :resolve(person) => if edit model.first_where(job => job.holder is not none) is some(job) {
+        expect people[Int(person)].resolve(job.id).status()
+          == if job.holder == person { 200 } else { 403 }
+        if job.holder == person { job = ModelClaim { ..job, holder: none, is_resolved: true } }
+      }
+      :release(person) => if edit model.first_where(job => job.holder == person) is some(job) {
+        expect people[Int(person)].release(job.id).status() == 200
+        job.holder = none
+      }
+      :try_draft(rules) => expect_replay(analyst, rules, model)
+      :activate(rules) => {
+        _ = switch_on(analyst, rules_json(rules))
+        active = rules
+      }
+      :crash => {
+        kill()
+        start([])
+      }
+    }
+
+    // A waiting claim is wherever the active table says, unless a handler has transferred it.
+    for edit job in model {
+      team = first_match(active, job)
+      if job.is_waiting() and not job.was_transferred and job.team != team {
+        job = ModelClaim { ..job, routed_to: team, team }
+        job.moves.push(team)
+      }
+
+      expect_claim(admin, job)
+    }
+  }
+}
+
+// Random steps seldom resolve a claim, so each run begins with work at every stage.
+fn opening() -> List<Step> {
+  [
+    :activate([ModelRule { team: :motor, product: :car, least: 0 }]),
+    :file(:car, 0),
+    :file(:car, 2),
+    :file(:pet, 1),
+    :file(:car, 1),
+    :file(:pet, 2),
+    :next(:ann, :motor),
+    :resolve(:ann),
+    :next(:ann, :motor),
+    :transfer(:ann, :home),
+    :next(:bo, :home),
+    :resolve(:bo),
+    :next(:ann, :fallback),
+    :next(:bo, :motor),
+  ]
+}
+
+test "the server agrees with a plain list of claims" (steps: Steps) {
+  set_time_limit(5m)
+  with_server(() => run_against_model(opening() + steps))
+}
