@@ -1,6 +1,8 @@
 // These tests run the real server on a simulated network, disk and clock.
 import json
 import tasks
+import server/access_test { Customer }
+import server/request_search
 import server/scenarios { Reply, TestClient, anonymous, as_user, becomes_true, kill, start, wait }
 
 with scenarios
@@ -532,6 +534,88 @@ test "a replay lists the claims behind its counts, even after more are resolved"
     expect broken.text_at("items.0.would_go_to") == "large" and broken.int_at("items.0.rule") == 1
     expect analyst.get("{listing}?outcome=great").status() == 400
   })
+}
+
+// Failures, and requests that nobody planned for
+
+// This runs many times, with a crash, a power loss or a disk fault at each write in turn.
+test "whatever fails, what was acknowledged is kept and a retry does nothing twice" {
+  set_time_limit(5m)
+  with_server(() => {
+    Office { admin, analyst } = open_office()
+    ann = hire(admin, "ann", ["fallback"])
+    [sent, moved] = ["C1", "C2"].map(reference => post_claim(admin, reference, "pet").text_at("id"))
+      else panic("there are two")
+
+    _ = ann.next("fallback")
+    table = try_out(analyst, all_to_large)
+    requests = [
+      (ann.client, "/claims/{sent}/transfer", Text(`{"team":"home"}`)),
+      (analyst, "/tables/{table}/activate", ""),
+      (admin, "/claims", `{"reference":"C3","product":"pet","region":"north","amount_cents":1}`),
+    ]
+
+    first_tries = simulate(() => tasks.map_index(3, i => post_once(requests[i])))
+    for i in 0..3 {
+      retry = post_once(requests[i])
+      expect retry.status() == [200, 200, 201][i]
+      if first_tries[i].end is :status(200 | 201) { expect retry.body == first_tries[i].body }
+    }
+
+    expect history_of(admin, sent) == ["filed fallback", "claimed fallback", "transferred home"]
+    expect history_of(admin, moved) == ["filed fallback", "rerouted large"]
+    expect admin.get("/teams/large/queue").int_at("items.size") == 2
+    expect admin.get("/activations").int_at("items.size") == 1
+  })
+}
+
+fn post_once(request: (TestClient, Text, Text)) -> Reply {
+  (client, path, body) = request
+  client.with_header("idempotency-key", "once").post(path, body)
+}
+
+// The next two tests find each route by themselves. This gives them a request that works for each,
+// and leaves claims at every stage. Everyone works for one insurer, so they share all the data.
+fn set_up_staff(name: Str) -> Customer {
+  admin = log_in("root")
+  _ = admin.post("/teams", json.object().put("team", name).put("name", name).finish())
+  _ = add_person(admin, "{name}-analyst", :analyst)
+  analyst = log_in("{name}-analyst")
+  handler = hire(admin, "{name}-handler", [name, "fallback"])
+  spare = hire(admin, "{name}-spare", [name])
+  expect admin.delete("/teams/{name}/members/{spare.id}").status() == 204
+  _ = admin.patch("/people/{spare.id}", `{"role":"analyst"}`)
+
+  rules = "[{json.object().put("team", name).finish()}]"
+  _ = switch_on(analyst, rules)
+  _ = post_claim(handler.client, "{name}-1", "car")
+  expect handler.transfer(handler.next(name).text_at("id"), "fallback").status() == 200
+  expect handler.resolve(handler.next("fallback").text_at("id")).status() == 200
+  _ = try_out(analyst, rules)
+  for i in 2..6 { _ = post_claim(handler.client, "{name}-{i}", "car") }
+  _ = handler.release(handler.next(name).text_at("id"))
+  for _ in 0..2 { _ = handler.next(name) }
+
+  Customer {
+    people: [analyst, handler.client],
+    staff: [admin],
+    staff_only: ["POST /teams", "/teams/:team/members/:id", "POST /people", "PATCH /people/:id"],
+    refused: [
+      (handler.client, "POST /tables/*"),
+      (handler.client, "/tables/:id/check"),
+      (handler.client, "/tables/:id/replays/*"),
+    ],
+  }
+}
+
+test "each route refuses strangers, and roles that it isn't for" {
+  set_time_limit(5m)
+  access_test.run(with_server, set_up_staff, [:shared("/*")])
+}
+
+test "no sequence of requests breaks a rule or causes a panic" (seed: request_search.Seed) {
+  set_time_limit(5m)
+  request_search.run(with_server, seed, set_up_staff)
 }
 
 // The whole server against a model, which is written from the spec and calls none of the code
