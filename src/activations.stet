@@ -32,12 +32,11 @@ fn view(number: Int, activation: Activation) -> ActivationView {
   ActivationView { number, table, by, at, moved, rerouting: next_batch_at is not none }
 }
 
+// Activating the table that's already active changes nothing, so a retry is harmless.
 fn activate(analyst: Analyst, request: Request, id: Str) -> Response {
   database.write(request, analyst.caller, (state, tx) => {
     if not state.tables.has(id) { fail error.not_found() }
-    if state.active.table == id {
-      fail error.conflict("it's active already", code: "already_active")
-    }
+    if state.active.table == id { return reply(state) }
 
     if state.replays.count_under(id) == 0 {
       fail error.conflict("replay the table before you activate it", code: "not_replayed")
@@ -47,8 +46,12 @@ fn activate(analyst: Analyst, request: Request, id: Str) -> Response {
     state.active = Active { number, table: id }
     state.activations.insert(number, Activation { table: id, by: tx.user_id, at: tx.now })
     run_batch(edit state, edit tx, number)
-    http.json_of(200, view(number, activation_at(state, number)))
+    reply(state)
   })
+}
+
+fn reply(state: State) -> Response {
+  http.json_of(200, view(state.active.number, activation_at(state, state.active.number)))
 }
 
 fn activation_at(state: State, number: Int) -> Activation {

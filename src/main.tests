@@ -340,7 +340,7 @@ test "one table is active at a time, and an older one can come back" {
     first = switch_on(analyst, by_product)
     second = switch_on(analyst, "[]")
     expect analyst.get("/tables/{first}").json_at("active") == "false"
-    expect analyst.post("/tables/{second}/activate", "").text_at("error") == "already_active"
+    expect analyst.post("/tables/{second}/activate", "").int_at("number") == 2
     expect analyst.post("/tables/nothing/activate", "").status() == 404
 
     _ = add_person(admin, "ann", :handler)
