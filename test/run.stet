@@ -1,0 +1,132 @@
+// Runs the built server on real sockets and files, with the longest table that it allows and a
+// backlog that takes several batches to move. Tests of behavior are in src/main.tests.
+//
+// It starts in an empty folder, with the program's path in PROGRAM and its address in URL.
+import exec
+import json { Json }
+import settings
+import tasks
+import unix
+import web
+
+data LoggedIn is Json { id: Text, token: Text }
+data Made is Json { id: Text }
+data Rule is Json { team: Text, products: List<Text>?, regions: List<Text>?, min_cents: Int = 0 }
+data NewTable is Json { name: Text, rules: List<Rule> }
+data NewClaim is Json { reference: Text, product: Text, region: Text, amount_cents: Int }
+data DeadRule is Json { rule: Int }
+data Check is Json { dead_rules: List<DeadRule> }
+data Report is Json { replayed: Int }
+data Team is Json { team: Text, waiting: Int, claimed: Int }
+data Teams is Json { teams: List<Team> }
+
+const filed = 4_000
+const resolved = 500
+
+// Starts the server, and waits until it says that it's ready.
+fn start() -> exec.Child {
+  program = settings.program("PROGRAM") else panic("PROGRAM isn't set")
+  options = exec.Start {
+    output: :pipe,
+    env: [
+      exec.Variable { name: "ADMIN_NAME", value: "root" },
+      exec.Variable { name: "ADMIN_PASSWORD", value: "a long password" },
+    ],
+    overrides: exec.any_environment(),
+  }
+
+  :started(server) = exec.start(program, options) else panic("the server didn't start")
+  if Exec.stream(server, :output)?.next() is none { panic("the server didn't start") }
+  server
+}
+
+// 498 rules that each take a different pair of product and region, a catch-all, and a dead rule.
+fn longest_table() -> NewTable {
+  var rules = List.filled_by(498, i => {
+    Rule { team: "motor", products: ["p{i % 40}"], regions: ["r{i % 61}"], min_cents: i }
+  })
+
+  for _ in 0..2 {
+    rules.push(Rule { team: "motor", products: none, regions: none })
+  }
+
+  NewTable { name: "longest", rules }
+}
+
+// Rules that each cut every piece that the ones before have left.
+fn intricate_table() -> NewTable {
+  var rules = List<Rule>()
+  for i in 0..250 {
+    rules.push(Rule { team: "motor", products: ["p{i}"], regions: none, min_cents: 1_000 })
+  }
+
+  for i in 0..250 {
+    regions = List.filled_by(20, j => "r{i}-{j}")
+    rules.push(Rule { team: "motor", products: none, regions, min_cents: 1 })
+  }
+
+  NewTable { name: "intricate", rules }
+}
+
+fn make_work(api: web.Client) {
+  _ = tasks.map_index(20, clerk => {
+    for i in clerk..filed by 20 {
+      new = NewClaim {
+        reference: "C{i}",
+        product: "p{i % 50}",
+        region: "r{i % 70}",
+        amount_cents: i,
+      }
+
+      _ = api.post_json<Made>("/claims", json.encode(new))
+      if i < resolved {
+        taken = api.post_json<Made>("/teams/fallback/next", "\{}")
+        _ = api.post_json<Made>("/claims/{taken.id}/resolve", "\{}")
+      }
+    }
+  })
+}
+
+fn main() {
+  url = settings.url("URL") else panic("URL isn't set")
+  var api = web.Client { site: web.site(url) }, server = start()
+  admin = api.post_json<LoggedIn>("/login", `{"name":"root","password":"a long password"}`)
+  api.auth = web.bearer_from_secret(copy admin.token, url)
+  _ = api.post("/teams", :json(`{"team":"motor","name":"Motor"}`))
+  _ = api.request("/teams/fallback/members/{admin.id}", web.Request { method: "PUT" })
+  make_work(api)
+  _ = api.post_json<Made>("/teams/fallback/next", "\{}")
+
+  intricate = web.Request { method: "POST", body: :json(json.encode(intricate_table())) }
+  if api.send("/tables", intricate).status() != 422 { panic("the intricate table wasn't refused") }
+
+  table = api.post_json<Made>("/tables", json.encode(longest_table())).id
+  if api.get_json<Check>("/tables/{table}/check").dead_rules != [DeadRule { rule: 500 }] {
+    panic("only the last rule is dead")
+  }
+
+  if api.post_json<Report>("/tables/{table}/replays", "\{}").replayed != resolved {
+    panic("the replay missed some claims")
+  }
+
+  // The activation is really on the disk, and goes on after the crash.
+  _ = api.post("/tables/{table}/activate", :json("\{}"))
+  _ = exec.stop(server, :kill, 0s)
+  server = start()
+  expected = [
+    Team { team: "fallback", waiting: 0, claimed: 1 },
+    Team { team: "motor", waiting: filed - resolved - 1, claimed: 0 },
+  ]
+
+  deadline = Clock.monotonic() + 30s
+  while api.get_json<Teams>("/teams").teams != expected {
+    if Clock.monotonic() > deadline { panic("the backlog wasn't moved") }
+    _ = tasks.sleep(50ms)
+  }
+
+  // On Windows, :term is a kill.
+  stopped = exec.stop(server, :term, 10s)
+  if stopped is not :exited(0) and Process.system() is not :windows {
+    panic("the server didn't stop cleanly")
+  }
+}
