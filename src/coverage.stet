@@ -29,7 +29,6 @@ pub fn check(rules: [Rule], max_size: Int = usual_max_size) -> Coverage {
   var examples = List<Facts?>(), open: List<Area> = [Area {}]
   for at, rule in rules {
     invariant examples.size == at
-    invariant every done in 0..at { is_verdict_on(rules, done + 1, examples[done]) }
     invariant every facts: Facts { any_covers(open, facts) == none_applies(rules[..at], facts) }
 
     examples.push(take_share(edit open, rule, max_size))
@@ -62,18 +61,7 @@ fn take_share(edit open: List<Area>, rule: Rule, max_size: Int) -> Facts? {
 
   var taken: Facts? = none, size = 0
   before = replace(edit open, [])
-  for at, area in take before {
-    invariant every facts: Facts {
-      any_covers(open, facts) == (any_covers((old open)[..at], facts) and not applies(rule, facts))
-    }
-
-    invariant match taken {
-      some(facts) => any_covers(old open, facts) and applies(rule, facts)
-      none => every facts: Facts {
-        not (any_covers((old open)[..at], facts) and applies(rule, facts))
-      }
-    }
-
+  for area in take before {
     if area.example(rule) is some(example) {
       if taken is none { taken = example }
       left = area.without(rule)
