@@ -19,3 +19,27 @@
 5. A replay's counts add up exactly to the claims replayed.
 6. A rule is called dead exactly when no claim could fire it, and the gaps are exactly the claims
    that no rule matches.
+
+## Other rules
+- A queue is in the order of filing. A transferred, released or rerouted claim keeps its age.
+- A handler may hold several claims, and holds each until it's transferred, resolved or released.
+  Disabling their account doesn't release them, and they can't leave a team while holding its claims.
+- The fallback queue is a team like any other: it has members, and can be named by a rule or a
+  transfer. Before the first activation, every claim goes there.
+- An activation routes 1,000 waiting claims at once, and the rest in the background, during which it
+  shows `"rerouting": true`. Until then a handler can take a claim from its old team, and it stays.
+- A claim that's released after an activation is routed by the new table, unless it was transferred.
+- Activating the active table changes nothing. To roll back, activate an older one.
+- A table can't be edited or deleted, and nor can a team. A replay of any period, even an empty one,
+  lets a table be activated.
+- A replay's period includes `from` but not `until`. Its `teams` leaves out any whose counts are all 0.
+- A claim's `reference` is unique, and is compared exactly. A claim can't be edited or reopened.
+- Teams, products and regions are codes: 1 to 40 of `a-z`, `0-9`, `-` and `_`. Amounts are whole
+  cents of one currency, from 0 to 10^15.
+- An empty list of products or regions matches nothing, and so does a minimum above the maximum. Such
+  a rule is accepted, and reported as dead.
+- Everyone who is signed in can see every claim, table, team and person.
+- An admin chooses a person's first password, and can't reset it later, or change or disable an admin.
+- There can be 1,000 teams, 10,000 tables and 100,000 replays. A table has at most 500 rules and 1 MiB.
+  It's refused as `too_intricate` if its unmatched claims ever take over 200,000 areas and codes to
+  describe.
