@@ -210,3 +210,25 @@ test "trying a draft never changes live work" {
     state.active.number = 2
   }, Role.analyst.rank) == rule
 }
+
+test "nor does a draft or a replay change a history, a team, or any other stored thing" {
+  is_draft = each(true, false)
+  side_effect = each(0..6)
+  expect broken_by("ada", state => {
+    if is_draft {
+      state.tables.insert("t2", table_for("home"))
+    } else {
+      add_replay(edit state, "untried")
+    }
+
+    at = Moment.epoch()
+    match side_effect {
+      0 => state.history.insert(("held", 9), Event { action: :rerouted, at, by: none, to: "home" })
+      1 => state.seats.insert(("home", "ada"), Seat { since: at })
+      2 => state.seats.remove(("motor", "bo"))
+      3 => state.teams.insert("pet", Team { name: "a team" })
+      4 => state.activations.put(1, Activation { table: "t1", by: "ada", at, next_batch_at: at })
+      else => state.resolved_count += 1
+    }
+  }, Role.analyst.rank) == "trying a draft never changes live work"
+}

@@ -7,17 +7,8 @@ pub State is saved_state.Stored {
 
   fn rules(before: State, after: State, edit tx: Tx) {
     // A new table won't compile until it's listed here. Give it a rule, or write `name: _`.
-    State {
-      teams,
-      seats,
-      tables,
-      replays,
-      active,
-      activations: _,
-      jobs,
-      history,
-      resolved_count: _,
-    } = after
+    State { teams, seats, tables, replays, active, activations, jobs, history, resolved_count } =
+      after
 
     // Teams and tables
 
@@ -37,7 +28,15 @@ pub State is saved_state.Stored {
     tries_nothing = tables.all_changes(before.tables, (_, _, _) => false)
       and replays.all_changes(before.replays, (_, _, _) => false)
 
-    leaves_live_work = active == before.active and jobs.all_changes(before.jobs, (_, _, _) => false)
+    // Live work is everything else that's stored.
+    leaves_live_work = active == before.active
+      and resolved_count == before.resolved_count
+      and teams.all_changes(before.teams, (_, _, _) => false)
+      and seats.all_changes(before.seats, (_, _, _) => false)
+      and activations.all_changes(before.activations, (_, _, _) => false)
+      and jobs.all_changes(before.jobs, (_, _, _) => false)
+      and history.all_changes(before.history, (_, _, _) => false)
+
     kept =
       tx.keeps_rule("trying a draft never changes live work", tries_nothing or leaves_live_work)
     proved require kept
