@@ -100,6 +100,9 @@ test "a claim is never removed or rewritten" {
     "ann",
     state => edit_job(edit state, "waiting", job => job.facts.amount_cents = 6),
   ) == rule
+
+  expect broken_by("ann", state => edit_job(edit state, "waiting", job => job.filed_at += 1s))
+    == rule
 }
 
 test "every move is recorded, for good" {
@@ -187,14 +190,47 @@ test "only a handler moves a claim that was transferred" {
   }) == "only a handler moves a claim that was transferred"
 }
 
-fn add_replay(edit state: State, table: Str) {
-  scope = Scope { from: none, until: none, last_resolution: 0 }
+// The holder resolves "held", but saves this resolution and this count. One was resolved before.
+fn misnumbered(number: Int, count: Int, at: Moment = Moment.epoch()) -> Text {
+  broken_by("ann", state => {
+    finish(edit state, "held")
+    edit_job(edit state, "held", job => job.status = :resolved(Resolution { number, at }))
+    state.resolved_count = count
+  })
+}
+
+test "a resolution has the next number, and the true time" {
+  rule = "a resolution has the next number, and the true time"
+  expect misnumbered(2, 2) == ""
+  for (number, count) in [(1, 1), (1, 2), (2, 1), (3, 2), (3, 3)] {
+    expect misnumbered(number, count) == rule
+  }
+
+  expect misnumbered(2, 2, Moment.epoch() - 1s) == rule
+  expect broken_by("ann", state => state.resolved_count += each(-1, 1)) == rule
+}
+
+fn add_replay(edit state: State, table: Str, last_resolution: Int = 0) {
+  scope = Scope { from: none, until: none, last_resolution }
   state.replays.put((table, "r1"), Replay {
     by: "ada",
     at: Moment.epoch(),
     scope,
     tally: Tally([]),
   })
+}
+
+test "a replay never changes" {
+  rule = "a replay never changes"
+  expect broken_by("ada", state => add_replay(edit state, "t1", last_resolution: 1)) == rule
+  expect broken_by("ada", state => state.replays.remove(("t1", "r1"))) == rule
+}
+
+test "a replay is of a real table, and of the past" {
+  rule = "a replay is of a real table, and of the past"
+  expect broken_by("ada", state => add_replay(edit state, "untried", last_resolution: 1)) == ""
+  expect broken_by("ada", state => add_replay(edit state, "untried", last_resolution: 2)) == rule
+  expect broken_by("ada", state => add_replay(edit state, "t9")) == rule
 }
 
 test "trying a draft never changes live work" {

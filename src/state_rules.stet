@@ -13,17 +13,34 @@ pub State is saved_state.Stored {
     // Teams and tables
 
     teams_stay = teams.all_changes(before.teams, (_, _, team) => team is not none)
-    tx.guard_rule("a team is never removed", teams_stay)
+    kept_teams_stay = tx.keeps_rule("a team is never removed", teams_stay)
+    proved require kept_teams_stay
 
     // So what was checked and replayed is what gets activated.
     tables_stay = tables.all_old_rows(before.tables, _ => false)
-    tx.guard_rule("a table never changes", tables_stay)
+    kept_tables_stay = tx.keeps_rule("a table never changes", tables_stay)
+    proved require kept_tables_stay
 
     teams_are_real = tables.all_changes(before.tables, (_, _, table) => {
       table is not some(new) or new.rules.all(rule => after.has_team(rule.team))
     })
 
-    tx.guard_rule("a table names only real teams", teams_are_real)
+    kept_teams_are_real = tx.keeps_rule("a table names only real teams", teams_are_real)
+    proved require kept_teams_are_real
+
+    // Replays
+
+    replays_stay = replays.all_old_rows(before.replays, _ => false)
+    kept_replays_stay = tx.keeps_rule("a replay never changes", replays_stay)
+    proved require kept_replays_stay
+
+    // A replay is worked out before the change that saves it, so a proof can't see where its table
+    // and its scope came from.
+    replays_are_real = replays.all_changes(before.replays, ((table, _), _, replay) => {
+      replay is not some(new) or (tables.has(table) and new.scope.last_resolution <= resolved_count)
+    })
+
+    tx.guard_rule("a replay is of a real table, and of the past", replays_are_real)
 
     tries_nothing = tables.all_changes(before.tables, (_, _, _) => false)
       and replays.all_changes(before.replays, (_, _, _) => false)
@@ -117,7 +134,9 @@ pub State is saved_state.Stored {
     claims_stay = jobs.all_changes(before.jobs, (_, was, now) => {
       now is some(job)
         and (was is not some(earlier)
-          or (earlier.facts == job.facts and earlier.reference == job.reference))
+          or (earlier.facts == job.facts
+            and earlier.reference == job.reference
+            and earlier.filed_at == job.filed_at))
     })
 
     kept_claims_stay = tx.keeps_rule("a claim is never removed or rewritten", claims_stay)
@@ -126,6 +145,19 @@ pub State is saved_state.Stored {
     resolved_jobs_stay = jobs.all_old_rows(before.jobs, job => job.status is not :resolved(_))
     kept_resolved_jobs_stay = tx.keeps_rule("a resolved claim never changes", resolved_jobs_stay)
     proved require kept_resolved_jobs_stay
+
+    // A replay's scope ends at a number, so a later resolution must never get an earlier one.
+    newly_resolved = jobs.total_change(before.jobs, job => Int(job.status is :resolved(_)))
+    numbered_in_order = newly_resolved == i128(resolved_count) - i128(before.resolved_count)
+      and 0 <= newly_resolved <= 1
+      and all_saved(before, after, (_, _, job) => {
+        job.status is not :resolved(resolution)
+          or resolution == Resolution { number: resolved_count, at: tx.now }
+      })
+
+    kept_numbered_in_order =
+      tx.keeps_rule("a resolution has the next number, and the true time", numbered_in_order)
+    proved require kept_numbered_in_order
 
     moves_are_recorded = all_saved(before, after, (job_id, was, job) => {
       was?.team == job.team
