@@ -27,8 +27,10 @@ fn example() -> State {
   for team in ["home", "motor"] { state.teams.insert(team, Team { name: "a team" }) }
   state.tables.insert("t1", table_for("motor"))
   add_replay(edit state, "t1")
+  state.tables.insert("to-home", table_for("home"))
+  add_replay(edit state, "to-home")
   state.tables.insert("untried", table_for("home"))
-  state.active = Active { number: 1, table: "t1" }
+  switch_to(edit state, "t1")
   add_job(edit state, "waiting", "motor")
   add_job(edit state, "held", "motor")
   edit_job(edit state, "held", job => job.status = :claimed("ann"))
@@ -41,6 +43,12 @@ fn example() -> State {
   }
 
   state
+}
+
+// Activates a table as ada, and logs that.
+fn switch_to(edit state: State, table: Str) {
+  state.active = Active { number: state.active.number + 1, table }
+  state.activations.insert(state.active.number, Activation { table, by: "ada", at: Moment.epoch() })
 }
 
 // Adds a job as if the active table's first rule had sent it to this team.
@@ -79,12 +87,82 @@ test "a table never changes, and names only real teams" {
 test "only an analyst activates, and only a replayed table" {
   rule = "only an analyst activates, and only a replayed table"
   (real, missing) = (Active { number: 2, table: "t1" }, Active { number: 2, table: "t9" })
-  expect broken_by("ada", state => state.active = real, Role.analyst.rank) == ""
+  expect broken_by("ada", state => switch_to(edit state, "t1"), Role.analyst.rank) == ""
   expect broken_by("ann", state => state.active = real) == rule
   expect broken_by("ada", state => state.active = missing, Role.analyst.rank) == rule
 
   untried = Active { number: 2, table: "untried" }
   expect broken_by("ada", state => state.active = untried, Role.analyst.rank) == rule
+}
+
+// Ada activates a table, and then this edit is made in the same change.
+fn broken_in_activation(make_edit: fn(edit State)) -> Text {
+  broken_by("ada", state => {
+    switch_to(edit state, "t1")
+    make_edit(edit state)
+  }, Role.analyst.rank)
+}
+
+fn edit_log(edit state: State, number: Int, change: fn(edit Activation)) {
+  expect state.activations.update(number, change)
+}
+
+fn falsify(edit entry: Activation) {
+  match each(0..3) {
+    0 => entry.table = "untried"
+    1 => entry.by = "ann"
+    else => entry.at += 1s
+  }
+}
+
+test "the log has each activation, and nothing else" {
+  rule = "the log has each activation, and nothing else"
+  expect broken_in_activation(state => state.activations.remove(2)) == rule
+  expect broken_in_activation(state => edit_log(edit state, 2, entry => falsify(edit entry)))
+    == rule
+
+  // These log one that never happened, and skip a number.
+  expect broken_in_activation(state => state.active.number = 1) == rule
+  expect broken_in_activation(state => {
+    state.activations.remove(2)
+    switch_to(edit state, "t1")
+  }) == rule
+}
+
+test "an activation is never removed or rewritten" {
+  rule = "an activation is never removed or rewritten"
+  expect broken_by("ada", state => state.activations.remove(1)) == rule
+  expect broken_by("ada", state => edit_log(edit state, 1, entry => falsify(edit entry))) == rule
+}
+
+// Routes a waiting job by the active table, and records that.
+fn reroute_job(edit state: State, id: Str) {
+  was = state.jobs.get(id) else panic("the job exists")
+  (routed, number) = (state.routing_for(was.facts), was.event_count + 1)
+  state.jobs.put(id, Job { ..was, routed, team: routed.team, event_count: number })
+  event = Event {
+    action: :rerouted,
+    at: Moment.epoch(),
+    by: none,
+    from: was.team,
+    to: routed.team,
+    routed,
+  }
+
+  state.history.insert((id, number), event)
+}
+
+test "an activation counts the claims that it moves" {
+  rule = "an activation counts the claims that it moves"
+  for (counted, expected) in [(0, rule), (1, ""), (2, rule)] {
+    expect broken_by("ada", state => {
+      switch_to(edit state, "to-home")
+      reroute_job(edit state, "waiting")
+      edit_log(edit state, 2, entry => entry.moved = counted)
+    }, Role.analyst.rank) == expected
+  }
+
+  expect broken_in_activation(state => edit_log(edit state, 1, entry => entry.moved = 1)) == rule
 }
 
 test "a claim is routed by the active table" {

@@ -96,6 +96,47 @@ pub State is saved_state.Stored {
       tx.keeps_rule("only a handler moves a claim that was transferred", transfers_stand)
     proved require kept_transfers_stand
 
+    // The log of activations
+
+    is_logged = active == before.active
+      or (active.number - 1 == before.active.number
+        and not before.activations.has(active.number)
+        and activations.get(active.number) is some(entry)
+        and entry.table == active.table
+        and entry.by == tx.user_id
+        and entry.at == tx.now)
+
+    nothing_else_is_logged = activations.all_changes(before.activations, (number, was, _) => {
+      was is not none or (number == active.number and active != before.active)
+    })
+
+    kept_logged = tx.keeps_rule(
+      "the log has each activation, and nothing else",
+      is_logged and nothing_else_is_logged,
+    )
+    proved require kept_logged
+
+    log_stays = activations.all_changes(before.activations, (_, was, now) => {
+      was is not some(earlier)
+        or (now is some(later)
+          and later.table == earlier.table
+          and later.by == earlier.by
+          and later.at == earlier.at)
+    })
+
+    kept_log_stays = tx.keeps_rule("an activation is never removed or rewritten", log_stays)
+    proved require kept_log_stays
+
+    // A claim that's routed again as it's released isn't counted, and then the log doesn't change.
+    reroutes = history.total_change(before.history, event => Int(event.action == :rerouted))
+    moves_add_up = activations.all_changes(before.activations, (number, was, now) => {
+      i128(now?.moved else 0) - i128(was?.moved else 0)
+        == if number == active.number { reroutes } else { 0 }
+    })
+
+    kept_moves_add_up = tx.keeps_rule("an activation counts the claims that it moves", moves_add_up)
+    proved require kept_moves_add_up
+
     // Holding a claim
 
     taken_fairly = all_saved(before, after, (_, was, job) => {

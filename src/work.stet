@@ -78,6 +78,8 @@ pub fn reroute_batch(edit state: State, tx: Tx, limit: Int) -> Int {
   }
 
   claim every id: Text { is_move_recorded(old state, state, id) }
+  claim result
+    == state.history.sum_change((old state).history, event => Int(event.action == :rerouted))
 
   var moved = 0
   for id in placed_earlier(state, limit) {
