@@ -4,8 +4,13 @@
 // Returns the name of the rule that refuses this edit of `example()`, or "" if none does.
 fn broken_by(user_id: Str, make_edit: fn(edit State), role: Int = 0) -> Text {
   before = example()
-  var after = copy before, tx = saved_state.fake_tx(user_id, Moment.epoch(), role)
+  var after = copy before
   make_edit(edit after)
+  broken_between(before, after, user_id, role)
+}
+
+fn broken_between(before: State, after: State, user_id: Str, role: Int = 0) -> Text {
+  var tx = saved_state.fake_tx(user_id, Moment.epoch(), role)
   saved_state.run_rules(before, after, edit tx)
   if tx.broken_rule is some(broken) { broken.text() } else { "" }
 }
@@ -64,7 +69,21 @@ fn add_job(edit state: State, id: Reference, team: Code) {
     event_count: 1,
   })
 
-  state.history.insert((id, 1), Event { action: :filed, at: Moment.epoch(), by: "ann", to: team })
+  event = Event { action: :filed, at: Moment.epoch(), by: "ann", to: team, routed }
+  state.history.insert((id, 1), event)
+}
+
+// Adds an event that leaves the job in its team.
+fn record(edit state: State, id: Str, action: Action, by: Str) {
+  edit_job(edit state, id, job => job.event_count += 1)
+  Job { team, event_count, .. } = state.jobs.get(id) else panic("the job exists")
+  state.history.insert((id, event_count), Event {
+    action,
+    at: Moment.epoch(),
+    by,
+    from: team,
+    to: team,
+  })
 }
 
 fn edit_job(edit state: State, id: Str, change: fn(edit Job)) {
@@ -194,6 +213,7 @@ test "every move is recorded, for good" {
 
 fn give(edit state: State, id: Str, person: Str) {
   edit_job(edit state, id, job => job.status = :claimed(person))
+  record(edit state, id, :claimed, person)
 }
 
 test "a handler takes only a waiting claim of their own team" {
@@ -204,12 +224,16 @@ test "a handler takes only a waiting claim of their own team" {
   expect broken_by("bo", state => give(edit state, "held", "bo")) == rule
 }
 
-fn put_back(edit state: State, id: Str) { edit_job(edit state, id, job => job.status = :waiting) }
+fn put_back(edit state: State, id: Str, by: Str = "ann") {
+  edit_job(edit state, id, job => job.status = :waiting)
+  record(edit state, id, :released, by)
+}
 
 fn finish(edit state: State, id: Str) {
   resolution = Resolution { number: state.resolved_count + 1, at: Moment.epoch() }
   state.resolved_count += 1
   edit_job(edit state, id, job => job.status = :resolved(resolution))
+  record(edit state, id, :resolved, "ann")
 }
 
 // Moves a job from motor to home, and records that it went to `recorded`.
@@ -229,7 +253,7 @@ fn send_home(edit state: State, id: Str, recorded: Code = "home") {
 test "only its holder changes a claimed job, though an admin can release it" {
   rule = "only its holder changes a claimed job, though an admin can release it"
   expect broken_by("ann", state => put_back(edit state, "held")) == ""
-  expect broken_by("root", state => put_back(edit state, "held"), Role.admin.rank) == ""
+  expect broken_by("root", state => put_back(edit state, "held", "root"), Role.admin.rank) == ""
   expect broken_by("ada", state => put_back(edit state, "held"), Role.analyst.rank) == rule
   expect broken_by("", state => put_back(edit state, "held")) == rule
   expect broken_by("root", state => finish(edit state, "held"), Role.admin.rank) == rule
@@ -247,6 +271,79 @@ test "only its holder transfers or resolves a claim" {
 test "a transfer's record has to name the right team" {
   expect broken_by("ann", state => send_home(edit state, "held", "fallback"))
     == "every move is recorded"
+}
+
+fn edit_event(edit state: State, id: Str, number: Int, change: fn(edit Event)) {
+  expect state.history.update((id, number), change)
+}
+
+test "each step is recorded as what it was, and by whom" {
+  expect broken_by("ann", state => {
+    match each(0..4) {
+      0 => send_home(edit state, "held")
+      1 => put_back(edit state, "held")
+      2 => finish(edit state, "held")
+      else => give(edit state, "waiting", "ann")
+    }
+
+    id = if state.history.has(("held", 2)) { "held" } else { "waiting" }
+    edit_event(edit state, id, 2, event => match each(0..5) {
+      0 => event.action = each(Action.all.filter(action => action != event.action))
+      1 => event.by = "bo"
+      2 => event.by = none
+      3 => event.at -= 1s
+      else => event.routed = Routing { active: Active {}, rule: none, team: "fallback" }
+    })
+  }) == "each step is recorded as what it was, and by whom"
+}
+
+test "a step can't go unrecorded, and nobody takes the blame for the rules' move" {
+  rule = "each step is recorded as what it was, and by whom"
+  expect broken_by("ann", state => edit_job(edit state, "held", job => job.status = :waiting))
+    == rule
+  expect broken_by("ann", state => record(edit state, "held", :transferred, "ann")) == rule
+  expect broken_by("ada", state => {
+    switch_to(edit state, "to-home")
+    reroute_job(edit state, "waiting")
+    edit_log(edit state, 2, entry => entry.moved = 1)
+    edit_event(edit state, "waiting", 2, event => event.by = "ada")
+  }, Role.analyst.rank) == rule
+}
+
+test "nothing is recorded that didn't happen" {
+  event = Event { action: :transferred, at: Moment.epoch(), by: "ann", from: "motor", to: "home" }
+  key: (Text, Int) = each(("held", 0), ("held", 2), ("nothing", 1))
+  expect broken_by("ann", state => state.history.insert(key, event))
+    == "nothing is recorded that didn't happen"
+}
+
+test "a move that the rules didn't make is one transfer" {
+  rule = "a move that the rules didn't make is one transfer"
+  expect broken_by("ann", state => {
+    send_home(edit state, "held")
+    edit_job(edit state, "held", job => job.transfers = 2)
+  }) == rule
+
+  expect broken_by("ann", state => {
+    record(edit state, "held", :transferred, "ann")
+    edit_job(edit state, "held", job => job.transfers = 1)
+  }) == rule
+}
+
+test "only a waiting claim that was never transferred is routed" {
+  var before = example()
+  switch_to(edit before, "to-home")
+  id = each("sent", "held-at-home")
+  add_job(edit before, "held-at-home", "home")
+  edit_job(edit before, "held-at-home", job => {
+    job.routed.active = Active {}
+    job.status = :claimed("ann")
+  })
+
+  var after = copy before
+  edit_job(edit after, id, job => job.routed = before.routing_for(job.facts))
+  expect broken_between(before, after, "ann")
+    == "only a waiting claim that was never transferred is routed"
 }
 
 test "a resolved claim never changes" {

@@ -214,6 +214,42 @@ pub State is saved_state.Stored {
     history_stays = history.all_old_rows(before.history, _ => false)
     kept_history_stays = tx.keeps_rule("history never changes", history_stays)
     proved require kept_history_stays
+
+    steps_are_recorded =
+      all_saved(before, after, (id, was, job) => { is_told_truly(before, after, tx, id, was, job) })
+
+    kept_steps_are_recorded =
+      tx.keeps_rule("each step is recorded as what it was, and by whom", steps_are_recorded)
+    proved require kept_steps_are_recorded
+
+    nothing_is_invented = history.all_changes(before.history, ((id, number), _, _) => {
+      event_count(before, id) < number <= event_count(after, id)
+    })
+
+    kept_nothing_is_invented =
+      tx.keeps_rule("nothing is recorded that didn't happen", nothing_is_invented)
+    proved require kept_nothing_is_invented
+
+    transfers_are_counted = all_saved(before, after, (_, was, job) => {
+      if was is some(earlier) and earlier.team != job.team and not job.follows_rules() {
+        job.transfers - earlier.transfers == 1 and job.status is :waiting
+      } else {
+        job.transfers == (was?.transfers else 0)
+      }
+    })
+
+    kept_transfers_are_counted =
+      tx.keeps_rule("a move that the rules didn't make is one transfer", transfers_are_counted)
+    proved require kept_transfers_are_counted
+
+    // A replay takes `routed` for where the rules of the day sent the claim.
+    routing_stands = all_saved(before, after, (_, was, job) => {
+      was?.routed == job.routed or job.follows_rules()
+    })
+
+    kept_routing_stands =
+      tx.keeps_rule("only a waiting claim that was never transferred is routed", routing_stands)
+    proved require kept_routing_stands
   }
 }
 
@@ -221,4 +257,55 @@ pub State is saved_state.Stored {
 // job before and after.
 fn all_saved(before: State, after: State, holds: fn(Text, Job?, Job) -> Bool) -> Bool {
   after.jobs.all_changes(before.jobs, (id, was, now) => now is not some(job) or holds(id, was, job))
+}
+
+fn event_count(state: State, id: Str) -> Int { state.jobs.read(id, job => job.event_count) else 0 }
+
+// What a person did to a job, going only by how it changed.
+fn action_between(was: Job?, job: Job) -> Action? {
+  some(earlier) = was else return :filed
+  if job.transfers != earlier.transfers { return :transferred }
+  if job.status == earlier.status { return none }
+  match job.status {
+    :waiting => :released
+    :claimed(_) => :claimed
+    :resolved(_) => :resolved
+  }
+}
+
+// Whether a job's new events are just these: what the caller did to it, if anything, and then the
+// move that the rules made, if any. A release can have both.
+fn is_told_truly(before: State, after: State, tx: Tx, id: Str, was: Job?, job: Job) -> Bool {
+  var number = was?.event_count else 0, team = was?.team
+  if action_between(was, job) is some(action) {
+    to = if action is :transferred { job.team } else { team else job.team }
+    routed = if action is :filed { some(job.routed) } else { none }
+    step = Event { action, at: tx.now, by: tx.user_id, from: team, to, routed }
+    number += 1
+    if not is_added(before, after, (id, number), step) { return false }
+    team = to
+  }
+
+  if team != job.team {
+    move = Event {
+      action: :rerouted,
+      at: tx.now,
+      by: none,
+      from: team,
+      to: job.team,
+      routed: job.routed,
+    }
+
+    number += 1
+    if not is_added(before, after, (id, number), move) { return false }
+  }
+
+  job.event_count == number
+}
+
+// Whether the change added this event to the history, with or without a reason.
+fn is_added(before: State, after: State, key: (Text, Int), event: Event) -> Bool {
+  not before.history.has(key)
+    and after.history.get(key) is some(saved)
+    and Event { ..saved, reason: none } == event
 }

@@ -77,7 +77,7 @@ pub fn reroute_batch(edit state: State, tx: Tx, limit: Int) -> Int {
     }
   }
 
-  claim every id: Text { is_move_recorded(old state, state, id) }
+  claim every id: Text { is_move_recorded(old state, state, tx.now, id) }
   claim result
     == state.history.sum_change((old state).history, event => Int(event.action == :rerouted))
 
@@ -93,7 +93,7 @@ pub fn reroute_batch(edit state: State, tx: Tx, limit: Int) -> Int {
       if (old state).history.row(key) is not none { state.history.row(key) is not none }
     }
 
-    invariant every other: Text { is_move_recorded(old state, state, other) }
+    invariant every other: Text { is_move_recorded(old state, state, tx.now, other) }
 
     if reroute(edit state, tx, id) { moved += 1 }
   }
@@ -101,13 +101,23 @@ pub fn reroute_batch(edit state: State, tx: Tx, limit: Int) -> Int {
   moved
 }
 
-spec fn is_move_recorded(before: State, after: State, id: Text) -> Bool {
-  if after.jobs.row(id) is some(job) and before.jobs.row(id)?.team != job.team {
-    before.history.row((id, job.event_count)) is none
-      and after.history.row((id, job.event_count)) is some(event)
-      and event.from == before.jobs.row(id)?.team
-      and event.to == job.team
-  }
+// Whether nobody has worked on a job, and it has one new event if it moved and none if it didn't.
+spec fn is_move_recorded(before: State, after: State, now: Moment, id: Text) -> Bool {
+  some(job) = after.jobs.row(id) else return true
+  some(was) = before.jobs.row(id) else return false
+  if was.status != job.status or was.transfers != job.transfers { return false }
+  if was.team == job.team { return job.event_count == was.event_count }
+
+  job.event_count == was.event_count + 1
+    and before.history.row((id, job.event_count)) is none
+    and after.history.row((id, job.event_count)) == Event {
+      action: :rerouted,
+      at: now,
+      by: none,
+      from: was.team,
+      to: job.team,
+      routed: job.routed,
+    }
 }
 
 pub fn has_more_to_reroute(state: State) -> Bool { not placed_earlier(state, 1).is_empty() }
