@@ -1,5 +1,5 @@
 // The stored data. state_rules.stet has the rules that every change to it follows.
-part state_rules
+part state_rules, state_invariants
 
 import server/saved_state { Tx }
 import server/store

@@ -250,6 +250,11 @@ pub State is saved_state.Stored {
     kept_routing_stands =
       tx.keeps_rule("only a waiting claim that was never transferred is routed", routing_stands)
     proved require kept_routing_stands
+
+    // These never run. state_invariants.stet says what they mean.
+    if not tx.skips_proof {
+      proved require every id: Text { history_grows(before, after, id) }
+    }
   }
 }
 

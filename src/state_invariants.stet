@@ -1,0 +1,66 @@
+// What's true of all the stored data at once, which no rule about one change can say. Each fact is
+// proved of a new server, and proved to outlast every change. None of this runs.
+part of state
+
+// A claim's history has events 1 to `event_count`, and as many transfers as the claim shows.
+spec fn State.history_agrees(self, id: Text) -> Bool {
+  count = events_of(self, id)
+  count >= 0
+    and every number: Int {
+      (@history.row((id, number)) is not none) == (1 <= number <= count)
+    }
+    and transfers_of(self, id) == transfers_among(self, id, count)
+}
+
+spec fn events_of(state: State, id: Text) -> Int { state.jobs.row(id)?.event_count else 0 }
+
+spec fn transfers_of(state: State, id: Text) -> Int { state.jobs.row(id)?.transfers else 0 }
+
+spec fn is_transfer(state: State, id: Text, number: Int) -> Bool {
+  state.history.row((id, number))?.action == :transferred
+}
+
+// How many of a claim's first `count` events are transfers.
+spec fn transfers_among(state: State, id: Text, count: Int) -> Int {
+  if count <= 0 {
+    0
+  } else {
+    transfers_among(state, id, count - 1) + Int(is_transfer(state, id, count))
+  }
+}
+
+// What `State.rules` has every change prove: it adds up to two events to the end of a claim's
+// history, and counts those that are transfers.
+spec fn history_grows(before: State, after: State, id: Text) -> Bool {
+  (had, has) = (events_of(before, id), events_of(after, id))
+  had <= has <= had + 2
+    and every number: Int {
+      if had < number <= has {
+        after.history.row((id, number)) is not none
+      } else {
+        after.history.row((id, number)) == before.history.row((id, number))
+      }
+    }
+    and transfers_of(after, id) - transfers_of(before, id)
+      == Int(had < has and is_transfer(after, id, had + 1))
+        + Int(had + 1 < has and is_transfer(after, id, had + 2))
+}
+
+pub proof fn histories_always_agree(before: State, after: State, id: Text) {
+  claim State {}.history_agrees(id)
+  claim if before.history_agrees(id) and history_grows(before, after, id) {
+    after.history_agrees(id)
+  }
+
+  if history_grows(before, after, id) {
+    old_transfers_stay(before, after, id, events_of(before, id))
+  }
+}
+
+proof fn old_transfers_stay(before: State, after: State, id: Text, count: Int) {
+  require every number in 1..=count {
+    is_transfer(after, id, number) == is_transfer(before, id, number)
+  }
+
+  claim transfers_among(after, id, count) == transfers_among(before, id, count)
+}
