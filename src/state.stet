@@ -139,10 +139,11 @@ pub fn State.has_team(self, team: Str) -> Bool { team == routing.fallback or @te
 
 // Where the active table sends a claim.
 pub fn State.routing_for(self, facts: Facts) -> Routing {
+  claim result.active == @active
   claim if @active.table is some(id) and @tables.row(id) is some(table) {
     Route { rule: result.rule, team: result.team } == routing.route(table.rules, facts)
   } else {
-    result.team == routing.fallback
+    result.team == routing.fallback and result.rule is none
   }
 
   Route { rule, team } = if @active.table is some(id) {

@@ -2,6 +2,43 @@
 // proved of a new server, and proved to outlast every change. None of this runs.
 part of state
 
+// Routing
+
+// Unless the latest activation has another batch to come, every waiting claim that was never
+// transferred is where the active table sends it.
+pub proof fn activation_reaches_every_claim(state: State, id: Text) {
+  claim State {}.is_routed()
+  claim if state.is_routed()
+      and not state.is_rerouting()
+      and state.jobs.row(id) is some(job)
+      and job.status is :waiting
+      and job.transfers == 0 {
+    job.team == state.routing_for(job.facts).team
+  }
+}
+
+spec fn State.is_rerouting(self) -> Bool {
+  @activations.row(@active.number)?.next_batch_at is not none
+}
+
+// Each claim was routed by the active table or by an earlier one. If any of the earlier ones still
+// follow the rules, a batch is coming for them.
+spec fn State.is_routed(self) -> Bool {
+  (if @active.table is some(table) { @tables.row(table) is not none }) and every id: Text {
+    if @jobs.row(id) is some(job) { @has_placed(job) }
+  }
+}
+
+spec fn State.has_placed(self, job: Job) -> Bool {
+  if job.routed.active == @active {
+    job.routed == @routing_for(job.facts)
+  } else {
+    job.routed.active.number < @active.number and (not job.follows_rules() or @is_rerouting())
+  }
+}
+
+// Histories
+
 // A claim's history has events 1 to `event_count`, and as many transfers as the claim shows.
 spec fn State.history_agrees(self, id: Text) -> Bool {
   count = events_of(self, id)

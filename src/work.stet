@@ -77,12 +77,29 @@ pub fn reroute_batch(edit state: State, tx: Tx, limit: Int) -> Int {
     }
   }
 
+  // Each batch makes headway, so an activation comes to an end.
+  claim every id: Text {
+    if is_behind(state, id) { is_behind(old state, id) }
+  }
+
+  claim if limit > 0 and any id: Text { is_behind(old state, id) } {
+    any id: Text { is_behind(old state, id) and not is_behind(state, id) }
+  }
+
+  claim every id: Text {
+    identical(state.jobs.row(id), (old state).jobs.row(id))
+      or (state.jobs.row(id) is some(job) and job.routed == (old state).routing_for(job.facts))
+  }
+
   claim every id: Text { is_move_recorded(old state, state, tx.now, id) }
   claim result
     == state.history.sum_change((old state).history, event => Int(event.action == :rerouted))
 
+  ids = placed_earlier(state, limit)
   var moved = 0
-  for id in placed_earlier(state, limit) {
+  for done, id in ids {
+    invariant every at in 0..done { not is_behind(state, ids[at]) }
+
     // No claim is moved twice in one change.
     invariant every other: Text {
       identical(state.jobs.row(other), (old state).jobs.row(other))
@@ -96,6 +113,10 @@ pub fn reroute_batch(edit state: State, tx: Tx, limit: Int) -> Int {
     invariant every other: Text { is_move_recorded(old state, state, tx.now, other) }
 
     if reroute(edit state, tx, id) { moved += 1 }
+  }
+
+  prove if ids.size > 0 {
+    is_behind(old state, ids[0]) and not is_behind(state, ids[0])
   }
 
   moved
@@ -120,9 +141,24 @@ spec fn is_move_recorded(before: State, after: State, now: Moment, id: Text) -> 
     }
 }
 
-pub fn has_more_to_reroute(state: State) -> Bool { not placed_earlier(state, 1).is_empty() }
+spec fn is_behind(state: State, id: Text) -> Bool {
+  state.jobs.row(id) is some(job)
+    and job.follows_rules()
+    and job.routed.active.number < state.active.number
+}
+
+pub fn has_more_to_reroute(state: State) -> Bool {
+  claim result == any id: Text { is_behind(state, id) }
+
+  not placed_earlier(state, 1).is_empty()
+}
 
 fn placed_earlier(state: State, limit: Int) -> List<Text> {
+  claim every id in result { is_behind(state, id) }
+  claim if limit > 0 and result.is_empty() {
+    every id: Text { not is_behind(state, id) }
+  }
+
   state.jobs.all_by(it => it.routed_under).before(state.active.number).limit(limit).keys()
 }
 
