@@ -37,6 +37,18 @@ spec fn State.has_placed(self, job: Job) -> Bool {
   }
 }
 
+// A claim in a team that doesn't exist would be in a queue that nobody can see or take from.
+spec fn State.teams_are_real(self) -> Bool {
+  every id: Text {
+    (if @jobs.row(id) is some(job) { @has_team(job.team) })
+      and (if @tables.row(id) is some(table) {
+        every rule in table.rules { @has_team(rule.team) }
+      })
+  }
+}
+
+pub proof fn teams_start_out_real() { claim State {}.teams_are_real() }
+
 // Histories
 
 // A claim's history has events 1 to `event_count`, and as many transfers as the claim shows.

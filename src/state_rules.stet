@@ -254,6 +254,7 @@ pub State is saved_state.Stored {
     // These never run. state_invariants.stet says what they mean.
     if not tx.skips_proof {
       proved require if before.is_routed() { after.is_routed() }
+      proved require if before.teams_are_real() { after.teams_are_real() }
       proved require every id: Text { history_grows(before, after, id) }
     }
   }
