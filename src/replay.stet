@@ -23,6 +23,9 @@ pub fn judge(rules: [Rule], past: Past) -> Verdict {
   claim result.route == routing.route(rules, past.facts)
   claim (result.outcome is :still_right | :fixed) == (result.route.team == past.resolved_in)
   claim (result.outcome is :still_right | :broken) == (past.routed_to == past.resolved_in)
+  claim counts_toward(:outcome(result.outcome), rules, past)
+  claim counts_toward(:after(result.route.team), rules, past)
+  claim counts_toward(:fired(result.route.rule), rules, past)
 
   route = routing.route(rules, past.facts)
   Verdict {
@@ -36,15 +39,6 @@ pub data Outcomes is Json {
   fixed: Int = 0,
   broken: Int = 0,
   still_wrong: Int = 0,
-}
-
-pub spec fn count_of(outcomes: Outcomes, outcome: Outcome) -> Int {
-  match outcome {
-    :still_right => outcomes.still_right
-    :fixed => outcomes.fixed
-    :broken => outcomes.broken
-    :still_wrong => outcomes.still_wrong
-  }
 }
 
 // How many of the claims a team was sent, would have been sent, and resolved.
@@ -70,33 +64,77 @@ pub type Tally {
 
 pub Tally is store.Row
 
-pub fn Tally.new(rules: [Rule]) -> Tally {
-  claim result.replayed == 0 and result.outcomes == Outcomes {} and result.rules.size == rules.size
+// One of a replay's counts. The last two have a rule's number, or none for the unmatched claims.
+pub type Figure =
+  | replayed
+  | outcome(Outcome)
+  | before(Code)
+  | after(Code)
+  | resolved(Code)
+  | fired(Int?)
+  | right(Int?)
 
-  Tally { rules: List.filled(rules.size, Hits {}) }
+// What each count means. It calls neither `judge` nor `routing.route`, which it checks.
+pub spec fn counts_toward(figure: Figure, rules: [Rule], past: Past) -> Bool {
+  first = rules.find_where(rule => routing.applies(rule, past.facts))
+  number = if first is some(at) { some(at + 1) } else { none }
+  goes_to = if first is some(at) { rules[at].team } else { routing.fallback }
+  was_right = past.routed_to == past.resolved_in
+  is_right = goes_to == past.resolved_in
+  match figure {
+    :replayed => true
+    :outcome(:still_right) => was_right and is_right
+    :outcome(:fixed) => not was_right and is_right
+    :outcome(:broken) => was_right and not is_right
+    :outcome(:still_wrong) => not was_right and not is_right
+    :before(team) => past.routed_to == team
+    :after(team) => goes_to == team
+    :resolved(team) => past.resolved_in == team
+    :fired(rule) => number == rule
+    :right(rule) => number == rule and is_right
+  }
 }
 
-spec fn load_of(tally: Tally, team: Code) -> Load { tally.teams.get(team) else Load {} }
+pub spec fn count_of(outcomes: Outcomes, outcome: Outcome) -> Int {
+  match outcome {
+    :still_right => outcomes.still_right
+    :fixed => outcomes.fixed
+    :broken => outcomes.broken
+    :still_wrong => outcomes.still_wrong
+  }
+}
 
-spec fn one_if(holds: Bool) -> Int {
-  if holds { 1 } else { 0 }
+pub spec fn Tally.count(self, figure: Figure) -> Int {
+  match figure {
+    :replayed => @replayed
+    :outcome(outcome) => count_of(@outcomes, outcome)
+    :before(team) => @load_of(team).before
+    :after(team) => @load_of(team).after
+    :resolved(team) => @load_of(team).resolved
+    :fired(rule) => @hits_of(rule).fired
+    :right(rule) => @hits_of(rule).right
+  }
+}
+
+pub spec fn Tally.load_of(self, team: Code) -> Load { @teams.get(team) else Load {} }
+
+pub spec fn Tally.hits_of(self, rule: Int?) -> Hits {
+  some(number) = rule else return @unmatched
+  if 1 <= number <= @rules.size { @rules[number - 1] } else { Hits {} }
+}
+
+pub fn Tally.new(rules: [Rule]) -> Tally {
+  claim result.rules.size == rules.size
+  claim every figure: Figure { result.count(figure) == 0 }
+
+  Tally { rules: List.filled(rules.size, Hits {}) }
 }
 
 pub fn Tally.add(edit self, rules: [Rule], past: Past) {
   require @rules.size == rules.size
   claim @rules.size == rules.size
-  claim @replayed == old @replayed + 1
-  claim every outcome: Outcome {
-    count_of(@outcomes, outcome)
-      == count_of(old @outcomes, outcome) + one_if(outcome == judge(rules, past).outcome)
-  }
-
-  claim every team: Code {
-    load_of(self, team).before == load_of(old self, team).before + one_if(team == past.routed_to)
-      and load_of(self, team).after
-        == load_of(old self, team).after + one_if(team == routing.route(rules, past.facts).team)
-      and load_of(self, team).resolved
-        == load_of(old self, team).resolved + one_if(team == past.resolved_in)
+  claim every figure: Figure {
+    @count(figure) == (old self).count(figure) + Int(counts_toward(figure, rules, past))
   }
 
   Verdict { route, outcome } = judge(rules, past)
