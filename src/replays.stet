@@ -5,7 +5,7 @@ import server/http { Created, Reply, Request, Response }
 import server/verbs { Verbs }
 import ./access { Analyst }
 import ./paging { Page, Wanted }
-import ./replay { Hits, Load, Outcome, Outcomes, Past, Tally }
+import ./replay { counts_toward, Figure, Hits, Load, Outcome, Outcomes, Past, Tally }
 import ./routing { Rule }
 import ./state { database, Job, Replay, Scope, State }
 import ./trials
@@ -20,6 +20,8 @@ pub fn add_routes(edit router: http.Router<Text>) {
 }
 
 fn is_in(scope: Scope, job: Job) -> Bool {
+  claim result == scope.covers(job)
+
   job.status is :resolved(resolution)
     and resolution.number <= scope.last_resolution
     and resolution.at >= (scope.from else resolution.at)
@@ -27,26 +29,65 @@ fn is_in(scope: Scope, job: Job) -> Bool {
 }
 
 fn past(job: Job) -> Past {
+  claim result == past_of(job)
+
   Past { facts: job.facts, routed_to: job.routed.team, resolved_in: job.team }
 }
 
-spec fn count_in(scope: Scope, jobs: SpecMap<Text, Job>) -> Int {
-  jobs.entry_list().sum(entry => Int(is_in(scope, entry.value)))
+// `State.rules` fixes `routed` once a claim is transferred, and `team` once it's resolved. This is
+// kept apart from `past`, which it checks.
+spec fn past_of(job: Job) -> Past {
+  Past {
+    facts: job.facts,
+    routed_to: if job.transfers == 0 { job.team } else { job.routed.team },
+    resolved_in: job.team,
+  }
+}
+
+spec fn share(figure: Figure, rules: [Rule], scope: Scope, job: Job) -> Int {
+  Int(scope.covers(job) and counts_toward(figure, rules, past_of(job)))
+}
+
+// How many of these claims a replay should count toward this figure.
+spec fn true_count(figure: Figure, rules: [Rule], scope: Scope, jobs: SpecMap<Text, Job>) -> Int {
+  jobs.entry_list().sum(entry => share(figure, rules, scope, entry.value))
+}
+
+proof fn one_less(figure: Figure, rules: [Rule], scope: Scope, jobs: SpecMap<Text, Job>, id: Text) {
+  claim if jobs.get(id) is some(job) {
+    true_count(figure, rules, scope, jobs)
+      == true_count(figure, rules, scope, jobs.without(id)) + share(figure, rules, scope, job)
+  }
+
+  map_sum_without(jobs.entry_list(), id, entry => share(figure, rules, scope, entry.value))
 }
 
 fn tally_of(state: State, rules: [Rule], scope: Scope) -> Tally {
-  claim result.replayed == count_in(scope, state.jobs.contents())
+  claim result.rules.size == rules.size
+  claim every figure: Figure {
+    result.count(figure) == true_count(figure, rules, scope, state.jobs.contents())
+  }
 
   var tally = Tally(rules)
   spec var left = state.jobs.contents()
   for row in state.jobs.all() {
     invariant tally.rules.size == rules.size
     invariant every id: Text { identical(left.get(id), _rest.rows_left().get(id)) }
-    invariant tally.replayed + count_in(scope, left) == count_in(scope, state.jobs.contents())
+    invariant every figure: Figure {
+      tally.count(figure) + true_count(figure, rules, scope, left)
+        == true_count(figure, rules, scope, state.jobs.contents())
+    }
 
     job = row.value()
     if is_in(scope, job) { tally.add(rules, past(job)) }
-    proof map_sum_without(left.entry_list(), row.key(), entry => Int(is_in(scope, entry.value)))
+    prove every figure: Figure {
+      true_count(figure, rules, scope, left)
+        == true_count(figure, rules, scope, left.without(row.key()))
+          + share(figure, rules, scope, job)
+    } by {
+      one_less(figure, rules, scope, left, row.key())
+    }
+
     spec left = left.without(row.key())
   }
 
@@ -54,6 +95,33 @@ fn tally_of(state: State, rules: [Rule], scope: Scope) -> Tally {
 }
 
 data Period is http.Query { from: Moment?, until: Moment? }
+
+// Replays the table with this id against the claims that were resolved in the period.
+fn work_out(state: State, id: Str, period: Period) -> (Scope, Tally) {
+  claim succeeds == (state.tables.row(id) is not none)
+  claim if succeeds and state.resolutions_are_counted() {
+    every job_id: Text {
+      if state.jobs.row(job_id) is some(job) {
+        result.0.covers(job) == job.was_resolved_between(period.from, period.until)
+      }
+    }
+  }
+
+  claim if succeeds {
+    result.0
+      == Scope { from: period.from, until: period.until, last_resolution: state.resolved_count }
+  }
+
+  claim if succeeds and state.tables.row(id) is some(table) {
+    every figure: Figure {
+      result.1.count(figure) == true_count(figure, table.rules, result.0, state.jobs.contents())
+    }
+  }
+
+  table = error.found(state.tables.get(id))
+  scope = Scope { from: period.from, until: period.until, last_resolution: state.resolved_count }
+  (scope, tally_of(state, table.rules, scope))
+}
 
 const max_replays = 100_000
 
@@ -64,16 +132,7 @@ fn run(analyst: Analyst, request: Request, id: Str, period: Period) -> Response 
 
   // The long part is a read, so live work goes on meanwhile. Neither a table nor a resolved claim
   // ever changes, so its result is still true when it's saved.
-  (scope, tally) = database.read(request, state => {
-    table = error.found(state.tables.get(id))
-    in_scope = Scope {
-      from: period.from,
-      until: period.until,
-      last_resolution: state.resolved_count,
-    }
-
-    (in_scope, tally_of(state, table.rules, in_scope))
-  })
+  (scope, tally) = database.read(request, state => work_out(state, id, period))
 
   database.write(request, analyst.caller, (state, tx) => {
     if state.replays.size() >= max_replays {

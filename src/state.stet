@@ -80,6 +80,23 @@ pub fn Job.holder(self) -> Text? {
 // Once a handler has chosen a claim's team, the rules leave it alone.
 pub fn Job.follows_rules(self) -> Bool { @status is :waiting and @transfers == 0 }
 
+// A period includes its start but not its end, and either may be left open.
+pub spec fn Job.was_resolved_between(self, from: Moment?, until: Moment?) -> Bool {
+  @status is :resolved(resolution)
+    and (if from is some(start) { start <= resolution.at })
+    and (if until is some(end) { resolution.at < end })
+}
+
+// What the claims mean by a replay's scope. It's kept apart from `replays.is_in`, which it checks.
+pub spec fn Scope.covers(self, job: Job) -> Bool {
+  job.was_resolved_between(@from, @until) and job.is_among_first(@last_resolution)
+}
+
+// Whether it's one of the first `count` claims to have been resolved.
+spec fn Job.is_among_first(self, count: Int) -> Bool {
+  @status is :resolved(resolution) and resolution.number <= count
+}
+
 pub data JobIndexes {
   reference: store.Index<Text>,
   waiting_in: store.Index<Text>,  // A team's queue. Ids put it in the order of filing.

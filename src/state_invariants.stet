@@ -49,6 +49,17 @@ spec fn State.teams_are_real(self) -> Bool {
 
 pub proof fn teams_start_out_real() { claim State {}.teams_are_real() }
 
+// Resolutions
+
+// So a replay that stops at `resolved_count` misses no resolved claim.
+pub spec fn State.resolutions_are_counted(self) -> Bool {
+  every id: Text {
+    if @jobs.row(id)?.status is some(:resolved(resolution)) { resolution.number <= @resolved_count }
+  }
+}
+
+pub proof fn resolutions_start_out_counted() { claim State {}.resolutions_are_counted() }
+
 // Histories
 
 // A claim's history has events 1 to `event_count`, and as many transfers as the claim shows.
