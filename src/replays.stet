@@ -6,7 +6,7 @@ import server/verbs { Verbs }
 import ./access { Analyst }
 import ./paging { Page, Wanted }
 import ./replay { counts_toward, Figure, Hits, Load, Outcome, Outcomes, Past, Tally }
-import ./routing { Rule }
+import ./routing { Code, Rule }
 import ./state { database, Job, Replay, Scope, State }
 import ./trials
 
@@ -146,7 +146,7 @@ fn run(analyst: Analyst, request: Request, id: Str, period: Period) -> Response 
   })
 }
 
-data TeamShift { team: Text, before: Int, after: Int, shift: Int, resolved: Int }
+data TeamShift { team: Code, before: Int, after: Int, shift: Int, resolved: Int }
 data RuleHits { rule: Int, fired: Int, right: Int }
 
 data Report is Json {
@@ -162,7 +162,40 @@ data Report is Json {
   unmatched: Hits,
 }
 
+// The count that a reader finds in a report. One whose row is left out is 0.
+spec fn Report.shows(self, figure: Figure) -> Int {
+  match figure {
+    :replayed => @replayed
+    :outcome(outcome) => replay.count_of(@outcomes, outcome)
+    :before(team) => @teams.first_where(row => row.team == team)?.before else 0
+    :after(team) => @teams.first_where(row => row.team == team)?.after else 0
+    :resolved(team) => @teams.first_where(row => row.team == team)?.resolved else 0
+    :fired(some(rule)) => @rules.first_where(row => row.rule == rule)?.fired else 0
+    :right(some(rule)) => @rules.first_where(row => row.rule == rule)?.right else 0
+    :fired(none) => @unmatched.fired
+    :right(none) => @unmatched.right
+  }
+}
+
+// From the stored claims to the report: each count is the number of claims that really have it.
+pub proof fn reports_are_true(state: State, rules: [Rule], scope: Scope, figure: Figure) {
+  claim every saved: Replay {
+    if identical(saved.tally, tally_of(state, rules, scope)) {
+      report("", saved).shows(figure) == true_count(figure, rules, scope, state.jobs.contents())
+    }
+  }
+}
+
 fn report(id: Str, saved: Replay) -> Report {
+  claim every figure: Figure { result.shows(figure) == saved.tally.count(figure) }
+  claim every row in result.teams { row.shift == row.after - row.before }
+  claim every i in 0..result.teams.size {
+    every j in 0..i { result.teams[j].team != result.teams[i].team }
+  }
+
+  claim result.rules.size == saved.tally.rules.size
+    and every at, row in result.rules { row.rule == at + 1 }
+  claim result.from == saved.scope.from and result.until == saved.scope.until
   claim result.replayed == saved.tally.replayed and result.outcomes == saved.tally.outcomes
   claim result.teams.sum(team => team.before) == result.replayed
   claim result.teams.sum(team => team.after) == result.replayed
