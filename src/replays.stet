@@ -282,20 +282,51 @@ fn list_claims(
     scope = error.found(state.replays.get((id, replay_id))).scope
     table = state.tables.get(id) else panic("a table is never removed")
     paging.reply(state.jobs.all().page(wanted.from, wanted.limit, (job_id, job) => {
-      if not is_in(scope, job) { return none }
-      replay.Verdict { route, outcome } = replay.judge(table.rules, past(job))
-      if filter.outcome is some(only) and outcome != only { return none }
-
-      ReplayedClaim {
-        id: job_id,
-        reference: job.reference,
-        routed_to: job.routed.team,
-        transfers: job.transfers,
-        resolved_in: job.team,
-        would_go_to: route.team,
-        rule: route.rule,
-        outcome,
-      }
+      listed(table.rules, scope, filter, job_id, job)
     }))
   })
+}
+
+// A claim's row in a replay's list, or none if it's left out. The list has just the claims that the
+// report counted, and going by what its rows say, a reader would count each as the report did.
+fn listed(rules: [Rule], scope: Scope, filter: Filter, id: Str, job: Job) -> ReplayedClaim? {
+  claim Int(result is not none) == share(
+    if filter.outcome is some(only) { :outcome(only) } else { :replayed },
+    rules,
+    scope,
+    job,
+  )
+  claim if result is some(row) {
+    row.id == id
+      and row.reference == job.reference
+      and row.transfers == job.transfers
+      and every figure: Figure { Int(row.shows(figure)) == share(figure, rules, scope, job) }
+  }
+
+  if not is_in(scope, job) { return none }
+  replay.Verdict { route, outcome } = replay.judge(rules, past(job))
+  if filter.outcome is some(only) and outcome != only { return none }
+
+  ReplayedClaim {
+    id,
+    reference: job.reference,
+    routed_to: job.routed.team,
+    transfers: job.transfers,
+    resolved_in: job.team,
+    would_go_to: route.team,
+    rule: route.rule,
+    outcome,
+  }
+}
+
+spec fn ReplayedClaim.shows(self, figure: Figure) -> Bool {
+  match figure {
+    :replayed => true
+    :outcome(outcome) => @outcome == outcome
+    :before(team) => @routed_to == team
+    :after(team) => @would_go_to == team
+    :resolved(team) => @resolved_in == team
+    :fired(rule) => @rule == rule
+    :right(rule) => @rule == rule and @would_go_to == @resolved_in
+  }
 }

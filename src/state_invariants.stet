@@ -60,6 +60,23 @@ pub spec fn State.resolutions_are_counted(self) -> Bool {
 
 pub proof fn resolutions_start_out_counted() { claim State {}.resolutions_are_counted() }
 
+// What `State.rules` has every change prove: a scope that ends in the past, as a saved replay's
+// does, still picks out the same claims, and they're as they were. So the list of a replay's claims
+// agrees with its counts for good.
+spec fn scopes_stand(before: State, after: State) -> Bool {
+  before.resolved_count <= after.resolved_count and every scope: Scope {
+    every id: Text {
+      if scope.last_resolution <= before.resolved_count {
+        identical(covered(before, scope, id), covered(after, scope, id))
+      }
+    }
+  }
+}
+
+spec fn covered(state: State, scope: Scope, id: Text) -> Job? {
+  if state.jobs.row(id) is some(job) and scope.covers(job) { job } else { none }
+}
+
 // Histories
 
 // A claim's history has events 1 to `event_count`, and as many transfers as the claim shows.

@@ -256,6 +256,7 @@ pub State is saved_state.Stored {
       proved require if before.is_routed() { after.is_routed() }
       proved require if before.teams_are_real() { after.teams_are_real() }
       proved require if before.resolutions_are_counted() { after.resolutions_are_counted() }
+      proved require scopes_stand(before, after)
       proved require every id: Text { history_grows(before, after, id) }
     }
   }
