@@ -14,7 +14,11 @@ pub fn add_routes(edit router: http.Router<Text>) {
   router.write("POST /tables/:id/activate", activate)
   router.read("GET /activations", list)
   router.background(() => {
-    jobs.when_due(database, state => state.activations.times(it => it.next_batch), run_batch)
+    jobs.when_due(
+      database,
+      state => state.activations.times(it => it.next_batch),
+      (state, tx, number) => run_batch(edit state, tx, number, batch_size),
+    )
   })
 }
 
@@ -42,12 +46,17 @@ fn activate(analyst: Analyst, request: Request, id: Str) -> Response {
       fail error.conflict("replay the table before you activate it", code: "not_replayed")
     }
 
-    number = state.active.number + 1
-    state.active = Active { number, table: id }
-    state.activations.insert(number, Activation { table: id, by: tx.user_id, at: tx.now })
-    run_batch(edit state, edit tx, number)
+    switch_to(edit state, tx, id, batch_size)
     reply(state)
   })
+}
+
+// Makes a table the active one, and routes the first `limit` of the waiting claims by it.
+fn switch_to(edit state: State, tx: Tx, id: Str, limit: Int) {
+  number = state.active.number + 1
+  state.active = Active { number, table: id }
+  state.activations.insert(number, Activation { table: id, by: tx.user_id, at: tx.now })
+  run_batch(edit state, tx, number, limit)
 }
 
 fn reply(state: State) -> Response {
@@ -63,11 +72,11 @@ const batch_size = 1_000
 
 // Moves some of the waiting claims, and schedules itself again if there are more. An activation
 // that has been replaced leaves the rest to the newer one.
-fn run_batch(edit state: State, edit tx: Tx, number: Int) {
+fn run_batch(edit state: State, tx: Tx, number: Int, limit: Int) {
   var activation = activation_at(state, number)
   activation.next_batch_at = none
   if number == state.active.number {
-    activation.moved += work.reroute_batch(edit state, tx, batch_size)
+    activation.moved += work.reroute_batch(edit state, tx, limit)
     if work.has_more_to_reroute(state) { activation.next_batch_at = tx.now + 1ms }
   }
 
