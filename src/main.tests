@@ -430,6 +430,49 @@ test "a backlog of several batches is all moved, despite a crash partway" {
   })
 }
 
+// Each team's count of waiting claims, in the order fallback, home, large and motor.
+fn queue_sizes(client: TestClient) -> List<Int> {
+  teams = client.get("/teams")
+  List.filled_by(4, i => teams.int_at("teams.{i}.waiting"))
+}
+
+fn is_rerouting(client: TestClient) -> Bool {
+  log = client.get("/activations")
+  List.filled_by(log.int_at("items.size"), i => log.json_at("items.{i}.rerouting")).has("true")
+}
+
+test "while a backlog is rerouted, handlers work, another table takes over and is rolled back" {
+  set_time_limit(5m)
+  with_server(() => {
+    Office { admin, analyst } = open_office()
+    (ann, bo) = (hire(admin, "ann", ["fallback"]), hire(admin, "bo", ["fallback"]))
+    for i in 0..2_100 { _ = post_claim(admin, "C{i}", "home") }
+    (first, second) = (try_out(analyst, all_to_large), try_out(analyst, by_product))
+
+    // The store's time stands still through a small step back, so for the next 50 seconds each
+    // activation gets only its first batch.
+    scenarios.move_clock(-50s)
+    expect analyst.post("/tables/{first}/activate", "").json_at("rerouting") == "true"
+    expect queue_sizes(admin) == [1_100, 0, 1_000, 0]
+
+    taken = tasks.map_index(2, i => [ann, bo][i].next("fallback").text_at("id"))
+    expect analyst.post("/tables/{second}/activate", "").json_at("rerouting") == "true"
+    expect queue_sizes(admin) == [98, 1_000, 1_000, 0]
+    expect ann.release(taken[0]).text_at("team") == "home"
+    expect analyst.post("/tables/{first}/activate", "").json_at("rerouting") == "true"
+
+    kill()
+    start([])
+    expect becomes_true(2m, () => not is_rerouting(admin))
+    expect queue_sizes(admin) == [0, 0, 2_099, 0]
+    expect history_of(admin, taken[0]) == [
+      "filed fallback", "claimed fallback", "released fallback", "rerouted home", "rerouted large",
+    ]
+    expect history_of(admin, taken[1]) == ["filed fallback", "claimed fallback"]
+    expect bo.release(taken[1]).text_at("team") == "large"
+  })
+}
+
 // Replays
 
 // Files a claim, and has the handler work it until it's resolved in `team`.
