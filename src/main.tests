@@ -1,6 +1,7 @@
 // These tests run the real server on a simulated network, disk and clock.
 import json
 import tasks
+import time
 import server/access_test { Customer }
 import server/request_search
 import server/scenarios { Reply, TestClient, anonymous, as_user, becomes_true, kill, start, wait }
@@ -672,15 +673,20 @@ type ModelRules = List<ModelRule> where it.size <= 3
 
 data ModelClaim {
   id: Text,
+  reference: Text,
   product: Product,
   amount: Amount,
   routed_to: Desk,
   team: Desk,
   holder: Person? = none,
-  was_transferred: Bool = false,
-  is_resolved: Bool = false,
+  transfers: Int = 0,
+  resolved_at: Moment? = none,
   moves: List<Desk>,
 }
+
+// One end of a replay's period. It's the time at which one of the claims was resolved, where a slip
+// would show, or a moment later.
+data Edge { claim_at: u8, is_just_after: Bool }
 
 type Step =
   | file(Product, Amount)
@@ -688,23 +694,27 @@ type Step =
   | transfer(Person, Desk)
   | resolve(Person)
   | release(Person)
-  | try_draft(ModelRules)
+  | try_draft(ModelRules, from: Edge?, until: Edge?)
   | activate(ModelRules)
   | crash
 
 type Steps = List<Step> where it.size <= 24
 
-fn first_match(rules: [ModelRule], job: ModelClaim) -> Desk {
-  for rule in rules {
-    if (rule.product else job.product) == job.product and job.amount >= rule.least {
-      return rule.team
-    }
+fn first_rule(rules: [ModelRule], job: ModelClaim) -> Int? {
+  for at, rule in rules {
+    if (rule.product else job.product) == job.product and job.amount >= rule.least { return at + 1 }
   }
 
-  :fallback
+  none
 }
 
-fn ModelClaim.is_waiting(self) -> Bool { @holder is none and not @is_resolved }
+fn first_match(rules: [ModelRule], job: ModelClaim) -> Desk {
+  if first_rule(rules, job) is some(number) { rules[number - 1].team } else { :fallback }
+}
+
+fn ModelClaim.is_resolved(self) -> Bool { @resolved_at is not none }
+
+fn ModelClaim.is_waiting(self) -> Bool { @holder is none and not @is_resolved() }
 
 fn rules_json(rules: [ModelRule]) -> Text {
   each_rule = rules.map(rule => {
@@ -716,34 +726,118 @@ fn rules_json(rules: [ModelRule]) -> Text {
   "[{each_rule.join(",")}]"
 }
 
-fn expect_replay(analyst: TestClient, rules: [ModelRule], model: [ModelClaim]) {
-  table = post_table(analyst, rules_json(rules)).text_at("id")
-  report = analyst.post("/tables/{table}/replays", "")
-  done = model.filter(job => job.is_resolved)
-  expect report.int_at("replayed") == done.size
-  for (outcome, was_right, is_right) in [
-    ("still_right", true, true),
-    ("fixed", false, true),
-    ("broken", true, false),
-    ("still_wrong", false, false),
-  ] {
-    expect report.int_at("outcomes.{outcome}") == done.count(job => {
-      (job.routed_to == job.team) == was_right and (first_match(rules, job) == job.team) == is_right
-    })
+// A saved replay, and the claims that it should have covered.
+data ModelReplay { path: Text, rules: List<ModelRule>, done: List<ModelClaim> }
+
+fn time_at(edge: Edge, model: [ModelClaim]) -> Moment {
+  times = model.filter_map(job => job.resolved_at)
+  times[Int(edge.claim_at) % times.size] + if edge.is_just_after { 1ms } else { 0ms }
+}
+
+// Writes a draft and replays it. Returns none if the period is rightly refused.
+fn replay_draft(
+  analyst: TestClient,
+  rules: [ModelRule],
+  from: Moment?,
+  until: Moment?,
+  model: [ModelClaim],
+) -> ModelReplay? {
+  replays = "/tables/{post_table(analyst, rules_json(rules)).text_at("id")}/replays"
+  var period = List<Text>()
+  if from is some(at) { period.push("from={at}") }
+  if until is some(at) { period.push("until={at}") }
+  report = analyst.post("{replays}?{period.join("&")}", "")
+  if from is some(first) and until is some(last) and last <= first {
+    expect report.status() == 400
+    return none
   }
 
-  for i in 0..report.int_at("teams.size") {
-    team = report.text_at("teams.{i}.team")
-    expect report.int_at("teams.{i}.before") == done.count(job => job.routed_to.name == team)
-    expect report.int_at("teams.{i}.after")
-      == done.count(job => first_match(rules, job).name == team)
-    expect report.int_at("teams.{i}.resolved") == done.count(job => job.team.name == team)
+  done = model.filter(job => {
+    job.resolved_at is some(at)
+      and (from is not some(first) or first <= at)
+      and (until is not some(last) or at < last)
+  })
+
+  saved = ModelReplay { path: "{replays}/{report.text_at("id")}", rules, done }
+  saved.expect_report(report)
+  saved
+}
+
+fn ModelReplay.outcome_of(self, job: ModelClaim) -> Text {
+  match (job.routed_to == job.team, first_match(@rules, job) == job.team) {
+    (true, true) => "still_right"
+    (false, true) => "fixed"
+    (true, false) => "broken"
+    (false, false) => "still_wrong"
   }
+}
+
+const outcomes: List<Text> = ["still_right", "fixed", "broken", "still_wrong"]
+
+fn ModelReplay.expect_report(self, report: Reply) {
+  expect report.int_at("replayed") == @done.size
+  for outcome in outcomes {
+    expect report.int_at("outcomes.{outcome}") == @done.count(job => @outcome_of(job) == outcome)
+  }
+
+  teams = [Desk.fallback, :home, :motor].filter_map(team => {
+    before = @done.count(job => job.routed_to == team)
+    after = @done.count(job => first_match(@rules, job) == team)
+    resolved = @done.count(job => job.team == team)
+    if before + after + resolved == 0 { return none }
+    json.object()
+      .put("team", team.name)
+      .put("before", before)
+      .put("after", after)
+      .put("shift", after - before)
+      .put("resolved", resolved)
+      .finish()
+  })
+
+  expect report.json_at("teams") == "[{teams.join(",")}]"
+
+  expect report.int_at("rules.size") == @rules.size
+  for at in 0..@rules.size {
+    expect report.int_at("rules.{at}.rule") == at + 1
+    @expect_hits(report, "rules.{at}", at + 1)
+  }
+
+  @expect_hits(report, "unmatched", none)
+}
+
+fn ModelReplay.expect_hits(self, report: Reply, field: Str, rule: Int?) {
+  fired = @done.filter(job => first_rule(@rules, job) == rule)
+  expect report.int_at("{field}.fired") == fired.size
+  expect report.int_at("{field}.right") == fired.count(job => first_match(@rules, job) == job.team)
+}
+
+// Reads the list two claims at a time. An `outcome` of "" asks for them all.
+fn ModelReplay.expect_list(self, analyst: TestClient, outcome: Str) {
+  var rows = List<Text>(), cursor = ""
+  loop {
+    page = analyst.get("{@path}/claims?outcome={outcome}&limit=2&from={cursor}")
+    for i in 0..page.int_at("items.size") { rows.push(page.json_at("items.{i}")) }
+    if page.json_at("next") == "null" { break }
+    cursor = page.text_at("next")
+  }
+
+  expect rows == @done.filter(job => outcome == "" or @outcome_of(job) == outcome).map(job => {
+    json.object()
+      .put("id", job.id)
+      .put("reference", job.reference)
+      .put("routed_to", job.routed_to.name)
+      .put("transfers", job.transfers)
+      .put("resolved_in", job.team.name)
+      .put("would_go_to", first_match(@rules, job).name)
+      .put("rule", first_rule(@rules, job))
+      .put("outcome", @outcome_of(job))
+      .finish()
+  })
 }
 
 fn expect_claim(client: TestClient, job: ModelClaim) {
   shown = client.get("/claims/{job.id}")
-  status = if job.is_resolved {
+  status = if job.is_resolved() {
     "resolved"
   } else if job.is_waiting() {
     "waiting"
@@ -752,6 +846,8 @@ fn expect_claim(client: TestClient, job: ModelClaim) {
   }
 
   expect shown.text_at("team") == job.team.name and shown.text_at("status") == status
+  expect shown.int_at("transfers") == job.transfers
+  expect shown.text_at("routed.team") == job.routed_to.name
 
   moves = history_of(client, job.id).filter_map(event => {
     (action, team) = event.cut(' ')
@@ -761,16 +857,23 @@ fn expect_claim(client: TestClient, job: ModelClaim) {
   expect moves == job.moves
 }
 
+fn last_event_at(client: TestClient, id: Str) -> Moment {
+  events = client.get("/claims/{id}/history")
+  time.parse(events.text_at("items.{events.int_at("items.size") - 1}.at"))
+    else panic("that's a time")
+}
+
 fn run_against_model(steps: [Step]) {
   Office { admin, analyst } = open_office()
   people = Person.all.map(person => hire(admin, person.name, ["motor", "home", "fallback"]))
-  var model = List<ModelClaim>(), active = List<ModelRule>()
+  var model = List<ModelClaim>(), active = List<ModelRule>(), replays = List<ModelReplay>()
   for number, step in steps {
     match step {
       :file(product, amount) => {
         id = post_claim(admin, "C{number}", product.name, amount).text_at("id")
         var job = ModelClaim {
           id,
+          reference: "C{number}",
           product,
           amount,
           routed_to: :fallback,
@@ -795,20 +898,26 @@ fn run_against_model(steps: [Step]) {
         expect people[Int(person)].transfer(job.id, team.name).status()
           == if team == job.team { 409 } else { 200 }
         if team != job.team {
-          job = ModelClaim { ..job, team, holder: none, was_transferred: true }
+          job = ModelClaim { ..job, team, holder: none, transfers: job.transfers + 1 }
           job.moves.push(team)
         }
       }
       :resolve(person) => if edit model.first_where(job => job.holder is not none) is some(job) {
         expect people[Int(person)].resolve(job.id).status()
           == if job.holder == person { 200 } else { 403 }
-        if job.holder == person { job = ModelClaim { ..job, holder: none, is_resolved: true } }
+        if job.holder == person {
+          job = ModelClaim { ..job, holder: none, resolved_at: last_event_at(admin, job.id) }
+        }
       }
       :release(person) => if edit model.first_where(job => job.holder == person) is some(job) {
         expect people[Int(person)].release(job.id).status() == 200
         job.holder = none
       }
-      :try_draft(rules) => expect_replay(analyst, rules, model)
+      :try_draft(rules, from, until) => {
+        (first, last) =
+          (from.map(edge => time_at(edge, model)), until.map(edge => time_at(edge, model)))
+        if replay_draft(analyst, rules, first, last, model) is some(saved) { replays.push(saved) }
+      }
       :activate(rules) => {
         _ = switch_on(analyst, rules_json(rules))
         active = rules
@@ -822,7 +931,7 @@ fn run_against_model(steps: [Step]) {
     // A waiting claim is wherever the active table says, unless a handler has transferred it.
     for edit job in model {
       team = first_match(active, job)
-      if job.is_waiting() and not job.was_transferred and job.team != team {
+      if job.is_waiting() and job.transfers == 0 and job.team != team {
         job = ModelClaim { ..job, routed_to: team, team }
         job.moves.push(team)
       }
@@ -830,6 +939,19 @@ fn run_against_model(steps: [Step]) {
       expect_claim(admin, job)
     }
   }
+
+  // Whatever has happened since, each replay has the same report, and lists the claims behind it.
+  for saved in replays {
+    saved.expect_report(analyst.get(saved.path))
+    for outcome in outcomes + [""] { saved.expect_list(analyst, outcome) }
+  }
+}
+
+fn pets_to_home() -> List<ModelRule> {
+  [
+    ModelRule { team: :home, product: :pet, least: 0 },
+    ModelRule { team: :home, product: none, least: 2 },
+  ]
 }
 
 // Random steps seldom resolve a claim, so each run begins with work at every stage.
@@ -847,6 +969,11 @@ fn opening() -> List<Step> {
     :transfer(:ann, :home),
     :next(:bo, :home),
     :resolve(:bo),
+    :try_draft(pets_to_home(), none, none),
+    :file(:pet, 0),
+    :file(:car, 2),
+    :next(:ann, :fallback),
+    :resolve(:ann),
     :next(:ann, :fallback),
     :next(:bo, :motor),
   ]
@@ -855,4 +982,20 @@ fn opening() -> List<Step> {
 test "the server agrees with a plain list of claims" (steps: Steps) {
   set_time_limit(5m)
   with_server(() => run_against_model(opening() + steps))
+}
+
+test "a replay agrees with the model over every period" {
+  var edges: List<Edge?> = [none]
+  for claim_at in 0..3 {
+    for is_just_after in [false, true] {
+      edges.push(Edge { claim_at: u8(claim_at), is_just_after })
+    }
+  }
+
+  var steps = opening()
+  for from in edges {
+    for until in edges { steps.push(:try_draft(pets_to_home(), from, until)) }
+  }
+
+  with_server(() => run_against_model(steps + [:resolve(:bo), :crash]))
 }
