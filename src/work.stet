@@ -22,6 +22,18 @@ pub fn file(edit state: State, edit tx: Tx, reference: Reference, facts: Facts) 
 
 // Gives the caller the team's oldest waiting claim, and returns its id, or none if none is waiting.
 pub fn take_next(edit state: State, tx: Tx, team: Str) -> Text? {
+  // A member is never refused, and no claim is passed over. Ids are in the order of filing.
+  claim succeeds == ((old state).seats.row((team, tx.user_id)) is not none)
+  claim if succeeds {
+    every id: Text {
+      if is_waiting_in(old state, id, team) { result is some(taken) and taken <= id }
+    }
+  }
+
+  claim if succeeds and result is some(taken) {
+    is_waiting_in(old state, taken, team) and state.jobs.row(taken)?.status == :claimed(tx.user_id)
+  }
+
   if not state.seats.has((team, tx.user_id)) {
     fail error.forbidden("you aren't in that team", code: "not_in_team")
   }
@@ -30,6 +42,10 @@ pub fn take_next(edit state: State, tx: Tx, team: Str) -> Text? {
   [(id, job)] = queue.limit(1).to_list() else return none
   save(edit state, id, Job { ..job, status: :claimed(tx.user_id) }, event_on(job, :claimed, tx))
   id
+}
+
+spec fn is_waiting_in(state: State, id: Text, team: Str) -> Bool {
+  state.jobs.row(id) is some(job) and job.status is :waiting and job.team == team
 }
 
 // Puts a claim that the caller holds in another team's queue.
