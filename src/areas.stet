@@ -99,6 +99,8 @@ pub spec fn any_covers(areas: [Area], facts: Facts) -> Bool {
 }
 
 pub fn matched_by(rule: Rule) -> Area {
+  claim every facts: Facts { covers(result, facts) == applies(rule, facts) }
+
   var area = Area { min_cents: rule.min_cents, max_cents: rule.max_cents }
   if rule.products is some(products) { area.products = :only(products) }
   if rule.regions is some(regions) { area.regions = :only(regions) }

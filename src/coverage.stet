@@ -80,6 +80,15 @@ fn take_share(edit open: List<Area>, rule: Rule, max_size: Int) -> Facts? {
 
 pub data DeadRule is Json { rule: Int, hidden_by: List<Int> }
 
+// Whether rule `above` is live, comes before rule `below`, and matches a claim that it matches.
+spec fn Coverage.hides(self, rules: [Rule], above: Int, below: Int) -> Bool {
+  1 <= above < below <= min(rules.size, @examples.size)
+    and @examples[above - 1] is not none
+    and any facts: Facts {
+      applies(rules[above - 1], facts) and applies(rules[below - 1], facts)
+    }
+}
+
 // Each is hidden by the live rules above it that match some of the same claims. If there are none,
 // its own conditions match nothing.
 pub fn Coverage.dead_rules(self, rules: [Rule]) -> List<DeadRule> {
@@ -89,12 +98,28 @@ pub fn Coverage.dead_rules(self, rules: [Rule]) -> List<DeadRule> {
       == (1 <= number <= rules.size and @examples[number - 1] is none)
   }
 
+  claim every dead in result {
+    every number: Int {
+      dead.hidden_by.has(number) == @hides(rules, number, dead.rule)
+    }
+  }
+
   var dead = List<DeadRule>()
   for at, rule in rules {
+    invariant every found in dead {
+      every number: Int {
+        found.hidden_by.has(number) == @hides(rules, number, found.rule)
+      }
+    }
+
     if @examples[at] is not none { continue }
     wanted = areas.matched_by(rule)
     var hidden_by = List<Int>()
     for above in 0..at {
+      invariant every number: Int {
+        hidden_by.has(number) == (number <= above and @hides(rules, number, at + 1))
+      }
+
       if @examples[above] is not none and wanted.example(rules[above]) is not none {
         hidden_by.push(above + 1)
       }

@@ -199,6 +199,26 @@ test "a draft's check shows its dead rules and its gaps" {
   })
 }
 
+test "a check numbers the live rules past a dead one, and the draft shows its counts" {
+  with_server(() => {
+    analyst = open_office().analyst
+    rules = `[{"team":"large","min_cents":1000},{"team":"home","products":["home"]},`
+      + `{"team":"motor","products":["motor"],"min_cents":2000},`
+      + `{"team":"motor","products":["motor"],"max_cents":10}]`
+
+    table = post_table(analyst, rules)
+    expect table.int_at("dead_rule_count") == 1 and table.int_at("gap_count") == 2
+
+    report = analyst.get("/tables/{table.text_at("id")}/check")
+    expect report.json_at("dead_rules") == `[{"rule":3,"hidden_by":[1]}]`
+    expect report.int_at("gaps.size") == 2
+    expect List.filled_by(
+      report.int_at("live_rules.size"),
+      i => report.int_at("live_rules.{i}.rule"),
+    ) == [1, 2, 4]
+  })
+}
+
 // Filing claims
 
 test "a claim goes to its first matching rule's team, or else to the fallback queue" {
