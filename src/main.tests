@@ -372,6 +372,21 @@ test "one table is active at a time, and an older one can come back" {
   })
 }
 
+test "the log shows who activated each table, and when" {
+  with_server(() => {
+    Office { admin, analyst } = open_office()
+    _ = switch_on(analyst, by_product)
+    wait(1h)
+    _ = switch_on(admin, "[]")
+
+    (log, people) = (admin.get("/activations"), admin.get("/people"))
+    expect people.text_at("people.0.name") == "root" and people.text_at("people.1.name") == "ada"
+    expect log.text_at("items.0.by") == people.text_at("people.0.id")
+    expect log.text_at("items.1.by") == people.text_at("people.1.id")
+    expect log.is_time_near("items.0.at", 0s) and log.is_time_near("items.1.at", -1h)
+  })
+}
+
 test "a table can't be activated until it has been replayed" {
   with_server(() => {
     analyst = open_office().analyst
