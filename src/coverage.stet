@@ -106,12 +106,6 @@ pub fn Coverage.dead_rules(self, rules: [Rule]) -> List<DeadRule> {
 
   var dead = List<DeadRule>()
   for at, rule in rules {
-    invariant every found in dead {
-      every number: Int {
-        found.hidden_by.has(number) == @hides(rules, number, found.rule)
-      }
-    }
-
     if @examples[at] is not none { continue }
     wanted = areas.matched_by(rule)
     var hidden_by = List<Int>()

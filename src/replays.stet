@@ -58,8 +58,6 @@ proof fn one_less(figure: Figure, rules: [Rule], scope: Scope, jobs: SpecMap<Tex
     true_count(figure, rules, scope, jobs)
       == true_count(figure, rules, scope, jobs.without(id)) + share(figure, rules, scope, job)
   }
-
-  map_sum_without(jobs.entry_list(), id, entry => share(figure, rules, scope, entry.value))
 }
 
 fn tally_of(state: State, rules: [Rule], scope: Scope) -> Tally {

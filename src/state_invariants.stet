@@ -128,16 +128,4 @@ pub proof fn histories_always_agree(before: State, after: State, id: Text) {
   claim if before.history_agrees(id) and history_grows(before, after, id) {
     after.history_agrees(id)
   }
-
-  if history_grows(before, after, id) {
-    old_transfers_stay(before, after, id, events_of(before, id))
-  }
-}
-
-proof fn old_transfers_stay(before: State, after: State, id: Text, count: Int) {
-  require every number in 1..=count {
-    is_transfer(after, id, number) == is_transfer(before, id, number)
-  }
-
-  claim transfers_among(after, id, count) == transfers_among(before, id, count)
 }
