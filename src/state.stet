@@ -152,7 +152,11 @@ pub State is store.Tables
 pub const database = saved_state.Database<State>.new()
 
 // The fallback team has no row.
-pub fn State.has_team(self, team: Str) -> Bool { team == routing.fallback or @teams.has(team) }
+pub fn State.has_team(self, team: Str) -> Bool {
+  claim result == (team == "fallback" or @teams.row(team) is not none)
+
+  team == routing.fallback or @teams.has(team)
+}
 
 // Where the active table sends a claim.
 pub fn State.routing_for(self, facts: Facts) -> Routing {
