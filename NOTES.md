@@ -16,9 +16,12 @@
 2. Trying a draft never changes live work.
 3. A claim that I've taken is mine: no activation moves it, and no other handler gets it.
 4. Every move between teams is on record, and no claim or record is ever lost or rewritten.
-5. A replay's counts add up exactly to the claims replayed.
+   Each record says what really happened, and who did it. So does the log of activations.
+5. A replay's counts add up exactly to the claims replayed. Each is the number of claims that really
+   have it, and the list of those claims always agrees.
 6. A rule is called dead exactly when no claim could fire it, and the gaps are exactly the claims
    that no rule matches.
+7. Once an activation has finished rerouting, it has missed no waiting claim that follows the rules.
 
 ## Other rules
 - A queue is in the order of filing. A transferred, released or rerouted claim keeps its age.
@@ -29,6 +32,8 @@
 - An activation routes 1,000 waiting claims at once, and the rest in the background, during which it
   shows `"rerouting": true`. Until then a handler can take a claim from its old team, and it stays.
 - A claim that's released after an activation is routed by the new table, unless it was transferred.
+  That doesn't count toward the activation's `moved`.
+- An activation that's replaced while it's rerouting stops, and the newer one routes all that's left.
 - Activating the active table changes nothing. To roll back, activate an older one.
 - A table can't be edited or deleted, and nor can a team. A replay of any period, even an empty one,
   lets a table be activated.
