@@ -1,16 +1,12 @@
 // Runs the built server on real sockets and files, with the longest table that it allows and a
 // backlog that takes several batches to move. Tests of behavior are in src/main.tests.
-//
-// It starts in an empty folder, with the program's path in PROGRAM and its address in URL.
 import exec
 import json { Json }
-import settings
 import tasks
 import unix
 import web
+import ./support/built { log_in, Made, start }
 
-data LoggedIn is Json { id: Text, token: Text }
-data Made is Json { id: Text }
 data Rule is Json { team: Text, products: List<Text>?, regions: List<Text>?, min_cents: Int = 0 }
 data NewTable is Json { name: Text, rules: List<Rule> }
 data NewClaim is Json { reference: Text, product: Text, region: Text, amount_cents: Int }
@@ -22,23 +18,6 @@ data Teams is Json { teams: List<Team> }
 
 const filed = 4_000
 const resolved = 500
-
-// Starts the server, and waits until it says that it's ready.
-fn start() -> exec.Child {
-  program = settings.program("PROGRAM") else panic("PROGRAM isn't set")
-  options = exec.Start {
-    output: :pipe,
-    env: [
-      exec.Variable { name: "ADMIN_NAME", value: "root" },
-      exec.Variable { name: "ADMIN_PASSWORD", value: "a long password" },
-    ],
-    overrides: exec.any_environment(),
-  }
-
-  :started(server) = exec.start(program, options) else panic("the server didn't start")
-  if Exec.stream(server, :output)?.next() is none { panic("the server didn't start") }
-  server
-}
 
 // 498 rules that each take a different pair of product and region, a catch-all, and a dead rule.
 fn longest_table() -> NewTable {
@@ -88,10 +67,9 @@ fn make_work(api: web.Client) {
 }
 
 fn main() {
-  url = settings.url("URL") else panic("URL isn't set")
-  var api = web.Client { site: web.site(url) }, server = start()
-  admin = api.post_json<LoggedIn>("/login", `{"name":"root","password":"a long password"}`)
-  api.auth = web.bearer_from_secret(copy admin.token, url)
+  var server = start()
+  admin = log_in("root")
+  api = admin.api
   _ = api.post("/teams", :json(`{"team":"motor","name":"Motor"}`))
   _ = api.request("/teams/fallback/members/{admin.id}", web.Request { method: "PUT" })
   make_work(api)
