@@ -2,6 +2,7 @@
 // a memory limit, so this is where they're shown to leave room for live work.
 import exec
 import json { Json }
+import tasks
 import web
 import ./support/built { log_in, Made, Person, start }
 
@@ -9,30 +10,79 @@ data Rule is Json { team: Text = "fallback", regions: List<Text> }
 data NewTable is Json { name: Text = "a draft", rules: List<Rule> }
 data NewClaim is Json { reference: Text, product: Text, region: Text, amount_cents: Int }
 
-fn draft_naming(regions: Int) -> Text {
+// The most regions that fit in a table, near enough.
+const most_regions = 150_000
+
+fn draft(rules: Int, regions: Int) -> Text {
   rule = Rule { regions: List.filled_by(regions, i => i.to_radix(36, 1)) }
-  json.encode(NewTable { rules: [rule] })
+  json.encode(NewTable { rules: List.filled(rules, rule) })
 }
 
-// Sends this until it's refused.
+// Sends this from several tasks at once, each until it's refused.
 fn repeat(analyst: Person, path: Url, body: Str) {
   request = web.Request { method: "POST", body: :json(body) }
-  while analyst.api.send(path, request).status() == 201 {}
+  _ = tasks.map_index(4, _ => {
+    while analyst.api.send(path, request).status() == 201 {}
+  })
 }
 
-fn settle(handler: Person, reference: Str) {
-  new = NewClaim { reference, product: "car", region: "north", amount_cents: 5 }
-  _ = handler.api.post_json<Made>("/claims", json.encode(new))
-  taken = handler.api.post_json<Made>("/teams/fallback/next", "\{}")
-  _ = handler.api.post_json<Made>("/claims/{taken.id}/resolve", "\{}")
+// Each thing that an analyst can store without changing live work.
+type Hoard = drafts | replays
+
+fn fill_memory(analyst: Person, hoard: Hoard, table: Str) {
+  match hoard {
+    :drafts => for regions in [most_regions, 10_000, 500] {
+      repeat(analyst, "/tables", draft(1, regions))
+    }
+    :replays => repeat(analyst, "/tables/{table}/replays", "\{}")
+  }
 }
 
-fn main() {
-  server = start(memory: "256M")
+// An idempotency key takes memory too, and is the first thing that a full server refuses.
+fn post_once(handler: Person, path: Url, body: Str, key: Str) -> Text {
+  request = web.Request { method: "POST", body: :json(body), headers: [("idempotency-key", key)] }
+  json.decode<Made>(handler.api.request(path, request).body).id
+}
+
+fn settle_claims(handler: Person, batch: Str) {
+  _ = tasks.map_index(20, clerk => {
+    for i in clerk..2_000 by 20 {
+      reference = "{batch}-{i}"
+      new = NewClaim { reference, product: "car", region: "north", amount_cents: i }
+      _ = post_once(handler, "/claims", json.encode(new), "file-{reference}")
+      taken = post_once(handler, "/teams/fallback/next", "\{}", "take-{reference}")
+      _ = post_once(handler, "/claims/{taken}/resolve", "\{}", "resolve-{reference}")
+    }
+  })
+}
+
+fn live_work_outlasts(hoard: Hoard) {
+  var server = start(hoard.name, "256M")
   admin = log_in("root")
   (analyst, handler) = (admin.hire("ada", "analyst"), admin.hire("ann", "handler"))
   _ = admin.api.request("/teams/fallback/members/{handler.id}", web.Request { method: "PUT" })
-  for regions in [150_000, 10_000, 500] { repeat(analyst, "/tables", draft_naming(regions)) }
-  for i in 0..1_000 { settle(handler, "C{i}") }
+
+  // Even a small server has room for the largest draft, and to replay the longest.
+  _ = analyst.api.post_json<Made>("/tables", draft(1, most_regions))
+  table = analyst.api.post_json<Made>("/tables", draft(500, 1)).id
+  _ = analyst.api.post_json<Made>("/tables/{table}/replays", "\{}")
+
+  fill_memory(analyst, hoard, table)
+  settle_claims(handler, "before")
+  _ = analyst.api.post("/tables/{table}/activate", :json("\{}"))
+
   _ = exec.stop(server, :kill, 0s)
+  server = start(hoard.name, "256M")
+  settle_claims(handler, "after")
+
+  // With more memory, the analyst can go on.
+  _ = exec.stop(server, :kill, 0s)
+  server = start(hoard.name, "512M")
+  next = analyst.api.post_json<Made>("/tables", draft(1, most_regions)).id
+  _ = analyst.api.post_json<Made>("/tables/{next}/replays", "\{}")
+  _ = exec.stop(server, :kill, 0s)
+}
+
+fn main() {
+  for hoard in Hoard.all { live_work_outlasts(hoard) }
 }
