@@ -13,7 +13,7 @@
 
 ## Rules that must always hold
 1. Every claim goes to the team of the first rule that matches it, or else to the fallback queue.
-2. Trying a draft never changes live work.
+2. Trying a draft never changes live work, nor uses up the memory that it needs.
 3. A claim that I've taken is mine: no activation moves it, and no other handler gets it.
 4. Every move between teams is on record, and no claim or record is ever lost or rewritten.
    Each record says what really happened, and who did it. So does the log of activations.
@@ -45,6 +45,8 @@
   a rule is accepted, and reported as dead.
 - Everyone who is signed in can see every claim, table, team and person.
 - An admin chooses a person's first password, and can't reset it later, or change or disable an admin.
+- Drafts and replays get 507 `no_room` once stored data is within 64 MiB of 70% of the memory limit,
+  well before claims are refused. So a server needs about 128 MiB. Raising `STET_MEMORY` makes room.
 - There can be 1,000 teams, 10,000 tables and 100,000 replays. A table has at most 500 rules and 1 MiB.
   It's refused as `too_intricate` if its unmatched claims ever take over 200,000 areas and codes to
   describe.

@@ -132,7 +132,9 @@ fn run(analyst: Analyst, request: Request, id: Str, period: Period) -> Response 
   // ever changes, so its result is still true when it's saved.
   (scope, tally) = database.read(request, state => work_out(state, id, period))
 
+  has_room = trials.has_room()
   database.write(request, analyst.caller, (state, tx) => {
+    if not has_room { fail trials.no_room() }
     if state.replays.size() >= max_replays {
       fail error.conflict("there can be only {max_replays} replays", code: "too_many_replays")
     }

@@ -72,8 +72,11 @@ fn create(analyst: Analyst, request: Request, new: NewTable) -> Response {
     (found.examples.count(example => example is none), found.gaps.size)
   })
 
+  rules = Frozen.of<List<Rule>>(new.rules)  // From here on, they count toward the store's memory.
+  has_room = trials.has_room()
   database.write(request, analyst.caller, (state, tx) => {
-    check_teams(state, new.rules)
+    check_teams(state, rules)
+    if not has_room { fail trials.no_room() }
     if state.tables.size() >= max_tables {
       fail error.conflict("there can be only {max_tables} tables", code: "too_many_tables")
     }
@@ -81,7 +84,7 @@ fn create(analyst: Analyst, request: Request, new: NewTable) -> Response {
     id = tx.new_id()
     table = Table {
       name: new.name,
-      rules: Frozen.of(new.rules),
+      rules,
       dead_rule_count,
       gap_count,
       author: tx.user_id,

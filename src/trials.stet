@@ -1,6 +1,7 @@
-// The routes that check a routing table, whether or not it's active.
+// The routes that check a routing table, whether or not it's active, and the limits on trying one.
 import error
 import json { Json }
+import server/config
 import server/http { Request }
 import server/verbs { Verbs }
 import ./access { Analyst }
@@ -11,6 +12,20 @@ import ./state { database }
 
 // For the routes that may compute for seconds. They do it where other requests still get turns.
 pub const long_work = http.Options { time_limit: 120s }
+
+// Drafts and replays are never removed, and a store that's full refuses handlers too. So these are
+// refused this many bytes sooner, which leaves room for tens of thousands of claims.
+const kept_for_live_work = 64 << 20
+
+// Whether memory has room for another draft or replay. Ask just before the change, but refuse
+// inside it, so that a retry of one that was saved still gets its reply.
+pub fn has_room() -> Bool { config.has_memory_for_growth(kept_for_live_work) }
+
+pub fn no_room() -> error.Error {
+  full =
+    error.new(507, "drafts and replays are refused until STET_MEMORY is raised", code: "no_room")
+  error.with_client_message(full, "the memory that's left is kept for live work")
+}
 
 pub fn add_routes(edit router: http.Router<Text>) {
   router.with(long_work, group => { group.read("GET /tables/:id/check", check) })
