@@ -134,16 +134,23 @@ fn run(analyst: Analyst, request: Request, id: Str, period: Period) -> Response 
 
   has_room = trials.has_room()
   database.write(request, analyst.caller, (state, tx) => {
-    if not has_room { fail trials.no_room() }
-    if state.replays.size() >= max_replays {
-      fail error.conflict("there can be only {max_replays} replays", code: "too_many_replays")
-    }
-
-    replay_id = tx.new_id()
     saved = Replay { by: tx.user_id, at: tx.now, scope, tally }
-    state.replays.insert((id, replay_id), saved)
+    replay_id = tx.new_id()
+    save(edit state, (id, replay_id), saved, has_room)
     Created(report(replay_id, saved)).respond()
   })
+}
+
+fn save(edit state: State, key: (Text, Text), saved: Replay, has_room: Bool) {
+  // Replays are never removed, so a limit on their number would one day block every new table.
+  claim succeeds == has_room
+
+  if not has_room { fail trials.no_room() }
+  if state.replays.size() >= max_replays {
+    fail error.conflict("there can be only {max_replays} replays", code: "too_many_replays")
+  }
+
+  state.replays.insert(key, saved)
 }
 
 data TeamShift { team: Code, before: Int, after: Int, shift: Int, resolved: Int }

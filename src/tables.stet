@@ -75,12 +75,6 @@ fn create(analyst: Analyst, request: Request, new: NewTable) -> Response {
   rules = Frozen.of<List<Rule>>(new.rules)  // From here on, they count toward the store's memory.
   has_room = trials.has_room()
   database.write(request, analyst.caller, (state, tx) => {
-    check_teams(state, rules)
-    if not has_room { fail trials.no_room() }
-    if state.tables.size() >= max_tables {
-      fail error.conflict("there can be only {max_tables} tables", code: "too_many_tables")
-    }
-
     id = tx.new_id()
     table = Table {
       name: new.name,
@@ -91,12 +85,27 @@ fn create(analyst: Analyst, request: Request, new: NewTable) -> Response {
       written_at: tx.now,
     }
 
-    state.tables.insert(id, table)
+    save(edit state, id, table, has_room)
     Created(view(state, id, table)).respond()
   })
 }
 
+fn save(edit state: State, id: Str, table: Table, has_room: Bool) {
+  // Tables are never removed, so a limit on their number would one day block every new one.
+  claim succeeds == (has_room and every rule in table.rules { (old state).has_team(rule.team) })
+
+  check_teams(state, table.rules)
+  if not has_room { fail trials.no_room() }
+  if state.tables.size() >= max_tables {
+    fail error.conflict("there can be only {max_tables} tables", code: "too_many_tables")
+  }
+
+  state.tables.insert(id, table)
+}
+
 fn check_teams(state: State, rules: [Rule]) {
+  claim succeeds == every rule in rules { state.has_team(rule.team) }
+
   for at, rule in rules {
     if not state.has_team(rule.team) {
       unknown = error.bad_request("there is no such team", code: "unknown_team")
