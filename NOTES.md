@@ -47,6 +47,6 @@
 - An admin chooses a person's first password, and can't reset it later, or change or disable an admin.
 - Drafts and replays get 507 `no_room` once stored data is within 64 MiB of 70% of the memory limit,
   well before claims are refused. So a server needs about 128 MiB. Raising `STET_MEMORY` makes room.
-- There can be 1,000 teams, 10,000 tables and 100,000 replays. A table has at most 500 rules and 1 MiB.
-  It's refused as `too_intricate` if its unmatched claims ever take over 200,000 areas and codes to
-  describe.
+- There can be 1,000 teams, and any number of tables and replays. A table has at most 500 rules and
+  1 MiB. It's refused as `too_intricate` if its unmatched claims ever take over 200,000 areas and
+  codes to describe.

@@ -121,8 +121,6 @@ fn work_out(state: State, id: Str, period: Period) -> (Scope, Tally) {
   (scope, tally_of(state, table.rules, scope))
 }
 
-const max_replays = 100_000
-
 fn run(analyst: Analyst, request: Request, id: Str, period: Period) -> Response {
   if period.from is some(from) and period.until is some(until) and until <= from {
     fail error.with_field(error.bad_request("must be later than `from`"), "until")
@@ -146,10 +144,6 @@ fn save(edit state: State, key: (Text, Text), saved: Replay, has_room: Bool) {
   claim succeeds == has_room
 
   if not has_room { fail trials.no_room() }
-  if state.replays.size() >= max_replays {
-    fail error.conflict("there can be only {max_replays} replays", code: "too_many_replays")
-  }
-
   state.replays.insert(key, saved)
 }
 

@@ -64,8 +64,6 @@ fn show(_: SignedIn<Text>, request: Request, id: Str) -> TableView {
 type Rules = List<Rule> where it.size <= 500, "can have at most 500 rules"
 data NewTable is Json { name: Name, rules: Rules }
 
-const max_tables = 10_000
-
 fn create(analyst: Analyst, request: Request, new: NewTable) -> Response {
   (dead_rule_count, gap_count) = request.compute(() => {
     found = trials.coverage_of(new.rules)
@@ -96,10 +94,6 @@ fn save(edit state: State, id: Str, table: Table, has_room: Bool) {
 
   check_teams(state, table.rules)
   if not has_room { fail trials.no_room() }
-  if state.tables.size() >= max_tables {
-    fail error.conflict("there can be only {max_tables} tables", code: "too_many_tables")
-  }
-
   state.tables.insert(id, table)
 }
 
