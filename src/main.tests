@@ -87,8 +87,14 @@ fn switch_on(analyst: TestClient, rules: Str) -> Text {
   id
 }
 
-fn post_claim(client: TestClient, reference: Str, product: Str, cents: Int = 500) -> Reply {
-  body = json.object().put("reference", reference).put("product", product).put("region", "north")
+fn post_claim(
+  client: TestClient,
+  reference: Str,
+  product: Str,
+  cents: Int = 500,
+  region: Str = "north",
+) -> Reply {
+  body = json.object().put("reference", reference).put("product", product).put("region", region)
   client.post("/claims", body.put("amount_cents", cents).finish())
 }
 
@@ -701,15 +707,25 @@ test "no sequence of requests breaks a rule or causes a panic" (seed: request_se
 
 type Desk = motor | home | fallback
 type Product = car | pet
+type Region = north | south
 type Person = ann | bo
 type Amount = Int where 0 <= it <= 2
-data ModelRule { team: Desk, product: Product?, least: Amount }
+
+data ModelRule {
+  team: Desk,
+  product: Product? = none,
+  region: Region? = none,
+  least: Amount = 0,
+  most: Amount? = none,
+}
+
 type ModelRules = List<ModelRule> where it.size <= 3
 
 data ModelClaim {
   id: Text,
   reference: Text,
   product: Product,
+  region: Region,
   amount: Amount,
   routed_to: Desk,
   team: Desk,
@@ -724,7 +740,7 @@ data ModelClaim {
 data Edge { claim_at: u8, is_just_after: Bool }
 
 type Step =
-  | file(Product, Amount)
+  | file(Product, Region, Amount)
   | next(Person, Desk)
   | transfer(Person, Desk)
   | resolve(Person)
@@ -737,7 +753,11 @@ type Steps = List<Step> where it.size <= 24
 
 fn first_rule(rules: [ModelRule], job: ModelClaim) -> Int? {
   for at, rule in rules {
-    if (rule.product else job.product) == job.product and job.amount >= rule.least { return at + 1 }
+    if (rule.product else job.product) == job.product
+        and (rule.region else job.region) == job.region
+        and rule.least <= job.amount <= (rule.most else job.amount) {
+      return at + 1
+    }
   }
 
   none
@@ -755,6 +775,8 @@ fn rules_json(rules: [ModelRule]) -> Text {
   each_rule = rules.map(rule => {
     var object = json.object().put("team", rule.team.name).put("min_cents", rule.least)
     if rule.product is some(product) { object = object.put("products", [product.name]) }
+    if rule.region is some(region) { object = object.put("regions", [region.name]) }
+    if rule.most is some(most) { object = object.put("max_cents", most) }
     object.finish()
   })
 
@@ -880,6 +902,8 @@ fn expect_claim(client: TestClient, job: ModelClaim) {
     "claimed"
   }
 
+  expect shown.text_at("reference") == job.reference and shown.int_at("amount_cents") == job.amount
+  expect shown.text_at("product") == job.product.name and shown.text_at("region") == job.region.name
   expect shown.text_at("team") == job.team.name and shown.text_at("status") == status
   expect shown.int_at("transfers") == job.transfers
   expect shown.text_at("routed.team") == job.routed_to.name
@@ -904,12 +928,13 @@ fn run_against_model(steps: [Step]) {
   var model = List<ModelClaim>(), active = List<ModelRule>(), replays = List<ModelReplay>()
   for number, step in steps {
     match step {
-      :file(product, amount) => {
-        id = post_claim(admin, "C{number}", product.name, amount).text_at("id")
+      :file(product, region, amount) => {
+        id = post_claim(admin, "C{number}", product.name, amount, region.name).text_at("id")
         var job = ModelClaim {
           id,
           reference: "C{number}",
           product,
+          region,
           amount,
           routed_to: :fallback,
           team: :fallback,
@@ -983,21 +1008,18 @@ fn run_against_model(steps: [Step]) {
 }
 
 fn pets_to_home() -> List<ModelRule> {
-  [
-    ModelRule { team: :home, product: :pet, least: 0 },
-    ModelRule { team: :home, product: none, least: 2 },
-  ]
+  [ModelRule { team: :home, product: :pet }, ModelRule { team: :home, least: 2 }]
 }
 
 // Random steps seldom resolve a claim, so each run begins with work at every stage.
 fn opening() -> List<Step> {
   [
-    :activate([ModelRule { team: :motor, product: :car, least: 0 }]),
-    :file(:car, 0),
-    :file(:car, 2),
-    :file(:pet, 1),
-    :file(:car, 1),
-    :file(:pet, 2),
+    :activate([ModelRule { team: :motor, product: :car }]),
+    :file(:car, :north, 0),
+    :file(:car, :north, 2),
+    :file(:pet, :south, 1),
+    :file(:car, :north, 1),
+    :file(:pet, :south, 2),
     :next(:ann, :motor),
     :resolve(:ann),
     :next(:ann, :motor),
@@ -1005,8 +1027,8 @@ fn opening() -> List<Step> {
     :next(:bo, :home),
     :resolve(:bo),
     :try_draft(pets_to_home(), none, none),
-    :file(:pet, 0),
-    :file(:car, 2),
+    :file(:pet, :south, 0),
+    :file(:car, :north, 2),
     :next(:ann, :fallback),
     :resolve(:ann),
     :next(:ann, :fallback),
@@ -1017,6 +1039,19 @@ fn opening() -> List<Step> {
 test "the server agrees with a plain list of claims" (steps: Steps) {
   set_time_limit(5m)
   with_server(() => run_against_model(opening() + steps))
+}
+
+test "each of a rule's conditions decides where a claim goes, when it's filed and afterward" {
+  for_some = ModelRule { team: :home, product: :pet, region: :south, least: 1, most: 1 }
+  var steps: List<Step> = [:activate([for_some])]
+  for product in Product.all {
+    for region in Region.all {
+      for amount in 0..=2 { steps.push(:file(product, region, amount)) }
+    }
+  }
+
+  steps.push(:activate([ModelRule { team: :motor, region: :north, most: 1 }]))
+  with_server(() => run_against_model(steps))
 }
 
 test "a replay agrees with the model over every period" {
