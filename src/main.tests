@@ -621,6 +621,72 @@ test "a replay lists the claims behind its counts, even after more are resolved"
   })
 }
 
+// Lists and replies
+
+// One field of each item in a list, which is read an item at a time.
+fn column(client: TestClient, path: Str, field: Str) -> List<Text> {
+  var found = List<Text>(), cursor = ""
+  loop {
+    page = client.get("{path}?limit=1&from={cursor}")
+    expect page.int_at("items.size") == 1
+    found.push(page.text_at("items.0.{field}"))
+    if page.json_at("next") == "null" { return found }
+    expect page.text_at("next") != cursor
+    cursor = page.text_at("next")
+  }
+}
+
+test "each list has just its own items, in order, on page after page" {
+  with_server(() => {
+    Office { admin, analyst } = open_office()
+    (ann, bo) = (hire(admin, "ann", ["motor"]), hire(admin, "bo", ["motor"]))
+    tables = List.filled_by(2, _ => switch_on(analyst, by_product))
+    ids = List.filled_by(5, i => post_claim(admin, "C{i}", "motor").text_at("id"))
+    pet = post_claim(admin, "C5", "pet").text_at("id")
+    for handler in [ann, bo, ann] { _ = handler.next("motor") }
+
+    expect column(admin, "/claims", "id") == (ids + [pet]).reversed()
+    expect column(admin, "/teams/motor/queue", "id") == [ids[3], ids[4]]
+    expect column(bo.client, "/people/{ann.id}/claims", "id") == [ids[0], ids[2]]
+    expect column(admin, "/claims/{ids[1]}/history", "action") == ["filed", "claimed"]
+    expect column(admin, "/tables", "id") == tables.reversed()
+    expect column(admin, "/activations", "table") == tables.reversed()
+
+    replays = "/tables/{post_table(analyst, by_product).text_at("id")}/replays"
+    made = List.filled_by(2, _ => analyst.post(replays, "").text_at("id"))
+    expect column(analyst, replays, "id") == made.reversed()
+  })
+}
+
+test "a draft and its replay show who made each, and when" {
+  with_server(() => {
+    Office { admin, analyst } = open_office()
+    people = admin.get("/people")
+    id = post_table(analyst, `[{"team":"motor"},{"team":"home"}]`).text_at("id")
+    wait(1h)
+    report = admin.post("/tables/{id}/replays", "")
+    expect report.text_at("by") == people.text_at("people.0.id") and report.is_time_near("at", 0s)
+
+    table = admin.get("/tables/{id}")
+    expect table.text_at("author") == people.text_at("people.1.id")
+    expect table.is_time_near("written_at", -1h) and table.int_at("rule_count") == 2
+  })
+}
+
+test "a claim's history shows the table and the rule behind each routing" {
+  with_server(() => {
+    analyst = open_office().analyst
+    first = switch_on(analyst, by_product)
+    id = post_claim(analyst, "C1", "home").text_at("id")
+    second = switch_on(analyst, all_to_large)
+
+    events = analyst.get("/claims/{id}/history")
+    expect events.text_at("items.0.routed.table") == first
+    expect events.text_at("items.1.routed.table") == second
+    expect events.int_at("items.0.routed.rule") == 2 and events.int_at("items.1.routed.rule") == 1
+  })
+}
+
 // Failures, and requests that nobody planned for
 
 // This runs many times, with a crash, a power loss or a disk fault at each write in turn.
