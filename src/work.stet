@@ -7,6 +7,10 @@ import ./state { Action, Event, Job, Reason, Reference, Resolution, State }
 
 // Returns the new claim's id.
 pub fn file(edit state: State, edit tx: Tx, reference: Reference, facts: Facts) -> Text {
+  claim if succeeds {
+    state.jobs.row(result) is some(job) and job.reference == reference and job.facts == facts
+  }
+
   if state.jobs.count_by(it => it.reference, reference) > 0 {
     fail error.conflict("a claim with that reference was filed already", code: "already_filed")
   }
@@ -48,8 +52,25 @@ spec fn is_waiting_in(state: State, id: Text, team: Str) -> Bool {
   state.jobs.row(id) is some(job) and job.status is :waiting and job.team == team
 }
 
+spec fn is_held_by(state: State, id: Text, person: Text) -> Bool {
+  state.jobs.row(id)?.status == :claimed(person)
+}
+
 // Puts a claim that the caller holds in another team's queue.
 pub fn transfer(edit state: State, tx: Tx, id: Str, to: Code, reason: Reason?) {
+  // Its holder can send it to any other team. It waits there, and the record has their reason.
+  claim succeeds
+    == (is_held_by(old state, id, tx.user_id)
+      and (old state).has_team(to)
+      and (old state).jobs.row(id)?.team != to)
+
+  claim if succeeds {
+    state.jobs.row(id) is some(job)
+      and is_waiting_in(state, id, to)
+      and state.history.row((id, job.event_count)) is some(event)
+      and event.reason == reason
+  }
+
   job = held_by_caller(state, tx, id)
   if not state.has_team(to) {
     fail error.with_field(error.bad_request("there is no such team", code: "unknown_team"), "team")
@@ -66,6 +87,9 @@ pub fn transfer(edit state: State, tx: Tx, id: Str, to: Code, reason: Reason?) {
 // Ends the work on a claim that the caller holds. Its team is then the one that a replay calls
 // right.
 pub fn resolve(edit state: State, tx: Tx, id: Str) {
+  claim succeeds == is_held_by(old state, id, tx.user_id)
+  claim if succeeds { state.jobs.row(id)?.status is some(:resolved(_)) }
+
   job = held_by_caller(state, tx, id)
   state.resolved_count += 1
   resolution = Resolution { number: state.resolved_count, at: tx.now }
@@ -74,6 +98,13 @@ pub fn resolve(edit state: State, tx: Tx, id: Str) {
 
 // Puts a claimed job back in the queue. An admin can do that for a handler who is away.
 pub fn release(edit state: State, tx: Tx, id: Str) {
+  // No claim is stuck with someone who has left.
+  claim succeeds
+    == ((old state).jobs.row(id)?.status is some(:claimed(holder))
+      and (holder == tx.user_id or tx.role >= Role.admin.rank))
+
+  claim if succeeds { state.jobs.row(id)?.status == :waiting }
+
   job = if tx.role >= Role.admin.rank {
     claimed_job(state, id)
   } else {
