@@ -10,6 +10,19 @@
   gave each replayed claim. To compare two tables, replay both over the same period.
 - **Is there a list of products and regions?** The spec gives none, so a claim may have any. A table
   therefore has a gap unless some rule takes the products and regions that it doesn't name.
+- **How is an admin shut out?** Today they can't be: no admin can change or disable another, even one
+  that's added by a new `ADMIN_NAME`. So one who leaves keeps their access, and a promotion can't be
+  undone. We could let admins disable each other, or let the `ADMIN_NAME` account outrank the rest.
+- **How many regions and products are there?** A table of 53 rules is refused as `too_intricate` if 40
+  give a product its own limit, 12 give the small claims of 250 postcodes each to a team, and one takes
+  the rest. With 30 products it passes. A higher limit would let each check use more memory.
+- **May a handler take a claim from its old team while an activation is rerouting?** We say yes. That
+  lasts up to about a second for 30,000 waiting claims. But if the clock is set back meanwhile, it
+  lasts until the clock catches up, or another table is activated. Batches that ignored the clock
+  would start up to a second later, every time. Or `next` could route a claim before handing it out.
+- **Should a replay refuse a period that it doesn't read?** One that's sent in the body, or under
+  another name such as `?to=`, is ignored, and all resolved claims are replayed. The report has `from`
+  and `until` only if they were used. Refusing would catch that, but no other route checks its query.
 
 ## Rules that must always hold
 1. Every claim goes to the team of the first rule that matches it, or else to the fallback queue.
@@ -42,11 +55,12 @@
 - Teams, products and regions are codes: 1 to 40 of `a-z`, `0-9`, `-` and `_`. Amounts are whole
   cents of one currency, from 0 to 10^15.
 - An empty list of products or regions matches nothing, and so does a minimum above the maximum. Such
-  a rule is accepted, and reported as dead.
+  a rule is accepted, and reported as dead. A `null` in place of the list matches everything.
 - Everyone who is signed in can see every claim, table, team and person.
 - An admin chooses a person's first password, and can't reset it later, or change or disable an admin.
 - Drafts and replays get 507 `no_room` once stored data is within 64 MiB of 70% of the memory limit,
   well before claims are refused. So a server needs about 128 MiB. Raising `STET_MEMORY` makes room.
+- An idempotency key lasts a day, and a person who has 100,000 gets 429 for the next.
 - There can be 1,000 teams, and any number of tables and replays. A table has at most 500 rules and
   1 MiB. It's refused as `too_intricate` if its unmatched claims ever take over 200,000 areas and
   codes to describe.
