@@ -142,6 +142,7 @@ fn run(analyst: Analyst, request: Request, id: Str, period: Period) -> Response 
 fn save(edit state: State, key: (Text, Text), saved: Replay, has_room: Bool) {
   // Replays are never removed, so a limit on their number would one day block every new table.
   claim succeeds == has_room
+  claim if succeeds { identical(state.replays.row(key), some(saved)) }
 
   if not has_room { fail trials.no_room() }
   state.replays.insert(key, saved)

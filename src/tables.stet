@@ -91,6 +91,7 @@ fn create(analyst: Analyst, request: Request, new: NewTable) -> Response {
 fn save(edit state: State, id: Str, table: Table, has_room: Bool) {
   // Tables are never removed, so a limit on their number would one day block every new one.
   claim succeeds == (has_room and every rule in table.rules { (old state).has_team(rule.team) })
+  claim if succeeds { identical(state.tables.row(id), some(table)) }
 
   check_teams(state, table.rules)
   if not has_room { fail trials.no_room() }
