@@ -12,10 +12,11 @@ fn with_server(scene: fn()) {
   scenarios.run(main, settings: ["ADMIN_NAME=root", "ADMIN_PASSWORD=root password"], scene)
 }
 
-fn log_in(name: Str) -> TestClient {
-  as_user(name)
-    .with_login(anonymous().post("/login", "name={name}&password={name}+password", :form))
+fn try_to_log_in(name: Str) -> Reply {
+  anonymous().post("/login", "name={name}&password={name}+password", :form)
 }
+
+fn log_in(name: Str) -> TestClient { as_user(name).with_login(try_to_log_in(name)) }
 
 // Makes an account, and returns its id.
 fn add_person(admin: TestClient, name: Str, role: Role) -> Text {
@@ -130,6 +131,56 @@ test "a person can replace the password that the admin gave them" {
     expect log_in("ann").put("/me/password", change).status() == 200
     expect anonymous().post("/login", "name=ann&password=ann+password", :form).status() == 401
     expect anonymous().post("/login", "name=ann&password=only+ann+knows", :form).status() == 200
+  })
+}
+
+// The head admin
+
+fn restart_with_admin(name: Str) {
+  start(["ADMIN_NAME={name}", "ADMIN_PASSWORD={name} password"])
+}
+
+fn disable(client: TestClient, id: Str) -> Reply {
+  client.patch("/people/{id}", `{"disabled":true}`)
+}
+
+fn is_outranked(reply: Reply) -> Bool {
+  reply.status() == 403 and reply.text_at("error") == "outranked"
+}
+
+test "the head admin shuts out an admin who has left, and a restart chooses the head admin" {
+  with_server(() => {
+    root = log_in("root")
+    root_id = root.get("/people").text_at("people.0.id")
+    (ada_id, bea_id) = (add_person(root, "ada", :admin), add_person(root, "bea", :admin))
+    (ada, bea) = (log_in("ada"), log_in("bea"))
+    for id in [bea_id, root_id, ada_id] { expect is_outranked(disable(ada, id)) }
+    expect is_outranked(disable(root, root_id))
+    expect is_outranked(root.patch("/people/{root_id}", `{"role":"handler"}`))
+    expect root.get("/people").text_at("people.0.role") == "admin"
+
+    disabled = disable(root, ada_id)
+    expect disabled.status() == 200 and disabled.json_at("disabled") == "true"
+    expect ada.get("/claims").status() == 401
+    login = try_to_log_in("ada")
+    expect login.status() == 403 and login.text_at("error") == "shut_out"
+    expect root.patch("/people/{bea_id}", `{"role":"handler"}`).status() == 200
+    expect bea.post("/teams", `{"team":"motor","name":"Motor"}`).status() == 403
+
+    // A restart neither enables nor promotes anyone, so these two leave no head admin.
+    restart_with_admin("ada")
+    expect try_to_log_in("ada").text_at("error") == "shut_out"
+    cy_id = add_person(root, "cy", :admin)
+    expect is_outranked(disable(root, cy_id))
+    restart_with_admin("bea")
+    expect try_to_log_in("bea").text_at("role") == "handler"
+
+    restart_with_admin("new-root")
+    expect is_outranked(disable(root, try_to_log_in("new-root").text_at("id")))
+    expect disable(log_in("new-root"), root_id).status() == 200
+    restart_with_admin("new-root")
+    expect try_to_log_in("root").text_at("error") == "shut_out"
+    expect disable(log_in("new-root"), cy_id).status() == 200
   })
 }
 
