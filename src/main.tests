@@ -184,6 +184,90 @@ test "the head admin shuts out an admin who has left, and a restart chooses the 
   })
 }
 
+type Colleague = root | ada | bea | cy
+
+type StaffStep =
+  | change(by: Colleague, of: Colleague, role: Role?, disabled: Bool?)
+  | restart(admin_name: Colleague?)
+
+type StaffSteps = List<StaffStep> where it.size <= 12
+
+data Account { id: Text, client: TestClient, role: Role, disabled: Bool = false }
+
+fn Account.is_enabled_admin(self) -> Bool { @role == :admin and not @disabled }
+
+// Root starts as the head admin, ada and bea as other admins, and cy as a handler.
+fn run_staff_model(steps: [StaffStep]) {
+  root = log_in("root")
+  var head: Colleague? = :root
+  var accounts: List<Account> = [
+    Account { id: root.get("/people").text_at("people.0.id"), client: root, role: :admin },
+  ]
+  for (name, role) in [("ada", Role.admin), ("bea", :admin), ("cy", :handler)] {
+    id = add_person(root, name, role)
+    accounts.push(Account { id, client: log_in(name), role })
+  }
+
+  for step in steps {
+    match step {
+      :change(by, of, role, disabled) => {
+        caller = accounts[Int(by)]
+        edit target = accounts[Int(of)]
+        body = json.object().put("role", role).put("disabled", disabled).finish()
+        reply = caller.client.patch("/people/{target.id}", body)
+        asks_nothing = role is none and disabled is none
+        if not caller.is_enabled_admin() {
+          expect reply.status() == if caller.disabled { 401 } else { 403 }
+        } else if target.role == :admin and (head != by or head == of) and not asks_nothing {
+          expect is_outranked(reply)
+        } else {
+          expect reply.status() == 200
+          if target.disabled and disabled == false {
+            expect target.client.get("/people").status() == 401  // The old token stays dead.
+            target.client = log_in(of.name)
+          }
+
+          target.role = role else target.role
+          target.disabled = disabled else target.disabled
+        }
+      }
+      :restart(named) => {
+        restart_with_admin(named?.name else "")
+        head = if named is some(one) and accounts[Int(one)].is_enabled_admin() { one } else { none }
+      }
+    }
+
+    admin = accounts.first_where(account => account.is_enabled_admin())
+      else panic("there's always an enabled admin")
+    people = admin.client.get("/people")
+    for at, account in accounts {
+      expect people.text_at("people.{at}.role") == account.role.name
+      expect people.json_at("people.{at}.disabled") == "{account.disabled}"
+    }
+  }
+}
+
+test "only the head admin changes another admin, and there's always an enabled admin" (
+  steps: StaffSteps,
+) {
+  set_time_limit(5m)
+  with_server(() => run_staff_model(steps))
+}
+
+test "whoever is the head admin, or if nobody is, each change to each person agrees with the model" {
+  set_time_limit(5m)
+  var steps: List<StaffStep> = [:restart(each(some(Colleague.root), :ada, :cy, none))]
+  for by in Colleague.all {
+    for of in Colleague.all {
+      for disabled in [true, false] { steps.push(:change(by, of, none, disabled)) }
+      steps.push(:change(by, of, :analyst, none))
+      steps.push(:change(by, of, if of == :cy { :handler } else { :admin }, none))
+    }
+  }
+
+  with_server(() => run_staff_model(steps))
+}
+
 // Teams
 
 test "a team is made once, and outlasts a crash" {
