@@ -10,9 +10,6 @@
   gave each replayed claim. To compare two tables, replay both over the same period.
 - **Is there a list of products and regions?** The spec gives none, so a claim may have any. A table
   therefore has a gap unless some rule takes the products and regions that it doesn't name.
-- **How is an admin shut out?** Today they can't be: no admin can change or disable another, even one
-  that's added by a new `ADMIN_NAME`. So one who leaves keeps their access, and a promotion can't be
-  undone. We could let admins disable each other, or let the `ADMIN_NAME` account outrank the rest.
 - **How many regions and products are there?** A table of 53 rules is refused as `too_intricate` if 40
   give a product its own limit, 12 give the small claims of 250 postcodes each to a team, and one takes
   the rest. With 30 products it passes. A higher limit would let each check use more memory.
@@ -35,6 +32,7 @@
 6. A rule is called dead exactly when no claim could fire it, and the gaps are exactly the claims
    that no rule matches.
 7. Once an activation has finished rerouting, it has missed no waiting claim that follows the rules.
+8. Only the head admin can change another admin, and there's always an enabled admin.
 
 ## Other rules
 - A queue is in the order of filing. A transferred, released or rerouted claim keeps its age.
@@ -57,7 +55,8 @@
 - An empty list of products or regions matches nothing, and so does a minimum above the maximum. Such
   a rule is accepted, and reported as dead. A `null` in place of the list matches everything.
 - Everyone who is signed in can see every claim, table, team and person.
-- An admin chooses a person's first password, and can't reset it later, or change or disable an admin.
+- An admin chooses a person's first password, and can't reset it later. Any admin can add an admin, or
+  promote someone to one. `ADMIN_NAME` ignores case, as a login does.
 - Drafts and replays get 507 `no_room` once stored data is within 64 MiB of 70% of the memory limit,
   well before claims are refused. So a server needs about 128 MiB. Raising `STET_MEMORY` makes room.
 - An idempotency key lasts a day, and a person who has 100,000 gets 429 for the next.

@@ -9,3 +9,5 @@ limits src/main.stet
   nobody may use saved_state.Tx.skip_proof
   // A route makes one change, so a draft can't be saved in one and live work edited in another.
   only src/main may use saved_state.Database.change
+  // This lets the head admin change other admins, and skips every check of rank.
+  only src/accounts may use members.allowed_by_app

@@ -1,6 +1,7 @@
 // The routes for logging in, and for managing people. Nobody signs up by themselves.
 import error
 import json { Json }
+import settings
 import server/account { Password }
 import server/http { Anyone, Created, NoLimit, Reply, Request, Response, SignedIn }
 import server/members { Member }
@@ -75,10 +76,32 @@ fn add(admin: Admin, request: Request, new: NewPerson) -> Response {
 
 data PersonChange is Json { role: Role?, disabled: Bool? }
 
-// server/members refuses a change to an admin, so there's always one left.
+// The one person who may change other admins. It's settled as the server starts and isn't saved, so
+// only the operator can choose another.
+pub data HeadAdmin { id: Text? }
+
+pub fn find_head_admin() -> HeadAdmin {
+  // `by_name` would miss someone who logs in by an email address, since none is ever confirmed.
+  if settings.text("ADMIN_NAME") is some(name)
+      and database.members().any_by_name(name) is some(member)
+      and member.role == Role.admin.rank
+      and not member.disabled {
+    HeadAdmin { id: member.id }
+  } else {
+    HeadAdmin { id: none }
+  }
+}
+
+// `as_staff` refuses a change to any admin. Only the head admin gets past that, and never to change
+// themselves, so there's always an enabled admin.
+fn permission_to_change(admin: Admin, id: Str) -> members.Permission {
+  head = settings.Given<HeadAdmin>.get().id
+  if head == admin.id and head != id { members.allowed_by_app() } else { members.as_staff(admin) }
+}
+
 fn change(admin: Admin, request: Request, id: Str, wanted: PersonChange) -> Response {
   database.write(request, admin, (_, tx) => {
-    permission = members.as_staff(admin)
+    permission = permission_to_change(admin, id)
     if wanted.disabled == true { members.disable(edit tx, id, permission, database) }
     if wanted.disabled == false { members.enable(edit tx, id, permission, database) }
     if wanted.role is some(role) {

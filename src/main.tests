@@ -184,6 +184,44 @@ test "the head admin shuts out an admin who has left, and a restart chooses the 
   })
 }
 
+test "ADMIN_NAME finds an existing admin just as a login does" {
+  (name, spelling) = each(
+    ("ada", "ADA"),
+    ("Zoë", "ZOË"),
+    ("ada@example.com", "Ada@Example.com"),
+    ("ada", " ada "),
+    ("ada b", "ada b"),
+  )
+
+  with_server(() => {
+    root = log_in("root")
+    root_id = root.get("/people").text_at("people.0.id")
+    _ = add_person(root, name, :admin)
+    restart_with_admin(spelling)
+    login = json.object().put("name", spelling).put("password", "{name} password").finish()
+    head = as_user("head").with_login(anonymous().post("/login", login))
+    expect disable(head, root_id).status() == 200
+    expect disable(head, "nobody").status() == 404
+  })
+}
+
+test "the head admin and the admins whom they disable can't shut each other out by acting at once" {
+  with_server(() => {
+    root = log_in("root")
+    root_id = root.get("/people").text_at("people.0.id")
+    (ada_id, bea_id) = (add_person(root, "ada", :admin), add_person(root, "bea", :admin))
+    (ada, bea) = (log_in("ada"), log_in("bea"))
+    tries = [(root, ada_id), (ada, root_id), (ada, bea_id), (bea, ada_id)]
+    statuses =
+      simulate(only: [], () => tasks.map_index(4, i => disable(tries[i].0, tries[i].1).status()))
+    expect statuses[0] == 200 and statuses[1..].all(status => status is 401 | 403)
+
+    people = root.get("/people")
+    expect List.filled_by(3, i => people.json_at("people.{i}.disabled"))
+      == ["false", "true", "false"]
+  })
+}
+
 type Colleague = root | ada | bea | cy
 
 type StaffStep =
