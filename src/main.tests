@@ -398,6 +398,88 @@ test "a check numbers the live rules past a dead one, and the draft shows its co
   })
 }
 
+// Adds the teams, and posts a table that gives 100 products each a limit for large claims, shares
+// out the small ones among 12 teams of 250 postcodes, and ends with this rule.
+fn post_postcode_table(admin: TestClient, last_rule: Str) -> Reply {
+  for team in List.filled_by(12, k => "t{k}") + ["large", "general"] {
+    _ = admin.post("/teams", json.object().put("team", team).put("name", team).finish())
+  }
+
+  limits = List.filled_by(100, i => {
+    rule = json.object().put("team", "large").put("products", ["p{i + 1}"])
+    rule.put("min_cents", (i + 1) * 100_000).finish()
+  })
+
+  shares = List.filled_by(12, k => {
+    regions = List.filled_by(250, i => "r{250 * k + i}")
+    json.object().put("team", "t{k}").put("regions", regions).put("max_cents", 50_000).finish()
+  })
+
+  post_table(admin, "[{(limits + shares).join(",")},{last_rule}]")
+}
+
+test "a table of product limits and postcodes is accepted, and routes claims" {
+  set_time_limit(5m)
+  with_server(() => {
+    admin = log_in("root")
+    table = post_postcode_table(admin, `{"team":"general"}`)
+    expect table.status() == 201 and table.int_at("rule_count") == 113
+    expect table.int_at("dead_rule_count") == 0 and table.int_at("gap_count") == 0
+
+    for step in ["replays", "activate"] {
+      _ = admin.post("/tables/{table.text_at("id")}/{step}", "")
+    }
+
+    for (cents, team, rule) in [
+      (50_000, "t1", 102),
+      (50_001, "general", 113),
+      (699_999, "general", 113),
+      (700_000, "large", 7),
+    ] {
+      filed = post_claim(admin, "C{cents}", "p7", cents, "r260")
+      expect filed.text_at("team") == team and filed.int_at("routed.rule") == rule
+    }
+  })
+}
+
+type ShownCodes = only(List<Text>) | except(List<Text>)
+data ShownGap { products: ShownCodes, regions: ShownCodes, min_cents: Int, max_cents: Int }
+data ShownCheck is json.Json { dead_rules: List<json.RawJson>, gaps: List<ShownGap> }
+
+fn ShownCodes.has(self, code: Text) -> Bool {
+  match self {
+    :only(named) => named.has(code)
+    :except(named) => not named.has(code)
+  }
+}
+
+test "without its catch-all, that table's check has its dead rule and its gaps" {
+  set_time_limit(5m)
+  with_server(() => {
+    admin = log_in("root")
+    hidden = `{"team":"general","products":["p7"],"regions":["r260"],"max_cents":1000}`
+    table = post_postcode_table(admin, hidden)
+    expect table.status() == 201
+
+    report = json.decode<ShownCheck>(admin.get("/tables/{table.text_at("id")}/check").body)
+    expect json.encode(report.dead_rules) == `[{"rule":113,"hidden_by":[102]}]`
+    expect report.gaps.size == table.int_at("gap_count")
+    for (region, cents, holders) in [
+      ("r260", 50_000, 0),
+      ("r260", 50_001, 1),
+      ("r260", 699_999, 1),
+      ("r260", 700_000, 0),
+      ("r3000", 0, 1),
+    ] {
+      expect holders == report.gaps.count(gap => {
+        gap.products.has("p7")
+          and gap.regions.has(region)
+          and gap.min_cents <= cents <= gap.max_cents
+      })
+    }
+  })
+}
+
 // Filing claims
 
 test "a claim goes to its first matching rule's team, or else to the fallback queue" {
