@@ -1,3 +1,4 @@
+import random
 import ./areas { Codes }
 import ./routing { Code, codes }
 
@@ -91,4 +92,119 @@ test "the check agrees with routing every claim, and its gaps are neither empty 
   expect gaps_met.size == found.gaps.size
   dead = found.dead_rules(rules).map(rule => rule.rule)
   for number in 1..=rules.size { expect dead.has(number) != fired.has(number) }
+}
+
+// The check as it was first released: one list of areas, each with its own codes, which all count
+// toward the limit. Returns the number of gaps, and the least limit that would have let it finish.
+fn first_release(rules: [Rule]) -> (Int, Int) {
+  var open: List<PlainArea> = [PlainArea {}], most = 0
+  for rule in rules {
+    open = open.flat_map(area => area.without(rule))
+    most = max(most, open.sum(area => 1 + named(area.products).size + named(area.regions).size))
+  }
+
+  (open.size, most)
+}
+
+data PlainArea {
+  products: Codes = :except(Set()),
+  regions: Codes = :except(Set()),
+  low: Int = 0,
+  high: Int = routing.most_cents,
+}
+
+fn named(codes: Codes) -> Set<Code> {
+  match codes {
+    :only(set) | :except(set) => set
+  }
+}
+
+// Those of these codes that a condition allows, and the rest.
+fn divide(codes: Codes, condition: Set<Code>?) -> (Codes, Codes) {
+  some(allowed) = condition else return (codes, :only(Set()))
+  match codes {
+    :only(set) => (:only(set.intersection(allowed)), :only(set.difference(allowed)))
+    :except(set) => (:only(allowed.difference(set)), :except(set.union(allowed)))
+  }
+}
+
+fn PlainArea.is_empty(self) -> Bool {
+  @products == :only(Set()) or @regions == :only(Set()) or @low > @high
+}
+
+fn PlainArea.without(self, rule: Rule) -> List<PlainArea> {
+  (products, other_products) = divide(@products, rule.products)
+  (regions, other_regions) = divide(@regions, rule.regions)
+  taken = PlainArea {
+    products,
+    regions,
+    low: max(@low, rule.min_cents),
+    high: min(@high, rule.max_cents),
+  }
+
+  if taken.is_empty() { return [self] }
+  [
+    PlainArea { ..self, products: other_products },
+    PlainArea { ..self, products, regions: other_regions },
+    PlainArea { ..taken, low: @low, high: taken.low - 1 },
+    PlainArea { ..taken, low: taken.high + 1, high: @high },
+  ].filter(area => not area.is_empty())
+}
+
+// A saved table is checked again on each request, and has its `gap_count` stored.
+test "a table that the first release accepted is still accepted, and has as many gaps" (
+  small: List<SmallRule>,
+) {
+  rules = small.map(rule => rule.to_rule())
+  (gap_count, max_size) = first_release(rules)
+  expect check(rules, max_size).gaps.size == gap_count
+}
+
+fn code(text: Str) -> Code { Code.of(text) else panic("that's a code") }
+
+type Order = limits_first | postcodes_first | mixed
+
+// Gives each of 100 products a limit for large claims, and shares out the small ones among 12 teams
+// of 250 postcodes. A team's idea of small may be above or below a product's limit, or left out.
+fn postcode_table(seed: u64, order: Order) -> List<Rule> {
+  var rng = random.new(seed)
+  limits = List.filled_by(100, i => {
+    Rule { team: "large", products: codes([code("p{i}")]), min_cents: rng.below(1_000) }
+  })
+
+  shares = List.filled_by(12, k => {
+    Rule {
+      team: "small",
+      regions: Set.of(List.filled_by(250, i => code("r{250 * k + i}"))),
+      max_cents: [rng.below(10), rng.below(1_000), routing.most_cents][rng.below(3)],
+    }
+  })
+
+  var rules = if order is :postcodes_first { shares + limits } else { limits + shares }
+  if order is :mixed { rng.shuffle(edit rules) }
+  rules
+}
+
+test "any table of product limits and postcodes is accepted, and its gaps are right" (
+  seed: u64,
+  order: Order,
+) {
+  set_time_limit(5m)
+  rules = postcode_table(seed, order)
+  expect check(rules + [Rule { team: "general" }]).gaps.is_empty()
+
+  gaps = check(rules).gaps
+  var rng = random.new(seed)
+  for _ in 0..20 {
+    (product, region) = (code("p{rng.below(110)}"), code("r{rng.below(3_300)}"))
+    amount_cents = rng.below(1_100)
+    holders = gaps.count(gap => {
+      lists(gap.products, product)
+        and lists(gap.regions, region)
+        and gap.min_cents <= amount_cents <= gap.max_cents
+    })
+
+    expect holders
+      == Int(routing.route(rules, Facts { product, region, amount_cents }).rule is none)
+  }
 }
