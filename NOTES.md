@@ -10,9 +10,6 @@
   gave each replayed claim. To compare two tables, replay both over the same period.
 - **Is there a list of products and regions?** The spec gives none, so a claim may have any. A table
   therefore has a gap unless some rule takes the products and regions that it doesn't name.
-- **How many regions and products are there?** A table of 53 rules is refused as `too_intricate` if 40
-  give a product its own limit, 12 give the small claims of 250 postcodes each to a team, and one takes
-  the rest. With 30 products it passes. A higher limit would let each check use more memory.
 - **May a handler take a claim from its old team while an activation is rerouting?** We say yes. That
   lasts up to about a second for 30,000 waiting claims. But if the clock is set back meanwhile, it
   lasts until the clock catches up, or another table is activated. Batches that ignored the clock
@@ -29,8 +26,8 @@
    Each record says what really happened, and who did it. So does the log of activations.
 5. A replay's counts add up exactly to the claims replayed. Each is the number of claims that really
    have it, and the list of those claims always agrees.
-6. A rule is called dead exactly when no claim could fire it, and the gaps are exactly the claims
-   that no rule matches.
+6. In every table that's accepted, a rule is called dead exactly when no claim could fire it, and
+   the gaps are exactly the claims that no rule matches.
 7. Once an activation has finished rerouting, it has missed no waiting claim that follows the rules.
 8. Only the head admin can change another admin, and there's always an enabled admin.
 
@@ -60,6 +57,4 @@
 - Drafts and replays get 507 `no_room` once stored data is within 64 MiB of 70% of the memory limit,
   well before claims are refused. So a server needs about 128 MiB. Raising `STET_MEMORY` makes room.
 - An idempotency key lasts a day, and a person who has 100,000 gets 429 for the next.
-- There can be 1,000 teams, and any number of tables and replays. A table has at most 500 rules and
-  1 MiB. It's refused as `too_intricate` if its unmatched claims ever take over 200,000 areas and
-  codes to describe.
+- There can be 1,000 teams, and any number of tables and replays.

@@ -2,7 +2,7 @@
 // rule take its share in turn. A rule that finds nothing to take is dead, and what's left at the
 // end is the gaps.
 import json { Json }
-import ./areas { any_covers, Area }
+import ./areas { any_covers, any_holds, Area, Band, TooIntricate }
 import ./routing { applies, Facts, fires, none_applies, Rule }
 
 pub data Coverage {
@@ -10,11 +10,11 @@ pub data Coverage {
   gaps: List<Area>,
 }
 
-// The claims that no rule has taken yet came to more areas and codes than `max_size`.
-pub data TooIntricate {}
-
-// This bounds the check's time and memory, and the size of its report.
+// This bounds the check's time and memory. Lowering it could leave a saved table with no check.
 const usual_max_size = 200_000
+
+// A report spells out the regions that its gaps share, so it has a limit of its own.
+const max_gap_bytes = 30_000_000
 
 pub fn check(rules: [Rule], max_size: Int = usual_max_size) -> Coverage {
   claim if succeeds { result.examples.size == rules.size }
@@ -26,15 +26,22 @@ pub fn check(rules: [Rule], max_size: Int = usual_max_size) -> Coverage {
     every facts: Facts { any_covers(result.gaps, facts) == none_applies(rules, facts) }
   }
 
-  var examples = List<Facts?>(), open: List<Area> = [Area {}]
+  var examples = List<Facts?>(), open: List<Band> = [Band {}]
   for at, rule in rules {
     invariant examples.size == at
-    invariant every facts: Facts { any_covers(open, facts) == none_applies(rules[..at], facts) }
+    invariant every facts: Facts { any_holds(open, facts) == none_applies(rules[..at], facts) }
 
     examples.push(take_share(edit open, rule, max_size))
   }
 
-  Coverage { examples, gaps: open }
+  gaps = areas.areas_in(open)
+  var gap_bytes = 0
+  for gap in gaps {
+    gap_bytes += gap.json_size()
+    if gap_bytes > max_gap_bytes { fail TooIntricate {} }
+  }
+
+  Coverage { examples, gaps }
 }
 
 spec fn is_verdict_on(rules: [Rule], number: Int, example: Facts?) -> Bool {
@@ -45,31 +52,31 @@ spec fn is_verdict_on(rules: [Rule], number: Int, example: Facts?) -> Bool {
 }
 
 // Takes the claims that the rule matches out of `open`, and returns one of them.
-fn take_share(edit open: List<Area>, rule: Rule, max_size: Int) -> Facts? {
+fn take_share(edit open: List<Band>, rule: Rule, max_size: Int) -> Facts? {
   claim if succeeds {
     every facts: Facts {
-      any_covers(open, facts) == (any_covers(old open, facts) and not applies(rule, facts))
+      any_holds(open, facts) == (any_holds(old open, facts) and not applies(rule, facts))
     }
   }
 
   claim if succeeds {
     match result {
-      some(facts) => any_covers(old open, facts) and applies(rule, facts)
-      none => every facts: Facts { not (any_covers(old open, facts) and applies(rule, facts)) }
+      some(facts) => any_holds(old open, facts) and applies(rule, facts)
+      none => every facts: Facts { not (any_holds(old open, facts) and applies(rule, facts)) }
     }
   }
 
   var taken: Facts? = none, size = 0
   before = replace(edit open, [])
-  for area in take before {
-    if area.example(rule) is some(example) {
+  for band in take before {
+    if band.example(rule) is some(example) {
       if taken is none { taken = example }
-      left = area.without(rule)
+      left = band.without(rule, max_size - size)
       size += left.sum(part => part.size())
       open.append(left)
     } else {
-      size += area.size()
-      open.push(area)
+      size += band.size()
+      open.push(band)
     }
 
     if size > max_size { fail TooIntricate {} }

@@ -6,7 +6,13 @@ fn dead_in(rules: [Rule]) -> List<(Int, List<Int>)> {
   check(rules).dead_rules(rules).map(dead => (dead.rule, dead.hidden_by))
 }
 
-test "an empty table is one whole gap" { expect check([]).gaps == [Area {}] }
+fn everywhere(products: Codes, min_cents: routing.Cents, max_cents: routing.Cents) -> Area {
+  Area { products, regions: Frozen.of(Codes.except(Set())), min_cents, max_cents }
+}
+
+test "an empty table is one whole gap" {
+  expect check([]).gaps == [everywhere(:except(Set()), 0, routing.most_cents)]
+}
 
 test "a rule is dead if several above it share its claims, but not if they miss one cent" {
   low = Rule { team: "a", max_cents: 99 }
@@ -17,8 +23,7 @@ test "a rule is dead if several above it share its claims, but not if they miss 
   expect dead_in(one_short).is_empty()
   expect check(one_short).examples[2]
     == Facts { product: "motor", region: "other", amount_cents: 100 }
-  expect check(one_short).gaps
-    == [Area { products: :except(codes(["motor"])), min_cents: 100, max_cents: 100 }]
+  expect check(one_short).gaps == [everywhere(:except(codes(["motor"])), 100, 100)]
 }
 
 test "a rule that matches nothing is dead, and hides nothing" {
@@ -77,7 +82,7 @@ test "the check agrees with routing every claim, and its gaps are neither empty 
         var holders = 0
         for at, gap in found.gaps {
           if lists(gap.products, product)
-              and lists(gap.regions, region)
+              and lists(gap.regions.value, region)
               and gap.min_cents <= amount_cents <= gap.max_cents {
             holders += 1
             gaps_met.add(at)
@@ -200,11 +205,21 @@ test "any table of product limits and postcodes is accepted, and its gaps are ri
     amount_cents = rng.below(1_100)
     holders = gaps.count(gap => {
       lists(gap.products, product)
-        and lists(gap.regions, region)
+        and lists(gap.regions.value, region)
         and gap.min_cents <= amount_cents <= gap.max_cents
     })
 
     expect holders
       == Int(routing.route(rules, Facts { product, region, amount_cents }).rule is none)
   }
+}
+
+test "a check gives up if its gaps would be too long to write, though they'd fit in memory" {
+  regions = Set.of(List.filled_by(3_000, i => code("r{i}".pad_end(40, '-'))))
+  limits =
+    List.filled_by(240, i => Rule { team: "a", products: codes([code("p{i}")]), min_cents: 9 })
+  share = Rule { team: "a", regions }
+  expect check(limits[..230] + [share]).gaps.size == 231
+  expect check(limits + [share]) fails TooIntricate {}
+  expect check(limits + [share, Rule { team: "a" }]).gaps.is_empty()
 }

@@ -32,7 +32,7 @@ pub fn add_routes(edit router: http.Router<Text>) {
 }
 
 pub fn coverage_of(rules: [Rule]) -> Coverage {
-  coverage.check(rules) catch coverage.TooIntricate(_) {
+  coverage.check(rules) catch areas.TooIntricate(_) {
     fail error.new(
       422,
       "the rules cut the possible claims into too many pieces to check",
