@@ -1,12 +1,19 @@
 // Drafts and replays are kept for good, in the same memory as the claims. Only the built server has
-// a memory limit, so this is where they're shown to leave room for live work.
+// a memory limit, so this is where they, and checks, are shown to leave room for live work.
 import exec
 import json { Json }
 import tasks
 import web
 import ./support/built { log_in, Made, Person, start }
 
-data Rule is Json { team: Text = "fallback", regions: List<Text> }
+data Rule is Json {
+  team: Text = "fallback",
+  products: List<Text>? = none,
+  regions: List<Text>? = none,
+  min_cents: Int = 0,
+  max_cents: Int? = none,
+}
+
 data NewTable is Json { name: Text = "a draft", rules: List<Rule> }
 data NewClaim is Json { reference: Text, product: Text, region: Text, amount_cents: Int }
 
@@ -44,9 +51,9 @@ fn post_once(handler: Person, path: Url, body: Str, key: Str) -> Text {
   json.decode<Made>(handler.api.request(path, request).body).id
 }
 
-fn settle_claims(handler: Person, batch: Str) {
+fn settle_claims(handler: Person, batch: Str, count: Int = 2_000) {
   _ = tasks.map_index(20, clerk => {
-    for i in clerk..2_000 by 20 {
+    for i in clerk..count by 20 {
       reference = "{batch}-{i}"
       new = NewClaim { reference, product: "car", region: "north", amount_cents: i }
       _ = post_once(handler, "/claims", json.encode(new), "file-{reference}")
@@ -83,6 +90,75 @@ fn live_work_outlasts(hoard: Hoard) {
   _ = exec.stop(server, :kill, 0s)
 }
 
+// Gives each product a limit for large claims, and shares out the small ones by postcode.
+fn postcode_table(products: Int, teams: Int, postcodes: Int, code_size: Int) -> Text {
+  limits = List.filled_by(products, i => {
+    Rule { products: ["p{i}".pad_end(code_size, '-')], min_cents: (i + 1) * 100_000 }
+  })
+
+  shares = List.filled_by(teams, k => {
+    regions = List.filled_by(postcodes, i => "r{k}-{i}".pad_end(code_size, '-'))
+    Rule { regions, max_cents: 50_000 }
+  })
+
+  json.encode(NewTable { rules: limits + shares })
+}
+
+const get_report = web.Request { max_body: 32 << 20 }
+
+fn save_and_check(analyst: Person, body: Str) -> Text {
+  started = Clock.monotonic()
+  table = analyst.api.post_json<Made>("/tables", body).id
+  _ = analyst.api.request("/tables/{table}/check", get_report)
+  if Clock.monotonic() - started > 10s { panic("saving and checking took too long") }
+  table
+}
+
+// Saves and checks a table from many tasks at once. Any may be turned away, but none may crash.
+fn try_at_once(analyst: Person, table: Str, body: Str) {
+  post = web.Request { method: "POST", body: :json(body) }
+  _ = tasks.map_index(48, i => {
+    for _ in 0..2 {
+      reply = if i % 2 == 0 {
+        analyst.api.send("/tables/{table}/check", get_report)
+      } else {
+        analyst.api.send("/tables", post)
+      }
+
+      if reply.status() is not some(200 | 201 | 503 | 507) { panic("a check ran out of memory") }
+    }
+  })
+}
+
+fn live_work_outlasts_checks() {
+  server = start("checks", "512M")
+  admin = log_in("root")
+  (analyst, handler) = (admin.hire("ada", "analyst"), admin.hire("ann", "handler"))
+  _ = admin.api.request("/teams/fallback/members/{handler.id}", web.Request { method: "PUT" })
+
+  // An ordinary table, and those with the longest report, the most areas and the most codes.
+  bodies = [
+    postcode_table(100, 12, 250, code_size: 1),
+    postcode_table(100, 12, 250, code_size: 40),
+    postcode_table(250, 250, 1, code_size: 20),
+    draft(1, most_regions),
+  ]
+
+  tables = bodies.map(body => save_and_check(analyst, body))
+  fill_memory(analyst, :drafts, "")
+  for at, table in tables {
+    _ = tasks.all(
+      () => try_at_once(analyst, table, bodies[at]),
+      () => settle_claims(handler, "during-{at}", count: 500),
+    )
+  }
+
+  // A server that has no room for another draft can still check the ordinary one.
+  _ = analyst.api.request("/tables/{tables[0]}/check", get_report)
+  _ = exec.stop(server, :kill, 0s)
+}
+
 fn main() {
   for hoard in Hoard.all { live_work_outlasts(hoard) }
+  live_work_outlasts_checks()
 }
