@@ -20,7 +20,8 @@
 
 ## Rules that must always hold
 1. Every claim goes to the team of the first rule that matches it, or else to the fallback queue.
-2. Trying a draft never changes live work, nor uses up the memory that it needs.
+2. Trying a draft never changes live work. Neither that nor checking a table ever uses up the memory
+   that live work needs.
 3. A claim that I've taken is mine: no activation moves it, and no other handler gets it.
 4. Every move between teams is on record, and no claim or record is ever lost or rewritten.
    Each record says what really happened, and who did it. So does the log of activations.
@@ -56,5 +57,7 @@
   promote someone to one. `ADMIN_NAME` ignores case, as a login does.
 - Drafts and replays get 507 `no_room` once stored data is within 64 MiB of 70% of the memory limit,
   well before claims are refused. So a server needs about 128 MiB. Raising `STET_MEMORY` makes room.
+- Tables are checked one at a time, as they're saved or on request. A check gets 507 `no_room` unless
+  there's room below that 70% for 32 MiB and twice its report. Reports that are still being sent count.
 - An idempotency key lasts a day, and a person who has 100,000 gets 429 for the next.
 - There can be 1,000 teams, and any number of tables and replays.

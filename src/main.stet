@@ -48,7 +48,8 @@ fn main() {
   http_config.validate(host)
   with saved_state.Store = database.open() {
     members.add_admin_from_env("ADMIN_NAME", "ADMIN_PASSWORD", database, Role.admin.rank)
-    with settings.Given = settings.give(accounts.find_head_admin()) {
+    head_admin = accounts.find_head_admin()
+    with settings.Given = settings.give(head_admin), trials.CheckTurns = trials.new_turns() {
       cores.each(config.core_count(port), _ => {
         http.serve(
           host,

@@ -64,18 +64,30 @@ fn show(_: SignedIn<Text>, request: Request, id: Str) -> TableView {
 type Rules = List<Rule> where it.size <= 500, "can have at most 500 rules"
 data NewTable is Json { name: Name, rules: Rules }
 
-fn create(analyst: Analyst, request: Request, new: NewTable) -> Response {
+data Checked { name: Name, rules: Frozen<List<Rule>>, dead_rule_count: Int, gap_count: Int }
+
+fn check(request: Request, take new: NewTable) -> Checked {
   (dead_rule_count, gap_count) = request.compute(() => {
     found = trials.coverage_of(new.rules)
     (found.examples.count(example => example is none), found.gaps.size)
   })
 
   rules = Frozen.of<List<Rule>>(new.rules)  // From here on, they count toward the store's memory.
+  Checked { name: new.name, rules, dead_rule_count, gap_count }
+}
+
+fn create(analyst: Analyst, request: Request, sent: http.Later<NewTable>) -> Response {
+  // A body takes ten times its size once it's read, so that waits for the turn too.
+  checked = trials.in_turn(() => {
+    if trials.has_room_to_check() { some(check(request, sent.read())) } else { none }
+  })
+
   has_room = trials.has_room()
   database.write(request, analyst.caller, (state, tx) => {
+    Checked { name, rules, dead_rule_count, gap_count } = checked else fail trials.no_room()
     id = tx.new_id()
     table = Table {
-      name: new.name,
+      name,
       rules,
       dead_rule_count,
       gap_count,

@@ -1,8 +1,10 @@
 // The routes that check a routing table, whether or not it's active, and the limits on trying one.
 import error
 import json { Json }
+import semaphore
+import tasks
 import server/config
-import server/http { Request }
+import server/http { Request, Response }
 import server/verbs { Verbs }
 import ./access { Analyst }
 import ./areas { Area }
@@ -22,9 +24,28 @@ const kept_for_live_work = 64 << 20
 pub fn has_room() -> Bool { config.has_memory_for_growth(kept_for_live_work) }
 
 pub fn no_room() -> error.Error {
-  full =
-    error.new(507, "drafts and replays are refused until STET_MEMORY is raised", code: "no_room")
+  full = error.new(507, "tables can't be tried until STET_MEMORY is raised", code: "no_room")
   error.with_client_message(full, "the memory that's left is kept for live work")
+}
+
+// The most that checking a table takes, apart from writing its report. It's less than what's kept
+// for live work, so a server that has just begun to refuse drafts can still check those it has.
+const check_memory = 32 << 20
+
+// A report may be copied once as it's written.
+pub fn has_room_to_check(report_bytes: Int = 0) -> Bool {
+  config.has_memory_for_growth(check_memory + 2 * report_bytes)
+}
+
+pub locked port CheckTurns = semaphore.Semaphore
+
+pub fn new_turns() -> semaphore.Semaphore { semaphore.Semaphore.new(1) }
+
+// Tables are checked one at a time, or each of many checks would count on the same free memory.
+pub fn in_turn<T>(work: fn() -> T fails error.Error) -> T {
+  semaphore.with_permit(CheckTurns, work) catch tasks.CancelReason(_) {
+    fail error.new(503, "too many tables are waiting to be checked")
+  }
 }
 
 pub fn add_routes(edit router: http.Router<Text>) {
@@ -49,15 +70,24 @@ data CheckReport is Json {
   live_rules: List<LiveRule>,
 }
 
-fn check(_: Analyst, request: Request, id: Str) -> CheckReport {
-  database.read(request, state => {
-    table = error.found(state.tables.get(id))
-    found = coverage_of(table.rules)
-    var live_rules = List<LiveRule>()
-    for at, example in found.examples {
-      if example is some(facts) { live_rules.push(LiveRule { rule: at + 1, example: facts }) }
-    }
+fn check(_: Analyst, request: Request, id: Str) -> Response {
+  rules = database.read(request, state => error.found(state.tables.get(id)).rules)
+  in_turn(() => {
+    if not has_room_to_check() { fail no_room() }
+    report = request.compute(() => report_on(rules))
+    if not has_room_to_check(report.gaps.sum(gap => gap.json_size())) { fail no_room() }
 
-    CheckReport { dead_rules: found.dead_rules(table.rules), gaps: found.gaps, live_rules }
+    // A slow client keeps its reply past the turn. Only a shared one counts toward the room in use.
+    http.json_of(200, report).shared()
   })
+}
+
+fn report_on(rules: [Rule]) -> CheckReport {
+  found = coverage_of(rules)
+  var live_rules = List<LiveRule>()
+  for at, example in found.examples {
+    if example is some(facts) { live_rules.push(LiveRule { rule: at + 1, example: facts }) }
+  }
+
+  CheckReport { dead_rules: found.dead_rules(rules), gaps: found.gaps, live_rules }
 }

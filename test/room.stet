@@ -145,6 +145,9 @@ fn live_work_outlasts_checks() {
   ]
 
   tables = bodies.map(body => save_and_check(analyst, body))
+
+  // These clients ask for the longest report, and never read it.
+  var stalled = List.filled_by(4, _ => analyst.api.open("/tables/{tables[1]}/check", get_report))
   fill_memory(analyst, :drafts, "")
   for at, table in tables {
     _ = tasks.all(
@@ -152,6 +155,8 @@ fn live_work_outlasts_checks() {
       () => settle_claims(handler, "during-{at}", count: 500),
     )
   }
+
+  stalled.clear()
 
   // A server that has no room for another draft can still check the ordinary one.
   _ = analyst.api.request("/tables/{tables[0]}/check", get_report)
