@@ -855,6 +855,40 @@ test "a replay's period includes its start but not its end" {
   })
 }
 
+test "a replay refuses a period that it wouldn't read, and saves nothing" {
+  with_server(() => {
+    office = open_office()
+    analyst = office.analyst
+    _ = make_history(office)
+    table = post_table(analyst, large_first).text_at("id")
+    (replays, from, until) =
+      ("/tables/{table}/replays", "2026-01-01T00:00:00Z", "2026-04-01T00:00:00Z")
+    for (query, field) in [
+      ("from={from}&to={until}", "to"),
+      ("until=", "until"),
+      ("from=", "from"),
+    ] {
+      refused = analyst.post("{replays}?{query}", "")
+      expect refused.status() == 400 and refused.text_at("field") == field
+    }
+
+    expect analyst.post(replays, json.object().put("until", until).finish()).status() == 400
+    expect analyst.get(replays).int_at("items.size") == 0
+    untried = analyst.post("/tables/{table}/activate", "")
+    expect untried.status() == 409 and untried.text_at("error") == "not_replayed"
+
+    quarter = analyst.post("{replays}?from={from}&until={until}", "\{}")
+    expect quarter.status() == 201 and quarter.int_at("replayed") == 0
+    expect time.parse(quarter.text_at("from")) == time.parse(from)
+    expect time.parse(quarter.text_at("until")) == time.parse(until)
+    everything = analyst.post(replays, "")
+    expect everything.status() == 201 and everything.int_at("replayed") == 4
+
+    // Other routes still ignore a name that they don't know, and a value that's empty.
+    expect analyst.get("{replays}?to=x&from=").int_at("items.size") == 2
+  })
+}
+
 test "a replay lists the claims behind its counts, even after more are resolved" {
   with_server(() => {
     office = open_office()
