@@ -889,6 +889,82 @@ test "a replay refuses a period that it wouldn't read, and saves nothing" {
   })
 }
 
+// The ways in which a client might try to give one end of a period, and a body to send with it.
+table EndName | written: Str | read_as: Str {
+  from        | "from"       | "from"
+  until       | "until"      | "until"
+  escaped     | "%75ntil"    | "until"
+  capital     | "From"       | "From"
+  to          | "to"         | "to"
+  indexed     | "from%5B%5D" | "from[]"
+  spaced      | "until+"     | "until "
+  limit       | "limit"      | "limit"
+}
+
+table EndValue | written: Str                | is_time: Bool {
+  early        | "=2026-01-01T00:00:00Z"     | true
+  late         | "=2026-04-01T00:00:00.001Z" | true
+  empty        | "="                         | false
+  absent       | ""                          | false
+  blank        | "=+"                        | false
+  null         | "=null"                     | false
+}
+
+table SentBody | written: Str                        | is_empty: Bool {
+  nothing      | ""                                  | true
+  object       | `{}`                                | true
+  padded       | " \{ }\n"                           | true
+  period       | `{"from":"2026-01-01T00:00:00Z"}`   | false
+  no_period    | `{"until":null}`                    | false
+  form         | "until=2026-04-01T00:00:00Z"        | false
+  list         | "[]"                                | false
+  null         | "null"                              | false
+  blank        | " "                                 | false
+  two          | `{}{"from":"2026-01-01T00:00:00Z"}` | false
+}
+
+// Either the replay has each end that was sent and no other, or it's refused and nothing is saved.
+fn expect_period_or_refusal(admin: TestClient, ends: [(EndName, EndValue)], body: SentBody) {
+  replays = "/tables/{post_table(admin, "[]").text_at("id")}/replays"
+  query = ends.map(((name, value)) => "{name.written}{value.written}").join("&")
+  reply = admin.post("{replays}?{query}", body.written)
+
+  times_of = List.filled_by(2, i => {
+    ends.filter(((name, _)) => name.read_as == ["from", "until"][i]).map(((_, value)) => value)
+  })
+
+  is_clear = body.is_empty
+    and ends.all(((name, value)) => name.read_as is "from" | "until" and value.is_time)
+    and times_of.all(times => times.size <= 1)
+    and (ends.size < 2 or (times_of[0] == [:early] and times_of[1] == [:late]))
+
+  expect reply.status() == if is_clear { 201 } else { 400 }
+  expect admin.get(replays).int_at("items.size") == Int(is_clear)
+  if is_clear {
+    for i, field in ["from", "until"] {
+      expect json.parse(reply.body).at(field).opt_text().map(text => time.parse(text))
+        == times_of[i].first().map(value => time.parse(value.written.trim_prefix("=")))
+    }
+  } else if ends is [(name, _)] and body.is_empty {
+    expect reply.text_at("field") == name.read_as
+  }
+}
+
+test "however a period is sent, a replay covers just that or is refused" {
+  set_time_limit(5m)
+  ends = EndName.all.flat_map(name => EndValue.all.map(value => (name, value)))
+  with_server(() => {
+    admin = log_in("root")
+    for body in SentBody.all { expect_period_or_refusal(admin, [], body) }
+    for end in ends {
+      expect_period_or_refusal(admin, [end], :nothing)
+      expect_period_or_refusal(admin, [end, (:until, :late)], :object)
+      expect_period_or_refusal(admin, [(:from, :early), end], :nothing)
+      expect_period_or_refusal(admin, [end], :period)
+    }
+  })
+}
+
 test "a replay lists the claims behind its counts, even after more are resolved" {
   with_server(() => {
     office = open_office()
