@@ -14,9 +14,6 @@
   lasts up to about a second for 30,000 waiting claims. But if the clock is set back meanwhile, it
   lasts until the clock catches up, or another table is activated. Batches that ignored the clock
   would start up to a second later, every time. Or `next` could route a claim before handing it out.
-- **Should a replay refuse a period that it doesn't read?** One that's sent in the body, or under
-  another name such as `?to=`, is ignored, and all resolved claims are replayed. The report has `from`
-  and `until` only if they were used. Refusing would catch that, but no other route checks its query.
 
 ## Rules that must always hold
 1. Every claim goes to the team of the first rule that matches it, or else to the fallback queue.
@@ -31,6 +28,7 @@
    the gaps are exactly the claims that no rule matches.
 7. Once an activation has finished rerouting, it has missed no waiting claim that follows the rules.
 8. Only the head admin can change another admin, and there's always an enabled admin.
+9. A saved replay covers just the period that was asked for.
 
 ## Other rules
 - A queue is in the order of filing. A transferred, released or rerouted claim keeps its age.

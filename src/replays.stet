@@ -1,6 +1,7 @@
 // The routes that replay a table against the claims that have been resolved.
 import error
 import json { Json }
+import url
 import server/http { Created, Reply, Request, Response }
 import server/verbs { Verbs }
 import ./access { Analyst }
@@ -92,7 +93,24 @@ fn tally_of(state: State, rules: [Rule], scope: Scope) -> Tally {
   tally
 }
 
-data Period is http.Query { from: Moment?, until: Moment? }
+data Period { from: Moment?, until: Moment? }
+Period is http.Query { null_is_none = false }  // An empty time is refused, and isn't an open end.
+
+data NoFields is Json {}
+
+// The library ignores the rest of a request, where a client may have meant to give the period.
+fn refuse_unread(request: Request, body: http.Body) {
+  for param in url.parse_query(request.target().cut('?').1 else "") {
+    if param.name is not "from" | "until" {
+      fail error.with_field(error.bad_request("isn't `from` or `until`"), param.name)
+    }
+  }
+
+  if body.bytes.is_empty() { return }
+  _ = json.decode_strict<NoFields>(body.bytes) catch json.Error(_) {
+    fail error.bad_request("the body must be empty or \{}, since the period goes in the query")
+  }
+}
 
 // Replays the table with this id against the claims that were resolved in the period.
 fn work_out(state: State, id: Str, period: Period) -> (Scope, Tally) {
@@ -121,7 +139,8 @@ fn work_out(state: State, id: Str, period: Period) -> (Scope, Tally) {
   (scope, tally_of(state, table.rules, scope))
 }
 
-fn run(analyst: Analyst, request: Request, id: Str, period: Period) -> Response {
+fn run(analyst: Analyst, request: Request, id: Str, period: Period, body: http.Body) -> Response {
+  refuse_unread(request, body)
   if period.from is some(from) and period.until is some(until) and until <= from {
     fail error.with_field(error.bad_request("must be later than `from`"), "until")
   }
