@@ -1,19 +1,7 @@
 # Notes
 
 ## Open questions about the spec
-- **What does activating a table do to claims that are waiting?** The spec only protects claimed
-  jobs. We route the waiting ones again by the new table, apart from any that a handler has
-  transferred, since the rules would often bounce those straight back.
-- **Must a table be replayed before it's switched on?** We say yes, and refuse otherwise. Gaps, dead
-  rules and a poor replay don't block it: they're for the analyst to weigh.
-- **What is a load shift measured against?** Against what happened: the team that the rules really
-  gave each replayed claim. To compare two tables, replay both over the same period.
-- **Is there a list of products and regions?** The spec gives none, so a claim may have any. A table
-  therefore has a gap unless some rule takes the products and regions that it doesn't name.
-- **May a handler take a claim from its old team while an activation is rerouting?** We say yes. That
-  lasts up to about a second for 30,000 waiting claims. But if the clock is set back meanwhile, it
-  lasts until the clock catches up, or another table is activated. Batches that ignored the clock
-  would start up to a second later, every time. Or `next` could route a claim before handing it out.
+None.
 
 ## Rules that must always hold
 1. Every claim goes to the team of the first rule that matches it, or else to the fallback queue.
@@ -36,18 +24,25 @@
   Disabling their account doesn't release them, and they can't leave a team while holding its claims.
 - The fallback queue is a team like any other: it has members, and can be named by a rule or a
   transfer. Before the first activation, every claim goes there.
-- An activation routes 1,000 waiting claims at once, and the rest in the background, during which it
-  shows `"rerouting": true`. Until then a handler can take a claim from its old team, and it stays.
+- A table has to be replayed before it's activated. A replay of any period will do, even an empty one,
+  and gaps, dead rules and a poor replay don't block it.
+- An activation routes the waiting claims again, apart from those that a handler has transferred.
+- It routes 1,000 at once, and the rest in the background, during which it shows `"rerouting": true`.
+  Until then a handler can take a claim from its old team, and it stays. If the clock is set back
+  meanwhile, that lasts until the clock catches up, or another table is activated.
 - A claim that's released after an activation is routed by the new table, unless it was transferred.
   That doesn't count toward the activation's `moved`.
 - An activation that's replaced while it's rerouting stops, and the newer one routes all that's left.
 - Activating the active table changes nothing. To roll back, activate an older one.
-- A table can't be edited or deleted, and nor can a team. A replay of any period, even an empty one,
-  lets a table be activated.
+- A table can't be edited or deleted, and nor can a team.
+- A load shift is measured against what really happened: the team that the rules gave each replayed
+  claim. To compare two tables, replay both over the same period.
 - A replay's period includes `from` but not `until`. Its `teams` leaves out any whose counts are all 0.
 - A claim's `reference` is unique, and is compared exactly. A claim can't be edited or reopened.
 - Teams, products and regions are codes: 1 to 40 of `a-z`, `0-9`, `-` and `_`. Amounts are whole
   cents of one currency, from 0 to 10^15.
+- There's no list of products or regions, so a claim may have any. A table has a gap unless some rule
+  takes those that it doesn't name.
 - An empty list of products or regions matches nothing, and so does a minimum above the maximum. Such
   a rule is accepted, and reported as dead. A `null` in place of the list matches everything.
 - Everyone who is signed in can see every claim, table, team and person.
