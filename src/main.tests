@@ -1107,8 +1107,7 @@ fn set_up_staff(name: Str) -> Customer {
   _ = post_claim(handler.client, "{name}-1", "car")
   expect handler.transfer(handler.next(name).text_at("id"), "fallback").status() == 200
   expect handler.resolve(handler.next("fallback").text_at("id")).status() == 200
-  period = "from=2027-01-01T00:00:00Z&until=2028-01-01T00:00:00Z"
-  expect analyst.post("/tables/{try_out(analyst, rules)}/replays?{period}", "").status() == 201
+  _ = try_out(analyst, rules)
   for i in 2..6 { _ = post_claim(handler.client, "{name}-{i}", "car") }
   _ = handler.release(handler.next(name).text_at("id"))
   for _ in 0..2 { _ = handler.next(name) }

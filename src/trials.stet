@@ -28,8 +28,8 @@ pub fn no_room() -> error.Error {
   error.with_client_message(full, "the memory that's left is kept for live work")
 }
 
-// The most that checking a table takes, apart from writing its report. It's less than what's kept
-// for live work, so a server that has just begun to refuse drafts can still check those it has.
+// About what the largest check takes, apart from writing its report. It's less than what's kept for
+// live work, so a server that has just begun to refuse drafts can still check an ordinary table.
 const check_memory = 32 << 20
 
 // A report may be copied once as it's written.
