@@ -17,6 +17,11 @@ None.
 7. Once an activation has finished rerouting, it has missed no waiting claim that follows the rules.
 8. Only the head admin can change another admin, and there's always an enabled admin.
 9. A saved replay covers just the period that was asked for.
+10. No replay counts a claim twice: a reference is never in more than one place among filed claims
+    and standing imports, even when requests race.
+11. An import is saved whole or not at all, even in a crash. It changes no live claim, and never uses
+    up the memory that live work needs.
+12. A saved replay's report and list stay the same and agree, whatever is imported or withdrawn later.
 
 ## Other rules
 - A queue is in the order of filing. A transferred, released or rerouted claim keeps its age.
@@ -38,7 +43,16 @@ None.
 - A load shift is measured against what really happened: the team that the rules gave each replayed
   claim. To compare two tables, replay both over the same period.
 - A replay's period includes `from` but not `until`. Its `teams` leaves out any whose counts are all 0.
-- A claim's `reference` is unique, and is compared exactly. A claim can't be edited or reopened.
+- A claim's `reference` is unique among filed claims and standing imports, and is compared exactly.
+  A claim can't be edited or reopened.
+- An import's cells and column names aren't trimmed, and their case matters. Only a line with nothing
+  on it is blank. A CR without an LF, or a quote inside a cell that isn't quoted, is broken CSV.
+- An imported amount is written as it would be for filing, so `12.0` is 12, and `+12` and `012` are bad.
+- A bad row's reference still counts against later rows, unless it has the wrong number of cells.
+  Bad rows count toward the limit of 50,000.
+- A replay covers the imports that stood when it began. So one that overlaps a withdrawal may still
+  count that import, and one that overlaps an import may not count it.
+- A withdrawn import keeps its claims, for the replays that counted them, so it frees no memory.
 - Teams, products and regions are codes: 1 to 40 of `a-z`, `0-9`, `-` and `_`. Amounts are whole
   cents of one currency, from 0 to 10^15.
 - There's no list of products or regions, so a claim may have any. A table has a gap unless some rule
@@ -50,7 +64,9 @@ None.
   promote someone to one. `ADMIN_NAME` ignores case, as a login does.
 - Drafts and replays get 507 `no_room` once stored data is within 64 MiB of 70% of the memory limit,
   well before claims are refused. So a server needs about 128 MiB. Raising `STET_MEMORY` makes room.
-- Tables are checked one at a time, as they're saved or on request. A check gets 507 `no_room` unless
-  there's room below that 70% for 32 MiB and twice its report. Reports that are still being sent count.
+- So does an import, before its file is read, and also if saving it would take the data that far.
+- Tables are checked one at a time, as they're saved or on request, and imports wait in the same line.
+  A check gets 507 `no_room` unless there's room below that 70% for 32 MiB and twice its report.
+  Reports that are still being sent count.
 - An idempotency key lasts a day, and a person who has 100,000 gets 429 for the next.
-- There can be 1,000 teams, and any number of tables and replays.
+- There can be 1,000 teams, and any number of tables, replays and imports.
