@@ -4,7 +4,7 @@ part state_rules, state_invariants
 import server/saved_state { Tx }
 import server/store
 import ./access { Role }
-import ./replay { Tally }
+import ./replay { Past, Tally }
 import ./routing { Code, Facts, Route, Rule }
 
 pub type Name = Text where 1 <= it.size <= 200
@@ -135,6 +135,18 @@ pub data Event {
   reason: Reason? = none,
 }
 
+// A claim that was resolved in an earlier system. It serves only replays.
+pub data ImportedClaim { reference: Reference, past: Past, resolved_at: Moment }
+
+// An import is one row, so it's saved whole or not at all. Its claims are in their file's order.
+pub data Import { step: Int, name: Name, by: Text, at: Moment, claims: Frozen<List<ImportedClaim>> }
+
+// This is kept apart from its import, so that withdrawing writes only a few bytes.
+pub data Withdrawal { step: Int, by: Text, at: Moment }
+
+// Where an imported claim is: in which import, and at which index.
+pub data Place { import_id: Text, at: Int }
+
 pub type State {
   pub teams: store.Table<Text, Team> = store.Table(),
   pub seats: store.Table<(Text, Text), Seat> = store.Table(),  // by team and person
@@ -145,6 +157,10 @@ pub type State {
   pub jobs: store.Table<Text, Job, store.InMemory, JobIndexes> = store.Table(),
   pub history: store.Table<(Text, Int), Event> = store.Table(),  // by job, and then from 1 up
   pub resolved_count: Int = 0,
+  pub imports: store.Table<Text, Import> = store.Table(),
+  pub withdrawals: store.Table<Text, Withdrawal> = store.Table(),  // by import
+  pub last_imported: store.Table<Text, Place> = store.Table(),  // by reference, even if withdrawn
+  pub import_steps: Int = 0,  // Each import and each withdrawal is a step, numbered from 1.
 }
 
 pub State is store.Tables
@@ -156,6 +172,15 @@ pub fn State.has_team(self, team: Str) -> Bool {
   claim result == (team == "fallback" or @teams.row(team) is not none)
 
   team == routing.fallback or @teams.has(team)
+}
+
+pub fn State.is_filed(self, reference: Str) -> Bool {
+  @jobs.count_by(it => it.reference, reference) > 0
+}
+
+// Whether an import that stands has this reference.
+pub fn State.is_imported(self, reference: Str) -> Bool {
+  @last_imported.get(reference) is some(place) and not @withdrawals.has(place.import_id)
 }
 
 // Where the active table sends a claim.

@@ -43,6 +43,9 @@ fn example() -> State {
   finish(edit state, "done")
   add_job(edit state, "sent", "motor")
   send_home(edit state, "sent")
+  add_import(edit state, "standing", ["H1", "H2"])
+  add_import(edit state, "withdrawn", ["W1"])
+  withdraw(edit state, "withdrawn")
   for person in ["ann", "bo"] {
     state.seats.insert(("motor", person), Seat { since: Moment.epoch() })
   }
@@ -442,4 +445,104 @@ test "nor does a draft or a replay change a history, a team, or any other stored
       else => state.resolved_count += 1
     }
   }, Role.analyst.rank) == "trying a draft never changes live work"
+}
+
+// Imports these references as ada.
+fn add_import(edit state: State, import_id: Str, references: [Reference]) {
+  facts = Facts { product: "car", region: "north", amount_cents: 5 }
+  past = Past { facts, routed_to: "motor", resolved_in: "home" }
+  claims =
+    references.map(reference => ImportedClaim { reference, past, resolved_at: Moment.epoch() })
+  state.import_steps += 1
+  state.imports.put(import_id, Import {
+    step: state.import_steps,
+    name: "an export",
+    by: "ada",
+    at: Moment.epoch(),
+    claims: Frozen.of(claims),
+  })
+
+  for at, reference in references { state.last_imported.put(reference, Place { import_id, at }) }
+}
+
+fn withdraw(edit state: State, id: Str) {
+  state.import_steps += 1
+  state.withdrawals.put(id, Withdrawal { step: state.import_steps, by: "ada", at: Moment.epoch() })
+}
+
+fn broken_by_analyst(make_edit: fn(edit State)) -> Text {
+  broken_by("ada", make_edit, Role.analyst.rank)
+}
+
+fn import_or_withdraw(edit state: State) {
+  if each(true, false) {
+    add_import(edit state, "new", ["H3"])
+  } else {
+    withdraw(edit state, "standing")
+  }
+}
+
+test "only an analyst imports or withdraws" {
+  expect broken_by_analyst(state => import_or_withdraw(edit state)) == ""
+  expect broken_by("ada", state => import_or_withdraw(edit state))
+    == "only an analyst imports or withdraws"
+}
+
+test "importing or withdrawing changes nothing else" {
+  expect broken_by_analyst(state => {
+    import_or_withdraw(edit state)
+    match each(0..4) {
+      0 => add_job(edit state, "new", "motor")
+      1 => switch_to(edit state, "to-home")
+      2 => state.teams.insert("pet", Team { name: "a team" })
+      else => add_replay(edit state, "untried")
+    }
+  }) == "importing or withdrawing changes nothing else"
+}
+
+test "an import or a withdrawal never changes" {
+  expect broken_by_analyst(state => match each(0..4) {
+    0 => add_import(edit state, "standing", ["H1"])
+    1 => state.imports.remove("withdrawn")
+    2 => withdraw(edit state, "withdrawn")
+    else => state.withdrawals.remove("withdrawn")
+  }) == "an import or a withdrawal never changes"
+}
+
+test "an import or a withdrawal is recorded truly, and in order" {
+  rule = "an import or a withdrawal is recorded truly, and in order"
+  (step, by, at) = each((3, "ada", 0s), (5, "ada", 0s), (4, "bo", 0s), (4, "ada", 1s))
+  expect broken_by_analyst(state => {
+    add_import(edit state, "new", ["H3"])
+    expect state.imports.update("new", new => new = Import { ..new, step, by, at: new.at + at })
+  }) == rule
+
+  expect broken_by_analyst(state => {
+    withdraw(edit state, "standing")
+    state.withdrawals.put("standing", Withdrawal { step, by, at: Moment.epoch() + at })
+  }) == rule
+
+  expect broken_by_analyst(state => withdraw(edit state, "nothing")) == rule
+  expect broken_by_analyst(state => state.import_steps -= 1) == rule
+}
+
+test "a reference is in only one place, and is free once it's withdrawn" {
+  rule = "a reference is in only one place"
+  expect broken_by("ann", state => add_job(edit state, "W1", "motor")) == ""
+  expect broken_by_analyst(state => add_import(edit state, "new", ["H3", "W1"])) == ""
+
+  expect broken_by("ann", state => add_job(edit state, "H2", "motor")) == rule
+  again: Reference = each("H2", "H3", "waiting")
+  expect broken_by_analyst(state => add_import(edit state, "new", ["H3", again])) == rule
+
+  // These would let a reference be used again, or keep one from being used.
+  expect broken_by_analyst(state => state.last_imported.remove("H1")) == rule
+  expect broken_by_analyst(state => {
+    add_import(edit state, "new", ["H3"])
+    state.last_imported.remove("H3")
+  }) == rule
+
+  expect broken_by_analyst(state => {
+    state.last_imported.put("H3", Place { import_id: "standing", at: 0 })
+  }) == rule
 }

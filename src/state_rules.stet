@@ -7,8 +7,21 @@ pub State is saved_state.Stored {
 
   fn rules(before: State, after: State, edit tx: Tx) {
     // A new table won't compile until it's listed here. Give it a rule, or write `name: _`.
-    State { teams, seats, tables, replays, active, activations, jobs, history, resolved_count } =
-      after
+    State {
+      teams,
+      seats,
+      tables,
+      replays,
+      active,
+      activations,
+      jobs,
+      history,
+      resolved_count,
+      imports,
+      withdrawals,
+      last_imported,
+      import_steps,
+    } = after
 
     // Teams and tables
 
@@ -45,6 +58,11 @@ pub State is saved_state.Stored {
     tries_nothing = tables.all_changes(before.tables, (_, _, _) => false)
       and replays.all_changes(before.replays, (_, _, _) => false)
 
+    leaves_imports = import_steps == before.import_steps
+      and imports.all_changes(before.imports, (_, _, _) => false)
+      and withdrawals.all_changes(before.withdrawals, (_, _, _) => false)
+      and last_imported.all_changes(before.last_imported, (_, _, _) => false)
+
     // Live work is everything else that's stored.
     leaves_live_work = active == before.active
       and resolved_count == before.resolved_count
@@ -57,6 +75,61 @@ pub State is saved_state.Stored {
     kept =
       tx.keeps_rule("trying a draft never changes live work", tries_nothing or leaves_live_work)
     proved require kept
+
+    // Imports
+
+    kept_imports_apart = tx.keeps_rule(
+      "importing or withdrawing changes nothing else",
+      leaves_imports or (leaves_live_work and tries_nothing),
+    )
+    proved require kept_imports_apart
+
+    tx.guard_rule(
+      "only an analyst imports or withdraws",
+      leaves_imports or tx.role >= Role.analyst.rank,
+    )
+
+    imports_stay = imports.all_old_rows(before.imports, _ => false)
+      and withdrawals.all_old_rows(before.withdrawals, _ => false)
+
+    kept_imports_stay = tx.keeps_rule("an import or a withdrawal never changes", imports_stay)
+    proved require kept_imports_stay
+
+    // A replay's scope ends at a step, so a later one must never get an earlier number.
+    steps_in_order = before.import_steps <= import_steps
+      and imports.all_changes(before.imports, (_, _, now) => {
+        now is not some(new)
+          or (before.import_steps < new.step <= import_steps
+            and new.by == tx.user_id
+            and new.at == tx.now)
+      })
+      and withdrawals.all_changes(before.withdrawals, (id, _, now) => {
+        now is not some(new)
+          or (before.import_steps < new.step <= import_steps
+            and new.by == tx.user_id
+            and new.at == tx.now
+            and before.imports.has(id))
+      })
+
+    kept_steps_in_order =
+      tx.keeps_rule("an import or a withdrawal is recorded truly, and in order", steps_in_order)
+    proved require kept_steps_in_order
+
+    // The index of references keeps filed claims apart from each other.
+    in_one_place = all_saved(before, after, (_, was, job) => {
+      was?.reference == job.reference or not after.is_imported(job.reference)
+    })
+      and imports.all_changes(before.imports, (id, _, now) => {
+        now is not some(new) or has_own_references(after, id, new.claims)
+      })
+      and last_imported.all_changes(before.last_imported, (reference, _, place) => {
+        not before.is_imported(reference)
+          and place is some(new)
+          and imports.get(new.import_id)?.claims.get(new.at)?.reference == reference
+      })
+
+    kept_in_one_place = tx.keeps_rule("a reference is in only one place", in_one_place)
+    proved require kept_in_one_place
 
     // Routing
 
@@ -266,6 +339,14 @@ pub State is saved_state.Stored {
 // job before and after.
 fn all_saved(before: State, after: State, holds: fn(Text, Job?, Job) -> Bool) -> Bool {
   after.jobs.all_changes(before.jobs, (id, was, now) => now is not some(job) or holds(id, was, job))
+}
+
+// Whether each of an import's references leads to its own claim, and to none that was filed.
+fn has_own_references(state: State, import_id: Str, claims: [ImportedClaim]) -> Bool {
+  every at, past in claims {
+    state.last_imported.get(past.reference) == Place { import_id, at }
+      and not state.is_filed(past.reference)
+  }
 }
 
 fn event_count(state: State, id: Str) -> Int { state.jobs.read(id, job => job.event_count) else 0 }

@@ -11,8 +11,12 @@ pub fn file(edit state: State, edit tx: Tx, reference: Reference, facts: Facts) 
     state.jobs.row(result) is some(job) and job.reference == reference and job.facts == facts
   }
 
-  if state.jobs.count_by(it => it.reference, reference) > 0 {
+  if state.is_filed(reference) {
     fail error.conflict("a claim with that reference was filed already", code: "already_filed")
+  }
+
+  if state.is_imported(reference) {
+    fail error.conflict("a claim with that reference was imported", code: "already_filed")
   }
 
   id = tx.new_id()
