@@ -1,0 +1,165 @@
+// Reads a CSV file of past claims, and says what's wrong with it.
+import csv
+import error
+import json { Json }
+import time
+import ./cells
+import ./replay { Past }
+import ./routing { Cents, Code, Facts }
+import ./state { ImportedClaim, Reference, State }
+
+const max_claims = 50_000
+const max_problems = 100
+
+// A row's problem is with the first of these that's bad.
+type Column = reference | product | region | amount_cents | routed_to | resolved_in | resolved_at
+
+// `column` is none if the row has the wrong number of cells.
+data Flaw { column: Column?, message: Literal }
+
+data Problem { line: Int, column: Column?, message: Literal }
+Problem is Json { writes_null = true }
+
+// How many rows are bad, and the first of them.
+pub data BadRows is Json { problem_count: Int = 0, problems: List<Problem> = [] }
+
+fn BadRows.add(edit self, line: Int, flaw: Flaw) {
+  @problem_count += 1
+  if @problems.size < max_problems {
+    @problems.push(Problem { line, column: flaw.column, message: flaw.message })
+  }
+}
+
+// The claims of a file with no bad row, and the line that each begins on.
+pub type GoodRows { pub readonly claims: Frozen<List<ImportedClaim>>, lines: List<Int> }
+
+pub type Rows = good(GoodRows) | bad(BadRows)
+
+// Fails with 400 `bad_file` if the file as a whole is wrong, or 413 if it has too many claims.
+pub fn read(file: [u8], state: State, now: Moment) -> Rows {
+  text = file.utf8() else fail bad_file("the file isn't UTF-8")
+  read_rows(text, state, now) catch csv.ParseError(e) {
+    fail bad_file("line {e.line} isn't CSV: {e.kind.message()}")
+  }
+}
+
+fn bad_file(take why: error.Sentence) -> error.Error { error.bad_request(why, code: "bad_file") }
+
+fn read_rows(text: Str, state: State, now: Moment) -> Rows {
+  var reader = cells.Reader(text)
+  header = read_header(edit reader)
+
+  var claims = List<ImportedClaim>(), lines = List<Int>(), bad = BadRows {}, earlier = Set<Text>()
+  while reader.find_row() {
+    if claims.size + bad.problem_count >= max_claims {
+      fail error.new(413, "an import can have at most {max_claims} claims", code: "too_large")
+    }
+
+    line = reader.line
+    past = claim_in(header.read_row(edit reader), edit earlier, state, now) catch Flaw(flaw) {
+      bad.add(line, flaw)
+      continue
+    }
+
+    claims.push(past)
+    lines.push(line)
+  }
+
+  if bad.problem_count > 0 { return :bad(bad) }
+  if claims.is_empty() { fail bad_file("the file has no claims") }
+  :good(GoodRows { claims: Frozen.of(claims), lines })
+}
+
+// `positions` has where each Column is, in the order of Column.
+data Header { width: Int, positions: List<Int> }
+
+fn read_header(edit reader: cells.Reader) -> Header {
+  if not reader.find_row() { fail bad_file("the file is empty") }
+  var found = Map<Column, Int>(), repeated: Column? = none
+  width = reader.read_row((at, name) => {
+    column = Column.from_name(name) else return
+    if found.has(column) { repeated = column }
+    found[column] = at
+  })
+
+  if repeated is some(column) { fail bad_file("the header repeats the column {column}") }
+  positions = Column.all.map(column => {
+    found.get(column) else fail bad_file("the header has no column {column}")
+  })
+
+  Header { width, positions }
+}
+
+// A row's cells, in the order of Column.
+data Row { cells: List<Text> }
+
+fn Row.at(self, column: Column) -> Str { @cells[Int(column)] }
+
+fn Header.read_row(self, edit reader: cells.Reader) -> Row {
+  var row = Row { cells: List.filled(@positions.size, "") }
+  width = reader.read_row((at, cell) => {
+    if @positions.find(at) is some(column) { row.cells[column] = cell }
+  })
+
+  if width != @width {
+    fail Flaw { column: none, message: "the row doesn't have as many cells as the header" }
+  }
+
+  row
+}
+
+// `earlier` has the references of the rows above, good or bad, and gains this one's.
+fn claim_in(row: Row, edit earlier: Set<Text>, state: State, now: Moment) -> ImportedClaim {
+  reference = Reference.of(row.at(:reference))
+    else fail Flaw { column: :reference, message: "must be 1 to 100 bytes" }
+  if earlier.has(reference) {
+    fail Flaw { column: :reference, message: "is in an earlier row" }
+  }
+
+  earlier.add(reference)
+  if clash(state, reference) is some(flaw) { fail flaw }
+
+  product = row.code(:product)
+  region = row.code(:region)
+  amount_cents = cents_in(row.at(:amount_cents))
+    else fail Flaw { column: :amount_cents, message: "must be a whole number from 0 to 10^15" }
+  routed_to = row.team(:routed_to, state)
+  resolved_in = row.team(:resolved_in, state)
+  resolved_at = time_in(row.at(:resolved_at))
+    else fail Flaw { column: :resolved_at, message: "must be an RFC 3339 time, or a date" }
+  if resolved_at > now {
+    fail Flaw { column: :resolved_at, message: "can't be in the future" }
+  }
+
+  facts = Facts { product, region, amount_cents }
+  ImportedClaim { reference, past: Past { facts, routed_to, resolved_in }, resolved_at }
+}
+
+fn clash(state: State, reference: Str) -> Flaw? {
+  if state.is_filed(reference) {
+    Flaw { column: :reference, message: "belongs to a claim that was filed here" }
+  } else if state.is_imported(reference) {
+    Flaw { column: :reference, message: "is in an import that stands" }
+  } else {
+    none
+  }
+}
+
+fn Row.code(self, column: Column) -> Code {
+  Code.of(@at(column)) else fail Flaw { column, message: "must be 1 to 40 of a-z, 0-9, - and _" }
+}
+
+fn Row.team(self, column: Column, state: State) -> Code {
+  if Code.of(@at(column)) is some(team) and state.has_team(team) { return team }
+  fail Flaw { column, message: "there is no such team" }
+}
+
+// An amount is read as it is for filing, but no cell may be padded.
+fn cents_in(cell: Str) -> Cents? {
+  if cell.trim() != cell { return none }
+  Cents.of(try json.try_decode<Int>(cell))
+}
+
+fn time_in(cell: Str) -> Moment? {
+  time.parse(cell) else time.Date.parse(cell).map(date => date.start_of_day())
+}
