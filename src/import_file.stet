@@ -12,16 +12,23 @@ const max_claims = 50_000
 const max_problems = 100
 
 // A row's problem is with the first of these that's bad.
-type Column = reference | product | region | amount_cents | routed_to | resolved_in | resolved_at
+pub type Column =
+  | reference
+  | product
+  | region
+  | amount_cents
+  | routed_to
+  | resolved_in
+  | resolved_at
 
 // `column` is none if the row has the wrong number of cells.
 data Flaw { column: Column?, message: Literal }
 
-data Problem { line: Int, column: Column?, message: Literal }
-Problem is Json { writes_null = true }
+pub data Problem { line: Int, column: Column?, message: Literal }
+pub Problem is Json { writes_null = true }
 
 // How many rows are bad, and the first of them.
-pub data BadRows is Json { problem_count: Int = 0, problems: List<Problem> = [] }
+pub data BadRows { problem_count: Int = 0, problems: List<Problem> = [] }
 
 fn BadRows.add(edit self, line: Int, flaw: Flaw) {
   @problem_count += 1
@@ -32,6 +39,16 @@ fn BadRows.add(edit self, line: Int, flaw: Flaw) {
 
 // The claims of a file with no bad row, and the line that each begins on.
 pub type GoodRows { pub readonly claims: Frozen<List<ImportedClaim>>, lines: List<Int> }
+
+// The rows whose references are in use now, if any. Nothing else can turn a good row bad.
+pub fn GoodRows.clashes(self, state: State) -> BadRows? {
+  var bad = BadRows {}
+  for at, past in @claims {
+    if clash(state, past.reference) is some(flaw) { bad.add(@lines[at], flaw) }
+  }
+
+  if bad.problem_count > 0 { bad } else { none }
+}
 
 pub type Rows = good(GoodRows) | bad(BadRows)
 

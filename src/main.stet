@@ -13,6 +13,7 @@ import ./access { Role }
 import ./accounts
 import ./activations
 import ./claims
+import ./imports
 import ./replays
 import ./state { database }
 import ./tables
@@ -25,6 +26,7 @@ fn add_routes(edit router: http.Router<Text>) {
   tables.add_routes(edit router)
   trials.add_routes(edit router)
   replays.add_routes(edit router)
+  imports.add_routes(edit router)
   activations.add_routes(edit router)
   claims.add_routes(edit router)
   router.health("/healthz", () => true)

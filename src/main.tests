@@ -986,6 +986,122 @@ test "a replay lists the claims behind its counts, even after more are resolved"
   })
 }
 
+// Imports
+
+const csv_header = "reference,product,region,amount_cents,routed_to,resolved_in,resolved_at"
+
+const old_claims = """
+  reference,product,region,amount_cents,routed_to,resolved_in,resolved_at,note
+  H-1,car,north,90000,motor,motor,2026-01-15T10:00:00Z,
+  H-2,van,south,20000,home,motor,2026-02-01,sent on
+  H-3,house,north,500000,home,home,2026-04-01T00:30:00+01:00,"roof, and wall"
+  H-4,house,south,700,fallback,home,2026-04-01T00:00:00Z,
+  """
+
+fn post_import(client: TestClient, file: Str) -> Reply {
+  client.post("/imports?name=old", file, :text)
+}
+
+// A file with a good row for each reference.
+fn file_of(references: [Text]) -> Text {
+  rows = references.map(reference => "{reference},car,north,1,fallback,fallback,2026-01-01\n")
+  "{csv_header}\n{rows.join("")}"
+}
+
+// The line and the column of each problem with a file that's refused for its rows.
+fn problems_in(reply: Reply) -> List<Text> {
+  expect reply.status() == 400 and reply.text_at("error") == "bad_rows"
+  List.filled_by(reply.int_at("problem_count"), i => {
+    expect not reply.text_at("problems.{i}.message").is_empty()
+    "{reply.int_at("problems.{i}.line")} {reply.json_at("problems.{i}.column").trim_chars(ascii_set(`"`))}"
+  })
+}
+
+test "an analyst imports past claims, which are in no queue and can't be filed again" {
+  with_server(() => {
+    Office { admin, analyst } = open_office()
+    ann = hire(admin, "ann", ["motor"])
+    expect post_import(ann.client, old_claims).status() == 403
+    for name in ["", "name=", "name=" + "a".repeat(201)] {
+      expect analyst.post("/imports?{name}", old_claims, :text).text_at("field") == "name"
+    }
+
+    made = post_import(analyst, old_claims)
+    expect made.status() == 201 and made.int_at("claim_count") == 4
+    expect made.text_at("name") == "old" and made.is_time_near("at", 0s)
+    expect made.text_at("by") == admin.get("/people").text_at("people.1.id")
+    expect made.json_at("withdrawn_by") == "null" and made.json_at("withdrawn_at") == "null"
+
+    kill()
+    start([])
+    refused = post_claim(ann.client, "H-1", "car")
+    expect refused.status() == 409 and refused.text_at("error") == "already_filed"
+    expect admin.get("/claims").int_at("items.size") == 0 and queue_sizes(admin) == [0, 0, 0, 0]
+
+    (first, second) = (made.text_at("id"), post_import(admin, file_of(["H-5"])).text_at("id"))
+    expect analyst.get("/imports/{first}").body == made.body
+    expect analyst.get("/imports").json_at("items.1") == made.body
+    expect column(analyst, "/imports", "id") == [second, first]
+    expect analyst.get("/imports/nothing").status() == 404
+  })
+}
+
+const bad_claims = """
+  resolved_at,reference,product,region,amount_cents,routed_to,resolved_in
+  2026-05-01,H-5,car,north,1,motor,motor
+  2999-01-01,H-6,car,north,12.50,motor,motor
+  2026-05-01,H-7,car,north,1,motor,marine
+
+  2026-05-01,H-5,car,north,1,motor,motor
+  2026-05-01,H-1,car,north,1,motor,motor
+  2026-05-01,L-1,car,north,1,motor,motor
+  2999-01-01,H-8,car,north,1,motor,motor
+  2026-05-01,H-9,car
+  """
+
+test "a file with a bad row saves nothing, and the reply says where each one is" {
+  with_server(() => {
+    analyst = open_office().analyst
+    _ = post_import(analyst, old_claims)
+    _ = post_claim(analyst, "L-1", "car")
+    expect problems_in(post_import(analyst, bad_claims)) == [
+      "3 amount_cents", "4 resolved_in", "6 reference", "7 reference", "8 reference",
+      "9 resolved_at", "10 null",
+    ]
+
+    for file in [
+      Text(bad_claims.lines()[0]),
+      file_of(["H-5"]).replace("region,", "").replace("north,", ""),
+    ] {
+      refused = post_import(analyst, file)
+      expect refused.status() == 400 and refused.text_at("error") == "bad_file"
+    }
+
+    expect analyst.get("/imports").int_at("items.size") == 1
+    expect post_claim(analyst, "H-5", "car").status() == 201
+  })
+}
+
+test "when two imports and a filing race for a reference, just one gets it" {
+  with_server(() => {
+    analyst = open_office().analyst
+    replies = simulate(only: [], () => tasks.map_index(3, i => {
+      if i == 2 {
+        post_claim(analyst, "both", "car")
+      } else {
+        post_import(analyst, file_of(["H-{i}", "both"]))
+      }
+    }))
+
+    expect replies.count(reply => reply.status() == 201) == 1
+    expect replies[..2].all(reply => reply.status() == 201 or problems_in(reply) == ["3 reference"])
+    expect replies[2].status() == 201 or replies[2].text_at("error") == "already_filed"
+    expect analyst.get("/imports").int_at("items.size")
+        + analyst.get("/claims").int_at("items.size")
+      == 1
+  })
+}
+
 // Lists and replies
 
 // One field of each item in a list, which is read an item at a time.
@@ -1107,6 +1223,7 @@ fn set_up_staff(name: Str) -> Customer {
   _ = post_claim(handler.client, "{name}-1", "car")
   expect handler.transfer(handler.next(name).text_at("id"), "fallback").status() == 200
   expect handler.resolve(handler.next("fallback").text_at("id")).status() == 200
+  _ = post_import(analyst, file_of(["{name}-old"]))
   _ = try_out(analyst, rules)
   for i in 2..6 { _ = post_claim(handler.client, "{name}-{i}", "car") }
   _ = handler.release(handler.next(name).text_at("id"))
@@ -1120,6 +1237,7 @@ fn set_up_staff(name: Str) -> Customer {
       (handler.client, "POST /tables/*"),
       (handler.client, "/tables/:id/check"),
       (handler.client, "/tables/:id/replays/*"),
+      (handler.client, "/imports/*"),
     ],
   }
 }

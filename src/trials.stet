@@ -15,13 +15,14 @@ import ./state { database }
 // For the routes that may compute for seconds. They do it where other requests still get turns.
 pub const long_work = http.Options { time_limit: 120s }
 
-// Drafts and replays are never removed, and a store that's full refuses handlers too. So these are
-// refused this many bytes sooner, which leaves room for tens of thousands of claims.
+// Drafts, replays and imports are never removed, and a store that's full refuses handlers too. So
+// these are refused this many bytes sooner, which leaves room for tens of thousands of claims.
 const kept_for_live_work = 64 << 20
 
-// Whether memory has room for another draft or replay. Ask just before the change, but refuse
-// inside it, so that a retry of one that was saved still gets its reply.
-pub fn has_room() -> Bool { config.has_memory_for_growth(kept_for_live_work) }
+// Whether memory has room for another draft, replay or import, which needs `bytes` more than it has
+// now. Ask just before the change, but refuse inside it, so that a retry of one that was saved
+// still gets its reply.
+pub fn has_room(bytes: Int = 0) -> Bool { config.has_memory_for_growth(kept_for_live_work + bytes) }
 
 pub fn no_room() -> error.Error {
   full = error.new(507, "tables can't be tried until STET_MEMORY is raised", code: "no_room")
@@ -41,10 +42,10 @@ pub locked port CheckTurns = semaphore.Semaphore
 
 pub fn new_turns() -> semaphore.Semaphore { semaphore.Semaphore.new(1) }
 
-// Tables are checked one at a time, or each of many checks would count on the same free memory.
+// Checks and imports run one at a time, or each of many would count on the same free memory.
 pub fn in_turn<T>(work: fn() -> T fails error.Error) -> T {
   semaphore.with_permit(CheckTurns, work) catch tasks.CancelReason(_) {
-    fail error.new(503, "too many tables are waiting to be checked")
+    fail error.new(503, "too many tables and imports are waiting to be checked")
   }
 }
 

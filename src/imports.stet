@@ -1,0 +1,129 @@
+// The routes that load past claims from an earlier system, for replays to use.
+import error
+import json { Json }
+import server/http { Created, Reply, Request, Response }
+import server/verbs { Verbs }
+import ./access { Analyst }
+import ./import_file { BadRows, GoodRows, Problem, Rows }
+import ./paging { Page, Wanted }
+import ./state { database, Import, ImportedClaim, Name, Place, State }
+import ./trials
+
+pub fn add_routes(edit router: http.Router<Text>) {
+  router.read("GET /imports", list)
+  router.read("GET /imports/:id", show)
+  router.with(
+    http.Options { ..trials.long_work, max_body: 8 << 20 },
+    group => group.write("POST /imports", create),
+  )
+}
+
+data ImportView {
+  id: Text,
+  name: Text,
+  by: Text,
+  at: Moment,
+  claim_count: Int,
+  withdrawn_by: Text?,
+  withdrawn_at: Moment?,
+}
+
+ImportView is Json { writes_null = true }
+
+fn view(state: State, id: Str, saved: Import) -> ImportView {
+  withdrawal = state.withdrawals.get(id)
+  ImportView {
+    id,
+    name: saved.name,
+    by: saved.by,
+    at: saved.at,
+    claim_count: saved.claims.size,
+    withdrawn_by: withdrawal?.by,
+    withdrawn_at: withdrawal?.at,
+  }
+}
+
+fn view_of(state: State, id: Str) -> ImportView {
+  view(state, id, error.found(state.imports.get(id)))
+}
+
+fn list(_: Analyst, request: Request, wanted: Wanted) -> Page<ImportView> {
+  database.read(request, state => {
+    newest_first = state.imports.all().reversed()
+    paging.reply(
+      newest_first.page(wanted.from, wanted.limit, (id, saved) => view(state, id, saved))
+    )
+  })
+}
+
+fn show(_: Analyst, request: Request, id: Str) -> ImportView {
+  database.read(request, state => view_of(state, id))
+}
+
+data Label is http.Query { name: Name }
+
+// The turn lasts until the import is saved, or the next one would count on the same free memory.
+fn create(analyst: Analyst, request: Request, label: Label, file: http.Body) -> Response {
+  trials.in_turn(() => {
+    rows = read_if_room(request, file)
+    database.write(request, analyst.caller, (state, tx) => {
+      good = match rows else fail trials.no_room() {
+        :good(good) => good
+        :bad(bad) => return refusal(bad)
+      }
+
+      // A handler may have filed one of its references since it was read.
+      if good.clashes(state) is some(bad) { return refusal(bad) }
+
+      id = tx.new_id()
+      step = state.import_steps + 1
+      save(edit state, id, Import {
+        step,
+        name: label.name,
+        by: tx.user_id,
+        at: tx.now,
+        claims: good.claims,
+      })
+
+      Created(view_of(state, id)).respond()
+    })
+  })
+}
+
+// Returns none if memory has no room for this import.
+fn read_if_room(request: Request, file: http.Body) -> Rows? {
+  if not trials.has_room() { return none }
+  now = Clock.now()
+  rows = database.read(request, state => import_file.read(file.bytes, state, now))
+
+  // The claims are Frozen, so they count toward the store's memory already.
+  if rows is :good(good) and not trials.has_room(bytes_to_find(good.claims)) { return none }
+  rows
+}
+
+// About what these claims' rows in `last_imported` take.
+fn bytes_to_find(claims: [ImportedClaim]) -> Int { claims.sum(past => past.reference.size + 100) }
+
+fn save(edit state: State, id: Str, new: Import) {
+  state.import_steps = new.step
+  state.imports.insert(id, new)
+  for at, past in new.claims {
+    state.last_imported.put(past.reference, Place { import_id: id, at })
+  }
+}
+
+data Refusal is Json {
+  error: Literal,
+  message: Literal,
+  problem_count: Int,
+  problems: List<Problem>,
+}
+
+fn refusal(bad: BadRows) -> Response {
+  http.json(400, json.encode(Refusal {
+    error: "bad_rows",
+    message: "the file has bad rows, so none of it was imported",
+    problem_count: bad.problem_count,
+    problems: bad.problems,
+  }))
+}
