@@ -64,7 +64,9 @@ None.
   promote someone to one. `ADMIN_NAME` ignores case, as a login does.
 - Drafts and replays get 507 `no_room` once stored data is within 64 MiB of 70% of the memory limit,
   well before claims are refused. So a server needs about 128 MiB. Raising `STET_MEMORY` makes room.
-- So does an import, before its file is read, and also if saving it would take the data that far.
+- So does an import, before its rows are checked, and also if saving it would take the data that far.
+  Within 32 MiB of that 70%, its file isn't even received, so a retry of a saved import gets 507 too.
+- Two imports' files are received at a time, and the others wait. Each has 10 minutes in all.
 - Tables are checked one at a time, as they're saved or on request, and imports wait in the same line.
   A check gets 507 `no_room` unless there's room below that 70% for 32 MiB and twice its report.
   Reports that are still being sent count.

@@ -52,9 +52,10 @@ pub fn GoodRows.clashes(self, state: State) -> BadRows? {
 
 pub type Rows = good(GoodRows) | bad(BadRows)
 
+pub fn text_of(file: [u8]) -> Str { file.utf8() else fail bad_file("the file isn't UTF-8") }
+
 // Fails with 400 `bad_file` if the file as a whole is wrong, or 413 if it has too many claims.
-pub fn read(file: [u8], state: State, now: Moment) -> Rows {
-  text = file.utf8() else fail bad_file("the file isn't UTF-8")
+pub fn read(text: Str, state: State, now: Moment) -> Rows {
   read_rows(text, state, now) catch csv.ParseError(e) {
     fail bad_file("line {e.line} isn't CSV: {e.kind.message()}")
   }

@@ -9,7 +9,7 @@ fn read_now(file: [u8]) -> Rows {
   var state = State {}
   state.teams.insert("motor", Team { name: "Motor" })
   state.last_imported.insert("taken", Place { import_id: "earlier", at: 0 })
-  read(file, state, at("2026-06-01T00:00:00Z"))
+  read(text_of(file), state, at("2026-06-01T00:00:00Z"))
 }
 
 fn problems_in(file: Str) -> List<(Int, Column?)> {

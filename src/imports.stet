@@ -1,6 +1,8 @@
 // The routes that load past claims from an earlier system, for replays to use.
 import error
 import json { Json }
+import semaphore
+import tasks
 import server/http { Created, Reply, Request, Response }
 import server/verbs { Verbs }
 import ./access { Analyst }
@@ -13,8 +15,8 @@ pub fn add_routes(edit router: http.Router<Text>) {
   router.read("GET /imports", list)
   router.read("GET /imports/:id", show)
   router.with(
-    http.Options { ..trials.long_work, max_body: 8 << 20 },
-    group => group.write("POST /imports", create),
+    http.Options { max_body: 8 << 20, stream_body: true, time_limit: 10m, cpu: 10s },
+    group => group.write_stream("POST /imports", receive),
   )
 }
 
@@ -62,11 +64,39 @@ fn show(_: Analyst, request: Request, id: Str) -> ImportView {
 
 data Label is http.Query { name: Name }
 
+pub locked port UploadTurns = semaphore.Semaphore
+
+// There are two so that one slow client holds up nobody.
+pub fn new_turns() -> semaphore.Semaphore { semaphore.Semaphore.new(2) }
+
+// A file isn't received until its turn, or those that were waiting would take live work's memory.
+fn receive(
+  analyst: Analyst,
+  edit out: http.Stream,
+  request: Request,
+  label: Label,
+  sent: http.Later<http.Body>,
+) {
+  reply = semaphore.with_permit(UploadTurns, () => {
+    if not trials.has_room_to_check() { fail trials.no_room() }
+    out.with_full_body(
+      sent,
+      file => create(analyst, request, label, import_file.text_of(file.bytes)),
+    )
+  }) catch tasks.CancelReason(_) {
+    fail error.new(503, "too many imports are waiting")
+  }
+
+  out.send(reply)
+}
+
 // The turn lasts until the import is saved, or the next one would count on the same free memory.
-fn create(analyst: Analyst, request: Request, label: Label, file: http.Body) -> Response {
+fn create(analyst: Analyst, request: Request, label: Label, file: Str) -> Response {
   trials.in_turn(() => {
     rows = read_if_room(request, file)
-    database.write(request, analyst.caller, (state, tx) => {
+
+    // An idempotency key is matched with the request's body, which a stream doesn't keep.
+    database.write(request.with_body(file), analyst.caller, (state, tx) => {
       good = match rows else fail trials.no_room() {
         :good(good) => good
         :bad(bad) => return refusal(bad)
@@ -91,10 +121,10 @@ fn create(analyst: Analyst, request: Request, label: Label, file: http.Body) -> 
 }
 
 // Returns none if memory has no room for this import.
-fn read_if_room(request: Request, file: http.Body) -> Rows? {
+fn read_if_room(request: Request, file: Str) -> Rows? {
   if not trials.has_room() { return none }
   now = Clock.now()
-  rows = database.read(request, state => import_file.read(file.bytes, state, now))
+  rows = database.read(request, state => import_file.read(file, state, now))
 
   // The claims are Frozen, so they count toward the store's memory already.
   if rows is :good(good) and not trials.has_room(bytes_to_find(good.claims)) { return none }

@@ -51,7 +51,9 @@ fn main() {
   with saved_state.Store = database.open() {
     members.add_admin_from_env("ADMIN_NAME", "ADMIN_PASSWORD", database, Role.admin.rank)
     head_admin = accounts.find_head_admin()
-    with settings.Given = settings.give(head_admin), trials.CheckTurns = trials.new_turns() {
+    with settings.Given = settings.give(head_admin),
+        trials.CheckTurns = trials.new_turns(),
+        imports.UploadTurns = imports.new_turns() {
       cores.each(config.core_count(port), _ => {
         http.serve(
           host,

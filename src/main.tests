@@ -1102,6 +1102,60 @@ test "when two imports and a filing race for a reference, just one gets it" {
   })
 }
 
+test "whatever fails, an import is saved whole or not at all, and a retry gets its reply" {
+  set_time_limit(5m)
+  with_server(() => {
+    analyst = open_office().analyst
+    once = analyst.with_header("idempotency-key", "once")
+    first_try = simulate(() => post_import(once, old_claims))
+
+    // Another file finds that all of its references are taken, or that none is.
+    is_saved = analyst.get("/imports").int_at("items.size") == 1
+    expect is_saved or first_try.end is not :status(201)
+    expect problems_in(post_import(analyst, old_claims + "\nH-5")).size
+      == if is_saved { 5 } else { 1 }
+
+    retry = post_import(once, old_claims)
+    expect retry.status() == 201 and retry.int_at("claim_count") == 4
+    if first_try.end is :status(201) { expect retry.body == first_try.body }
+    expect post_import(once, file_of(["H-5"])).text_at("error") == "key_reused"
+    expect analyst.get("/imports").int_at("items.size") == 1
+  })
+}
+
+test "a slow upload holds up no other import, and no draft" {
+  with_server(() => {
+    analyst = open_office().analyst
+    (slow, _) = tasks.all(
+      () => post_import(analyst.with_slow_body(40s), old_claims),
+      () => {
+        wait(1s)
+        hurried = analyst.with_timeout(1s)
+        expect post_import(hurried, file_of(["H-5"])).status() == 201
+        expect post_table(hurried, by_product).status() == 201
+      },
+    )
+
+    expect slow.status() == 201
+  })
+}
+
+test "an analyst who loses their role during an upload imports nothing" {
+  with_server(() => {
+    Office { admin, analyst } = open_office()
+    ada = admin.get("/people").text_at("people.1.id")
+    (slow, _) = tasks.all(
+      () => post_import(analyst.with_slow_body(10s), old_claims),
+      () => {
+        wait(1s)
+        expect admin.patch("/people/{ada}", `{"role":"handler"}`).status() == 200
+      },
+    )
+
+    expect slow.status() == 403 and admin.get("/imports").int_at("items.size") == 0
+  })
+}
+
 // Lists and replies
 
 // One field of each item in a list, which is read an item at a time.
