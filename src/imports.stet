@@ -1,19 +1,21 @@
-// The routes that load past claims from an earlier system, for replays to use.
+// The routes that load past claims from an earlier system, for replays to use, and take them back.
 import error
 import json { Json }
 import semaphore
 import tasks
 import server/http { Created, Reply, Request, Response }
+import server/saved_state { Tx }
 import server/verbs { Verbs }
 import ./access { Analyst }
 import ./import_file { BadRows, GoodRows, Problem, Rows }
 import ./paging { Page, Wanted }
-import ./state { database, Import, ImportedClaim, Name, Place, State }
+import ./state { database, Import, ImportedClaim, Name, Place, State, Withdrawal }
 import ./trials
 
 pub fn add_routes(edit router: http.Router<Text>) {
   router.read("GET /imports", list)
   router.read("GET /imports/:id", show)
+  router.write("POST /imports/:id/withdraw", withdraw)
   router.with(
     http.Options { max_body: 8 << 20, stream_body: true, time_limit: 10m, cpu: 10s },
     group => group.write_stream("POST /imports", receive),
@@ -156,4 +158,20 @@ fn refusal(bad: BadRows) -> Response {
     problem_count: bad.problem_count,
     problems: bad.problems,
   }))
+}
+
+fn withdraw(analyst: Analyst, request: Request, id: Str) -> Response {
+  database.write(request, analyst.caller, (state, tx) => {
+    tx.allow_when_full()
+    save_withdrawal(edit state, tx, id)
+    http.json_of(200, view_of(state, id))
+  })
+}
+
+fn save_withdrawal(edit state: State, tx: Tx, id: Str) {
+  if not state.imports.has(id) { fail error.not_found() }
+  if state.withdrawals.has(id) { return }
+
+  state.import_steps += 1
+  state.withdrawals.insert(id, Withdrawal { step: state.import_steps, by: tx.user_id, at: tx.now })
 }

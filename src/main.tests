@@ -1156,6 +1156,34 @@ test "an analyst who loses their role during an upload imports nothing" {
   })
 }
 
+fn withdraw(client: TestClient, id: Str) -> Reply { client.post("/imports/{id}/withdraw", "") }
+
+test "any analyst withdraws an import, once, and its references are then free" {
+  with_server(() => {
+    Office { admin, analyst } = open_office()
+    id = post_import(analyst, old_claims).text_at("id")
+    expect withdraw(hire(admin, "ann", []).client, id).status() == 403
+    expect withdraw(analyst, "nothing").status() == 404
+
+    bea = add_person(admin, "bea", :analyst)
+    wait(1h)
+    withdrawn = withdraw(log_in("bea"), id)
+    expect withdrawn.status() == 200 and withdrawn.int_at("claim_count") == 4
+    expect withdrawn.text_at("withdrawn_by") == bea and withdrawn.is_time_near("withdrawn_at", 0s)
+    expect analyst.get("/imports").json_at("items.0") == withdrawn.body
+
+    expect post_claim(analyst, "H-1", "car").status() == 201
+    expect problems_in(post_import(analyst, old_claims)) == ["2 reference"]
+    expect post_import(analyst, file_of(["H-2"])).status() == 201
+
+    // Withdrawing it again doesn't free a reference that has a new place.
+    wait(1h)
+    again = withdraw(analyst, id)
+    expect again.status() == 200 and again.body == withdrawn.body
+    expect post_claim(analyst, "H-2", "car").status() == 409
+  })
+}
+
 // Lists and replies
 
 // One field of each item in a list, which is read an item at a time.
@@ -1277,6 +1305,7 @@ fn set_up_staff(name: Str) -> Customer {
   _ = post_claim(handler.client, "{name}-1", "car")
   expect handler.transfer(handler.next(name).text_at("id"), "fallback").status() == 200
   expect handler.resolve(handler.next("fallback").text_at("id")).status() == 200
+  _ = withdraw(analyst, post_import(analyst, file_of(["{name}-old"])).text_at("id"))
   _ = post_import(analyst, file_of(["{name}-old"]))
   _ = try_out(analyst, rules)
   for i in 2..6 { _ = post_claim(handler.client, "{name}-{i}", "car") }
