@@ -1514,9 +1514,13 @@ fn ModelReplay.expect_list(self, analyst: TestClient, outcome: Str) {
     json.object()
       .put("id", job.id)
       .put("reference", job.reference)
+      .put("product", job.product.name)
+      .put("region", job.region.name)
+      .put("amount_cents", job.amount)
       .put("routed_to", job.routed_to.name)
       .put("transfers", job.transfers)
       .put("resolved_in", job.team.name)
+      .put("resolved_at", job.resolved_at)
       .put("would_go_to", first_match(@rules, job).name)
       .put("rule", first_rule(@rules, job))
       .put("outcome", @outcome_of(job))

@@ -278,9 +278,13 @@ fn show(_: Analyst, request: Request, id: Str, replay_id: Str) -> Report {
 data ReplayedClaim {
   id: Text,
   reference: Text,
+  product: Text,
+  region: Text,
+  amount_cents: Int,
   routed_to: Text,
   transfers: Int,
   resolved_in: Text,
+  resolved_at: Moment,
   would_go_to: Text,
   rule: Int?,
   outcome: Outcome,
@@ -328,12 +332,17 @@ fn listed(rules: [Rule], scope: Scope, filter: Filter, id: Str, job: Job) -> Rep
   replay.Verdict { route, outcome } = replay.judge(rules, past(job))
   if filter.outcome is some(only) and outcome != only { return none }
 
+  :resolved(resolution) = job.status else panic("a scope has only resolved claims")
   ReplayedClaim {
     id,
     reference: job.reference,
+    product: job.facts.product,
+    region: job.facts.region,
+    amount_cents: job.facts.amount_cents,
     routed_to: job.routed.team,
     transfers: job.transfers,
     resolved_in: job.team,
+    resolved_at: resolution.at,
     would_go_to: route.team,
     rule: route.rule,
     outcome,
