@@ -1184,6 +1184,139 @@ test "any analyst withdraws an import, once, and its references are then free" {
   })
 }
 
+// A replay's list, read two rows at a time.
+fn list_of(client: TestClient, replay: Str, outcome: Str = "") -> List<Text> {
+  var rows = List<Text>(), cursor = ""
+  loop {
+    page = client.get("{replay}/claims?outcome={outcome}&limit=2&from={cursor}")
+    count = page.int_at("items.size")
+    for i in 0..count { rows.push(page.json_at("items.{i}")) }
+    if page.json_at("next") == "null" {
+      expect count <= 2 and (count > 0 or cursor == "")
+      return rows
+    }
+
+    expect count == 2
+    cursor = page.text_at("next")
+  }
+}
+
+fn references_in(rows: [Text]) -> List<Text> {
+  rows.map(row => json.parse(row).at("reference").text())
+}
+
+// A replay's report and list, as they were when it was made.
+data SeenReplay { path: Text, report: Reply, rows: List<Text> }
+
+fn replay_of(analyst: TestClient, table: Str, period: Str = "") -> SeenReplay {
+  report = analyst.post("/tables/{table}/replays?{period}", "")
+  path = "/tables/{table}/replays/{report.text_at("id")}"
+  SeenReplay { path, report, rows: list_of(analyst, path) }
+}
+
+fn SeenReplay.counts(self) -> (Int, Int) {
+  (@report.int_at("replayed"), @report.int_at("imported"))
+}
+
+fn SeenReplay.is_unchanged(self, analyst: TestClient) -> Bool {
+  analyst.get(@path).body == @report.body and list_of(analyst, @path) == @rows
+}
+
+const vehicles_and_houses = `[{"team":"motor","products":["car","van"]},`
+  + `{"team":"home","products":["house"],"max_cents":100000}]`
+
+test "imported claims count in a replay as others do" {
+  with_server(() => {
+    analyst = open_office().analyst
+    table = post_table(analyst, vehicles_and_houses).text_at("id")
+    _ = post_import(analyst, old_claims)
+
+    all = replay_of(analyst, table)
+    expect all.counts() == (4, 4)
+    expect all.report.json_at("outcomes")
+      == `{"still_right":1,"fixed":2,"broken":1,"still_wrong":0}`
+    expect all.report.json_at("teams")
+      == `[{"team":"fallback","before":1,"after":1,"shift":0,"resolved":0},`
+        + `{"team":"home","before":2,"after":1,"shift":-1,"resolved":2},`
+        + `{"team":"motor","before":1,"after":2,"shift":1,"resolved":2}]`
+
+    expect all.report.json_at("rules")
+      == `[{"rule":1,"fired":2,"right":2},{"rule":2,"fired":1,"right":1}]`
+    expect all.report.json_at("unmatched") == `{"fired":1,"right":0}`
+
+    two_months = replay_of(analyst, table, "from=2026-02-01T00:00:00Z&until=2026-04-01T00:00:00Z")
+    expect two_months.counts() == (2, 2) and references_in(two_months.rows) == ["H-2", "H-3"]
+
+    // A cursor that leads nowhere gets the first page, as in any list.
+    id = json.parse(all.rows[0]).at("import").text()
+    for cursor in ["{id}.4", "{id}.-1", "{id}.", id, "nothing.1", "{id}.{"9".repeat(30)}"] {
+      expect analyst.get("{all.path}/claims?from={cursor}").int_at("items.size") == 4
+    }
+  })
+}
+
+test "a replay stays the same, whatever is imported or withdrawn later" {
+  with_server(() => {
+    Office { admin, analyst } = open_office()
+    table = post_table(analyst, vehicles_and_houses).text_at("id")
+    r0 = replay_of(analyst, table)
+    expect r0.counts() == (0, 0) and r0.rows.is_empty()
+
+    id = post_import(analyst, old_claims).text_at("id")
+    expect r0.is_unchanged(analyst)
+    hire(admin, "ann", ["fallback"]).settle("L-1", "car", 100, "fallback")
+    r1 = replay_of(analyst, table)
+    expect r1.counts() == (5, 4) and r1.report.int_at("outcomes.broken") == 2
+    expect references_in(r1.rows) == ["L-1", "H-1", "H-2", "H-3", "H-4"]
+    expect list_of(analyst, r1.path, "broken") == [r1.rows[0], r1.rows[3]]
+    expect r1.rows[0].contains(`"import":null`)
+    expect r1.rows[3]
+      == `{"id":null,"import":"`
+        + id
+        + `","reference":"H-3","product":"house",`
+        + `"region":"north","amount_cents":500000,"routed_to":"home","transfers":null,`
+        + `"resolved_in":"home","resolved_at":"2026-03-31T23:30:00.000Z","would_go_to":"fallback",`
+        + `"rule":null,"outcome":"broken"}`
+
+    _ = withdraw(analyst, id)
+    r2 = replay_of(analyst, table)
+    expect r2.counts() == (1, 0) and r1.is_unchanged(analyst)
+
+    mended = "\u{feff}" + old_claims.replace("500000", "5000").replace("\n", "\r\n")
+    replies = simulate(only: [], () => tasks.map_index(2, _ => post_import(analyst, mended)))
+    expect replies.map(reply => reply.status()).sorted() == [201, 400]
+    expect replies.all(reply => reply.status() == 201 or problems_in(reply).size == 4)
+
+    kill()
+    start([])
+    r3 = replay_of(analyst, table)
+    expect r3.counts() == (5, 4)
+    expect r3.report.json_at("outcomes") == `{"still_right":2,"fixed":2,"broken":1,"still_wrong":0}`
+    for earlier in [r0, r1, r2] { expect earlier.is_unchanged(analyst) }
+  })
+}
+
+test "a replay that races a withdrawal and a new import counts a claim once, or not at all" {
+  with_server(() => {
+    analyst = open_office().analyst
+    table = post_table(analyst, vehicles_and_houses).text_at("id")
+    id = post_import(analyst, old_claims).text_at("id")
+    (raced, _) = simulate(
+      only: [],
+      () => tasks.all(
+        () => replay_of(analyst, table),
+        () => {
+          _ = withdraw(analyst, id)
+          expect post_import(analyst, file_of(["H-1"])).status() == 201
+        },
+      ),
+    )
+
+    expect raced.counts() == (raced.rows.size, raced.rows.size) and raced.is_unchanged(analyst)
+    expect references_in(raced.rows).join(" ") is "H-1 H-2 H-3 H-4" | "" | "H-1"
+  })
+}
+
 // Lists and replies
 
 // One field of each item in a list, which is read an item at a time.
@@ -1500,19 +1633,14 @@ fn ModelReplay.expect_hits(self, report: Reply, field: Str, rule: Int?) {
   expect report.int_at("{field}.right") == fired.count(job => first_match(@rules, job) == job.team)
 }
 
-// Reads the list two claims at a time. An `outcome` of "" asks for them all.
+// An `outcome` of "" asks for them all.
 fn ModelReplay.expect_list(self, analyst: TestClient, outcome: Str) {
-  var rows = List<Text>(), cursor = ""
-  loop {
-    page = analyst.get("{@path}/claims?outcome={outcome}&limit=2&from={cursor}")
-    for i in 0..page.int_at("items.size") { rows.push(page.json_at("items.{i}")) }
-    if page.json_at("next") == "null" { break }
-    cursor = page.text_at("next")
-  }
-
+  rows = list_of(analyst, @path, outcome)
+  no_import: Text? = none
   expect rows == @done.filter(job => outcome == "" or @outcome_of(job) == outcome).map(job => {
     json.object()
       .put("id", job.id)
+      .put("import", no_import)
       .put("reference", job.reference)
       .put("product", job.product.name)
       .put("region", job.region.name)

@@ -1,4 +1,4 @@
-// The routes that replay a table against the claims that have been resolved.
+// The routes that replay a table against the claims that have been resolved, here or elsewhere.
 import error
 import json { Json }
 import url
@@ -8,7 +8,7 @@ import ./access { Analyst }
 import ./paging { Page, Wanted }
 import ./replay { counts_toward, Figure, Hits, Load, Outcome, Outcomes, Past, Tally }
 import ./routing { Code, Rule }
-import ./state { database, Job, Replay, Scope, State }
+import ./state { database, Import, ImportedClaim, is_between, Job, Place, Replay, Scope, State }
 import ./trials
 
 pub fn add_routes(edit router: http.Router<Text>) {
@@ -25,8 +25,17 @@ fn is_in(scope: Scope, job: Job) -> Bool {
 
   job.status is :resolved(resolution)
     and resolution.number <= scope.last_resolution
-    and resolution.at >= (scope.from else resolution.at)
-    and (scope.until is not some(until) or resolution.at < until)
+    and is_in_period(scope, resolution.at)
+}
+
+fn is_in_period(scope: Scope, at: Moment) -> Bool {
+  at >= (scope.from else at) and (scope.until is not some(until) or at < until)
+}
+
+// Whether this import stood when the replay ran.
+fn stood(state: State, scope: Scope, import_id: Str, saved: Import) -> Bool {
+  saved.step <= scope.last_import_step
+    and (state.withdrawals.get(import_id) is not some(ended) or scope.last_import_step < ended.step)
 }
 
 fn past(job: Job) -> Past {
@@ -93,6 +102,20 @@ fn tally_of(state: State, rules: [Rule], scope: Scope) -> Tally {
   tally
 }
 
+// Adds the imported claims that a scope covers.
+fn add_imported(edit tally: Tally, state: State, rules: [Rule], scope: Scope) {
+  for row in state.imports.all() {
+    saved = row.value()
+    if stood(state, scope, row.key(), saved) { add_claims(edit tally, rules, scope, saved.claims) }
+  }
+}
+
+fn add_claims(edit tally: Tally, rules: [Rule], scope: Scope, claims: [ImportedClaim]) {
+  for imported in claims {
+    if is_in_period(scope, imported.resolved_at) { tally.add(rules, imported.past) }
+  }
+}
+
 data Period { from: Moment?, until: Moment? }
 Period is http.Query { null_is_none = false }  // An empty time is refused, and isn't an open end.
 
@@ -112,8 +135,9 @@ fn refuse_unread(request: Request, body: http.Body) {
   }
 }
 
-// Replays the table with this id against the claims that were resolved in the period.
-fn work_out(state: State, id: Str, period: Period) -> (Scope, Tally) {
+// Replays the table with this id against the claims that were resolved in the period. The Int
+// is how many of them were imported.
+fn work_out(state: State, id: Str, period: Period) -> (Scope, Tally, Int) {
   claim succeeds == (state.tables.row(id) is not none)
   claim if succeeds and state.resolutions_are_counted() {
     every job_id: Text {
@@ -124,8 +148,12 @@ fn work_out(state: State, id: Str, period: Period) -> (Scope, Tally) {
   }
 
   claim if succeeds {
-    result.0
-      == Scope { from: period.from, until: period.until, last_resolution: state.resolved_count }
+    result.0 == Scope {
+      from: period.from,
+      until: period.until,
+      last_resolution: state.resolved_count,
+      last_import_step: state.import_steps,
+    }
   }
 
   claim if succeeds and state.tables.row(id) is some(table) {
@@ -135,8 +163,18 @@ fn work_out(state: State, id: Str, period: Period) -> (Scope, Tally) {
   }
 
   table = error.found(state.tables.get(id))
-  scope = Scope { from: period.from, until: period.until, last_resolution: state.resolved_count }
-  (scope, tally_of(state, table.rules, scope))
+  scope = Scope {
+    from: period.from,
+    until: period.until,
+    last_resolution: state.resolved_count,
+    last_import_step: state.import_steps,
+  }
+
+  var tally = tally_of(state, table.rules, scope)
+  filed = tally.replayed
+  add_imported(edit tally, state, table.rules, scope)
+  imported = tally.replayed - filed
+  (scope, tally, imported)
 }
 
 fn run(analyst: Analyst, request: Request, id: Str, period: Period, body: http.Body) -> Response {
@@ -145,13 +183,13 @@ fn run(analyst: Analyst, request: Request, id: Str, period: Period, body: http.B
     fail error.with_field(error.bad_request("must be later than `from`"), "until")
   }
 
-  // The long part is a read, so live work goes on meanwhile. Neither a table nor a resolved claim
-  // ever changes, so its result is still true when it's saved.
-  (scope, tally) = database.read(request, state => work_out(state, id, period))
+  // The long part is a read, so live work goes on meanwhile. Neither a table nor what a scope
+  // covers ever changes, so its result is still true when it's saved.
+  (scope, tally, imported) = database.read(request, state => work_out(state, id, period))
 
   has_room = trials.has_room()
   database.write(request, analyst.caller, (state, tx) => {
-    saved = Replay { by: tx.user_id, at: tx.now, scope, tally }
+    saved = Replay { by: tx.user_id, at: tx.now, scope, tally, imported }
     replay_id = tx.new_id()
     save(edit state, (id, replay_id), saved, has_room)
     Created(report(replay_id, saved)).respond()
@@ -177,6 +215,7 @@ data Report is Json {
   from: Moment?,
   until: Moment?,
   replayed: Int,
+  imported: Int,
   outcomes: Outcomes,
   teams: List<TeamShift>,
   rules: List<RuleHits>,
@@ -247,6 +286,7 @@ fn report(id: Str, saved: Replay) -> Report {
     from: saved.scope.from,
     until: saved.scope.until,
     replayed: tally.replayed,
+    imported: saved.imported,
     outcomes: tally.outcomes,
     teams,
     rules,
@@ -275,14 +315,16 @@ fn show(_: Analyst, request: Request, id: Str, replay_id: Str) -> Report {
   )
 }
 
+// A claim that was filed here has an `id` and `transfers`, and an imported one has an `import_id`.
 data ReplayedClaim {
-  id: Text,
+  id: Text?,
+  import_id: Text?,
   reference: Text,
   product: Text,
   region: Text,
   amount_cents: Int,
   routed_to: Text,
-  transfers: Int,
+  transfers: Int?,
   resolved_in: Text,
   resolved_at: Moment,
   would_go_to: Text,
@@ -290,11 +332,14 @@ data ReplayedClaim {
   outcome: Outcome,
 }
 
-ReplayedClaim is Json { writes_null = true }
+ReplayedClaim is Json {
+  writes_null = true
+  import_id as "import"
+}
 
 data Filter is http.Query { outcome: Outcome? }
 
-// These aren't stored. The scope picks out the same claims again, however many are resolved later.
+// These aren't stored. The scope picks out the same claims again, whatever has happened since.
 fn list_claims(
   _: Analyst,
   request: Request,
@@ -306,10 +351,57 @@ fn list_claims(
   database.read(request, state => {
     scope = error.found(state.replays.get((id, replay_id))).scope
     table = state.tables.get(id) else panic("a table is never removed")
-    paging.reply(state.jobs.all().page(wanted.from, wanted.limit, (job_id, job) => {
-      listed(table.rules, scope, filter, job_id, job)
-    }))
+    start = place_in(state, wanted.from)
+    var page = if start is not none {
+      Page<ReplayedClaim> { items: [], next: none }
+    } else {
+      paging.reply(state.jobs.all().page(wanted.from, wanted.limit, (job_id, job) => {
+        listed(table.rules, scope, filter, job_id, job)
+      }))
+    }
+
+    if page.next is none {
+      fill_from_imports(edit page, state, table.rules, scope, filter, start, wanted.limit)
+    }
+
+    page
   })
+}
+
+// A page that begins at an imported claim has this cursor. Any other is the store's own.
+fn cursor_at(place: Place) -> Text { "{place.import_id}.{place.at}" }
+
+fn place_in(state: State, cursor: Str) -> Place? {
+  (import_id, index) = cursor.cut('.')
+  at = try (try index).parse_digits(10)
+  if at < (try state.imports.get(import_id)).claims.size { Place { import_id, at } } else { none }
+}
+
+// Adds imported claims until the page is full, beginning at `start`, or else at the first.
+fn fill_from_imports(
+  edit page: Page<ReplayedClaim>,
+  state: State,
+  rules: [Rule],
+  scope: Scope,
+  filter: Filter,
+  start: Place?,
+  limit: Int,
+) {
+  for row in state.imports.all().from(start?.import_id else "") {
+    (import_id, saved) = (row.key(), row.value())
+    if not stood(state, scope, import_id, saved) { continue }
+
+    first = if start is some(place) and place.import_id == import_id { place.at } else { 0 }
+    for at in first..saved.claims.size {
+      item = listed_import(rules, scope, filter, import_id, saved.claims[at]) else continue
+      if page.items.size >= limit {
+        page.next = cursor_at(Place { import_id, at })
+        return
+      }
+
+      page.items.push(item)
+    }
+  }
 }
 
 // A claim's row in a replay's list, or none if it's left out. The list has just the claims that the
@@ -335,6 +427,7 @@ fn listed(rules: [Rule], scope: Scope, filter: Filter, id: Str, job: Job) -> Rep
   :resolved(resolution) = job.status else panic("a scope has only resolved claims")
   ReplayedClaim {
     id,
+    import_id: none,
     reference: job.reference,
     product: job.facts.product,
     region: job.facts.region,
@@ -343,6 +436,36 @@ fn listed(rules: [Rule], scope: Scope, filter: Filter, id: Str, job: Job) -> Rep
     transfers: job.transfers,
     resolved_in: job.team,
     resolved_at: resolution.at,
+    would_go_to: route.team,
+    rule: route.rule,
+    outcome,
+  }
+}
+
+// The same for a claim of an import that stood.
+fn listed_import(
+  rules: [Rule],
+  scope: Scope,
+  filter: Filter,
+  import_id: Str,
+  imported: ImportedClaim,
+) -> ReplayedClaim? {
+  if not is_in_period(scope, imported.resolved_at) { return none }
+  replay.Verdict { route, outcome } = replay.judge(rules, imported.past)
+  if filter.outcome is some(only) and outcome != only { return none }
+
+  Past { facts, routed_to, resolved_in } = imported.past
+  ReplayedClaim {
+    id: none,
+    import_id,
+    reference: imported.reference,
+    product: facts.product,
+    region: facts.region,
+    amount_cents: facts.amount_cents,
+    routed_to,
+    transfers: none,
+    resolved_in,
+    resolved_at: imported.resolved_at,
     would_go_to: route.team,
     rule: route.rule,
     outcome,

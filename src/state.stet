@@ -24,11 +24,12 @@ pub data Table {
   written_at: Moment,
 }
 
-// Which claims a replay covers: those that had been resolved when it ran, at or after `from` and
-// before `until`.
-pub data Scope { from: Moment?, until: Moment?, last_resolution: Int }
+// Which claims a replay covers: those that had been resolved when it ran, here or in an import that
+// stood then, at or after `from` and before `until`.
+pub data Scope { from: Moment?, until: Moment?, last_resolution: Int, last_import_step: Int = 0 }
 
-pub data Replay { by: Text, at: Moment, scope: Scope, tally: Tally }
+// `imported` is how many of the tally's claims came from imports.
+pub data Replay { by: Text, at: Moment, scope: Scope, tally: Tally, imported: Int = 0 }
 
 // Activations are numbered from 1. Before the first, there's no table.
 pub data Active { number: Int = 0, table: Text? = none }
@@ -81,10 +82,12 @@ pub fn Job.holder(self) -> Text? {
 pub fn Job.follows_rules(self) -> Bool { @status is :waiting and @transfers == 0 }
 
 // A period includes its start but not its end, and either may be left open.
+pub spec fn is_between(at: Moment, from: Moment?, until: Moment?) -> Bool {
+  (if from is some(start) { start <= at }) and (if until is some(end) { at < end })
+}
+
 pub spec fn Job.was_resolved_between(self, from: Moment?, until: Moment?) -> Bool {
-  @status is :resolved(resolution)
-    and (if from is some(start) { start <= resolution.at })
-    and (if until is some(end) { resolution.at < end })
+  @status is :resolved(resolution) and is_between(resolution.at, from, until)
 }
 
 // What the claims mean by a replay's scope. It's kept apart from `replays.is_in`, which it checks.
@@ -181,6 +184,17 @@ pub fn State.is_filed(self, reference: Str) -> Bool {
 // Whether an import that stands has this reference.
 pub fn State.is_imported(self, reference: Str) -> Bool {
   @last_imported.get(reference) is some(place) and not @withdrawals.has(place.import_id)
+}
+
+pub spec fn State.stands(self, import_id: Text) -> Bool {
+  @imports.row(import_id) is not none and @withdrawals.row(import_id) is none
+}
+
+// Whether a scope has this import. It's kept apart from `replays.stood`, which it checks.
+pub spec fn State.stood_in(self, scope: Scope, import_id: Text) -> Bool {
+  @imports.row(import_id) is some(saved)
+    and saved.step <= scope.last_import_step
+    and not (@withdrawals.row(import_id) is some(ended) and ended.step <= scope.last_import_step)
 }
 
 // Where the active table sends a claim.

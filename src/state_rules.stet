@@ -50,7 +50,10 @@ pub State is saved_state.Stored {
     // A replay is worked out before the change that saves it, so a proof can't see where its table
     // and its scope came from.
     replays_are_real = replays.all_changes(before.replays, ((table, _), _, replay) => {
-      replay is not some(new) or (tables.has(table) and new.scope.last_resolution <= resolved_count)
+      replay is not some(new)
+        or (tables.has(table)
+          and new.scope.last_resolution <= resolved_count
+          and new.scope.last_import_step <= import_steps)
     })
 
     tx.guard_rule("a replay is of a real table, and of the past", replays_are_real)
