@@ -1,5 +1,6 @@
 // These tests run the real server on a simulated network, disk and clock.
 import json
+import random
 import tasks
 import time
 import server/access_test { Customer }
@@ -1498,7 +1499,25 @@ data ModelClaim {
   transfers: Int = 0,
   resolved_at: Moment? = none,
   moves: List<Desk>,
+  import_id: Text? = none,
 }
+
+// There are few of these references, so that imports and filings often want the same one.
+type Tag = a | b | c | d | e
+
+// It was resolved at the same moment as one of the claims that were filed, or a second earlier.
+data ModelRow {
+  tag: Tag,
+  product: Product = :car,
+  region: Region = :north,
+  amount: Amount = 0,
+  routed_to: Desk = :motor,
+  resolved_in: Desk = :home,
+  resolved_with: u8 = 0,
+  is_earlier: Bool = false,
+}
+
+type ModelRows = List<ModelRow> where it.size <= 3
 
 // One end of a replay's period. It's the time at which one of the claims was resolved, where a slip
 // would show, or a moment later.
@@ -1512,6 +1531,9 @@ type Step =
   | release(Person)
   | try_draft(ModelRules, from: Edge?, until: Edge?)
   | activate(ModelRules)
+  | import_rows(ModelRows)
+  | withdraw(u8)
+  | file_as(Tag)
   | crash
 
 type Steps = List<Step> where it.size <= 24
@@ -1598,6 +1620,7 @@ const outcomes: List<Text> = ["still_right", "fixed", "broken", "still_wrong"]
 
 fn ModelReplay.expect_report(self, report: Reply) {
   expect report.int_at("replayed") == @done.size
+  expect report.int_at("imported") == @done.count(job => job.import_id is not none)
   for outcome in outcomes {
     expect report.int_at("outcomes.{outcome}") == @done.count(job => @outcome_of(job) == outcome)
   }
@@ -1636,17 +1659,18 @@ fn ModelReplay.expect_hits(self, report: Reply, field: Str, rule: Int?) {
 // An `outcome` of "" asks for them all.
 fn ModelReplay.expect_list(self, analyst: TestClient, outcome: Str) {
   rows = list_of(analyst, @path, outcome)
-  no_import: Text? = none
+  expect Set.of(references_in(rows)).size == rows.size
   expect rows == @done.filter(job => outcome == "" or @outcome_of(job) == outcome).map(job => {
+    filed = if job.import_id is none { some(job) } else { none }
     json.object()
-      .put("id", job.id)
-      .put("import", no_import)
+      .put("id", filed?.id)
+      .put("import", job.import_id)
       .put("reference", job.reference)
       .put("product", job.product.name)
       .put("region", job.region.name)
       .put("amount_cents", job.amount)
       .put("routed_to", job.routed_to.name)
-      .put("transfers", job.transfers)
+      .put("transfers", filed?.transfers)
       .put("resolved_in", job.team.name)
       .put("resolved_at", job.resolved_at)
       .put("would_go_to", first_match(@rules, job).name)
@@ -1686,27 +1710,99 @@ fn last_event_at(client: TestClient, id: Str) -> Moment {
     else panic("that's a time")
 }
 
+fn file_for_model(
+  client: TestClient,
+  active: [ModelRule],
+  reference: Str,
+  product: Product,
+  region: Region,
+  amount: Amount,
+) -> ModelClaim {
+  id = post_claim(client, reference, product.name, amount, region.name).text_at("id")
+  job = ModelClaim {
+    id,
+    reference,
+    product,
+    region,
+    amount,
+    routed_to: :fallback,
+    team: :fallback,
+    moves: [],
+  }
+
+  team = first_match(active, job)
+  ModelClaim { ..job, routed_to: team, team, moves: [team] }
+}
+
+// Returns the claims that the import adds, which is none of them if a reference is in use.
+fn import_for_model(
+  analyst: TestClient,
+  rows: [ModelRow],
+  filed: [ModelClaim],
+  standing: [ModelClaim],
+) -> List<ModelClaim> {
+  var file = Text(csv_header), problems = List<Text>(), added = List<ModelClaim>()
+  for at, row in rows {
+    ModelRow { tag, product, region, amount, routed_to, resolved_in, .. } = row
+    resolved_at = time_at(Edge { claim_at: row.resolved_with, is_just_after: false }, filed)
+      - if row.is_earlier { 1s } else { 0s }
+    file.add("\n{tag},{product},{region},{amount},{routed_to},{resolved_in},{resolved_at}")
+    if (added + filed + standing).any(job => job.reference == tag.name) {
+      problems.push("{at + 2} reference")
+    }
+
+    added.push(ModelClaim {
+      id: "",
+      reference: tag.name,
+      product,
+      region,
+      amount,
+      routed_to,
+      team: resolved_in,
+      resolved_at,
+      moves: [],
+    })
+  }
+
+  reply = post_import(analyst, file)
+  if rows.is_empty() {
+    expect reply.text_at("error") == "bad_file"
+    return []
+  }
+
+  if not problems.is_empty() {
+    expect problems_in(reply) == problems
+    return []
+  }
+
+  expect reply.status() == 201 and reply.int_at("claim_count") == rows.size
+  added.map(job => ModelClaim { ..job, import_id: reply.text_at("id") })
+}
+
 fn run_against_model(steps: [Step]) {
   Office { admin, analyst } = open_office()
   people = Person.all.map(person => hire(admin, person.name, ["motor", "home", "fallback"]))
   var model = List<ModelClaim>(), active = List<ModelRule>(), replays = List<ModelReplay>()
+  var imports = List<Text>(), standing = List<ModelClaim>()
   for number, step in steps {
     match step {
       :file(product, region, amount) => {
-        id = post_claim(admin, "C{number}", product.name, amount, region.name).text_at("id")
-        var job = ModelClaim {
-          id,
-          reference: "C{number}",
-          product,
-          region,
-          amount,
-          routed_to: :fallback,
-          team: :fallback,
-          moves: [],
-        }
-
-        team = first_match(active, job)
-        model.push(ModelClaim { ..job, routed_to: team, team, moves: [team] })
+        model.push(file_for_model(admin, active, "C{number}", product, region, amount))
+      }
+      :file_as(tag) => if (model + standing).any(job => job.reference == tag.name) {
+        expect post_claim(admin, tag.name, "car").text_at("error") == "already_filed"
+      } else {
+        model.push(file_for_model(admin, active, tag.name, :car, :north, 0))
+      }
+      :import_rows(rows) => {
+        added = import_for_model(analyst, rows, model, standing)
+        if added.first()?.import_id is some(id) { imports.push(id) }
+        standing += added
+      }
+      :withdraw(which) => {
+        id = imports[Int(which) % imports.size]
+        expect withdraw(analyst, id).status() == 200
+        standing.retain(job => job.import_id != id)
       }
       :next(person, team) => {
         reply = people[Int(person)].next(team.name)
@@ -1740,7 +1836,9 @@ fn run_against_model(steps: [Step]) {
       :try_draft(rules, from, until) => {
         (first, last) =
           (from.map(edge => time_at(edge, model)), until.map(edge => time_at(edge, model)))
-        if replay_draft(analyst, rules, first, last, model) is some(saved) { replays.push(saved) }
+        if replay_draft(analyst, rules, first, last, model + standing) is some(saved) {
+          replays.push(saved)
+        }
       }
       :activate(rules) => {
         _ = switch_on(analyst, rules_json(rules))
@@ -1797,12 +1895,62 @@ fn opening() -> List<Step> {
     :resolve(:ann),
     :next(:ann, :fallback),
     :next(:bo, :motor),
+    :import_rows([ModelRow { tag: :a }, ModelRow { tag: :b, product: :pet, resolved_with: 1 }]),
   ]
 }
 
 test "the server agrees with a plain list of claims" (steps: Steps) {
   set_time_limit(5m)
   with_server(() => run_against_model(opening() + steps))
+}
+
+test "replays agree with the model as references move between imports and filed claims" {
+  moves: List<Step> = [
+    :import_rows([
+      ModelRow { tag: :c, amount: 2 },
+      ModelRow { tag: :d, is_earlier: true },
+      ModelRow { tag: :e },
+    ]),
+    :import_rows([ModelRow { tag: :a }]),
+    :withdraw(0),
+    :import_rows([ModelRow { tag: :a, product: :pet }]),
+    :file_as(:a),
+    :file_as(:b),
+    :withdraw(0),
+    :withdraw(1),
+    :crash,
+    :import_rows([ModelRow { tag: :b }, ModelRow { tag: :c }, ModelRow { tag: :c }]),
+    :import_rows([ModelRow { tag: :e }, ModelRow { tag: :c }]),
+    :resolve(:bo),
+  ]
+
+  steps = moves.flat_map(step => [step, :try_draft(pets_to_home(), none, none)])
+  with_server(() => run_against_model(opening() + steps))
+}
+
+// Generated steps seldom have several imports in a row.
+test "so do long runs of imports, withdrawals and replays" {
+  set_time_limit(5m)
+  var rng = random.new(each(1, 2, 3)), steps = opening()
+  for _ in 0..60 {
+    rows = List.filled_by(1 + rng.below(2), _ => ModelRow {
+      tag: Tag.all[rng.below(5)],
+      product: Product.all[rng.below(2)],
+      resolved_in: Desk.all[rng.below(3)],
+      resolved_with: u8(rng.below(3)),
+    })
+
+    edge = Edge { claim_at: u8(rng.below(3)), is_just_after: rng.below(2) == 0 }
+    steps.push(match rng.below(20) {
+      0 => :file_as(rows[0].tag)
+      1..=7 => :import_rows(rows)
+      8..=13 => :withdraw(u8(rng.below(256)))
+      14..=16 => :try_draft(pets_to_home(), edge, none)
+      else => :try_draft(pets_to_home(), none, edge)
+    })
+  }
+
+  with_server(() => run_against_model(steps))
 }
 
 test "each of a rule's conditions decides where a claim goes, when it's filed and afterward" {
