@@ -15,7 +15,6 @@ data Rule is Json {
 }
 
 data NewTable is Json { name: Text = "a draft", rules: List<Rule> }
-data NewClaim is Json { reference: Text, product: Text, region: Text, amount_cents: Int }
 
 // The most regions that fit in a table, near enough.
 const most_regions = 150_000
@@ -45,24 +44,6 @@ fn fill_memory(analyst: Person, hoard: Hoard, table: Str) {
   }
 }
 
-// An idempotency key takes memory too, and is the first thing that a full server refuses.
-fn post_once(handler: Person, path: Url, body: Str, key: Str) -> Text {
-  request = web.Request { method: "POST", body: :json(body), headers: [("idempotency-key", key)] }
-  json.decode<Made>(handler.api.request(path, request).body).id
-}
-
-fn settle_claims(handler: Person, batch: Str, count: Int = 2_000) {
-  _ = tasks.map_index(20, clerk => {
-    for i in clerk..count by 20 {
-      reference = "{batch}-{i}"
-      new = NewClaim { reference, product: "car", region: "north", amount_cents: i }
-      _ = post_once(handler, "/claims", json.encode(new), "file-{reference}")
-      taken = post_once(handler, "/teams/fallback/next", "\{}", "take-{reference}")
-      _ = post_once(handler, "/claims/{taken}/resolve", "\{}", "resolve-{reference}")
-    }
-  })
-}
-
 fn live_work_outlasts(hoard: Hoard) {
   var server = start(hoard.name, "256M")
   admin = log_in("root")
@@ -75,12 +56,12 @@ fn live_work_outlasts(hoard: Hoard) {
   _ = analyst.api.post_json<Made>("/tables/{table}/replays", "\{}")
 
   fill_memory(analyst, hoard, table)
-  settle_claims(handler, "before")
+  handler.settle_claims("before")
   _ = analyst.api.post("/tables/{table}/activate", :json("\{}"))
 
   _ = exec.stop(server, :kill, 0s)
   server = start(hoard.name, "256M")
-  settle_claims(handler, "after")
+  handler.settle_claims("after")
 
   // With more memory, the analyst can go on.
   _ = exec.stop(server, :kill, 0s)
@@ -152,7 +133,7 @@ fn live_work_outlasts_checks() {
   for at, table in tables {
     _ = tasks.all(
       () => try_at_once(analyst, table, bodies[at]),
-      () => settle_claims(handler, "during-{at}", count: 500),
+      () => handler.settle_claims("during-{at}", count: 500),
     )
   }
 

@@ -3,6 +3,7 @@
 import exec
 import json { Json }
 import settings
+import tasks
 import web
 
 pub data Made is Json { id: Text }
@@ -43,4 +44,25 @@ pub fn Person.hire(self, name: Str, role: Str) -> Person {
   new = json.object().put("name", name).put("password", "a long password").put("role", role)
   _ = @api.post_json<Made>("/people", new.finish())
   log_in(name)
+}
+
+data NewClaim is Json { reference: Text, product: Text, region: Text, amount_cents: Int }
+
+// An idempotency key takes memory too, and is the first thing that a full server refuses.
+fn post_once(handler: Person, path: Url, body: Str, key: Str) -> Text {
+  request = web.Request { method: "POST", body: :json(body), headers: [("idempotency-key", key)] }
+  json.decode<Made>(handler.api.request(path, request).body).id
+}
+
+// Files, takes and resolves claims in the fallback queue, and fails if any request does.
+pub fn Person.settle_claims(self, batch: Str, count: Int = 2_000) {
+  _ = tasks.map_index(20, clerk => {
+    for i in clerk..count by 20 {
+      reference = "{batch}-{i}"
+      new = NewClaim { reference, product: "car", region: "north", amount_cents: i }
+      _ = post_once(self, "/claims", json.encode(new), "file-{reference}")
+      taken = post_once(self, "/teams/fallback/next", "\{}", "take-{reference}")
+      _ = post_once(self, "/claims/{taken}/resolve", "\{}", "resolve-{reference}")
+    }
+  })
 }

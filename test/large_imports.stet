@@ -1,0 +1,153 @@
+// Imports at their real size. Only the built server has a memory limit, so this is where they're
+// shown to fit, to be quick, and to leave room for live work.
+import exec
+import json { Json }
+import tasks
+import web
+import ./support/built { log_in, Made, Person, start }
+
+const header = "reference,product,region,amount_cents,routed_to,resolved_in,resolved_at"
+const most_claims = 50_000
+const most_bytes = 8 << 20
+
+// With long references and codes, the most claims come to just under the most bytes.
+fn file_of(batch: Str, count: Int = most_claims, is_long: Bool = false) -> Text {
+  (reference_size, code_size) = if is_long { (100, 16) } else { (1, 1) }
+  var file = "{header}\n"
+  for i in 0..count {
+    reference = "{batch}-{i}".pad_end(reference_size, '-')
+    (product, region) = ("p{i % 20}".pad_end(code_size, '-'), "r{i}".pad_end(code_size, '-'))
+    file.add("{reference},{product},{region},1,fallback,fallback,2026-01-01\n")
+  }
+
+  file
+}
+
+data Problem is Json { line: Int }
+
+// The fields that this script reads, of any reply.
+data Reply is Json {
+  status: Int = 0,
+  id: Text = "",
+  error: Text = "",
+  claim_count: Int = 0,
+  problem_count: Int = 0,
+  problems: List<Problem> = [],
+  replayed: Int = 0,
+  imported: Int = 0,
+  items: List<Reply> = [],
+}
+
+fn post(person: Person, path: Url, body: web.Body = :empty) -> Reply {
+  request = web.Request { method: "POST", body, timeout: 60s }
+  :response(response) = person.api.send(path, request) else panic("there was no response")
+  Reply { ..json.decode<Reply>(response.body), status: response.status }
+}
+
+fn upload(analyst: Person, file: Str) -> Reply {
+  post(analyst, "/imports?name=old", :bytes("text/csv", file))
+}
+
+fn in_time(call: fn() -> Reply fails json.Error) -> Reply {
+  started = Clock.monotonic()
+  reply = call()
+  if Clock.monotonic() - started > 10s { panic("an import or a replay took too long") }
+  reply
+}
+
+data Rule is Json { team: Text = "fallback", products: List<Text>, regions: List<Text> }
+data NewTable is Json { name: Text = "a draft", rules: List<Rule> }
+
+// The most rules. Each takes the claim's product but not its region, so all of them are tried.
+fn slowest_table(is_long: Bool) -> Text {
+  size = if is_long { 16 } else { 1 }
+  products = List.filled_by(20, i => "p{i}".pad_end(size, '-'))
+  json.encode(NewTable {
+    rules: List.filled_by(500, i => {
+      Rule { products, regions: List.filled_by(50, j => "x{i}-{j}".pad_end(size, '-')) }
+    }),
+  })
+}
+
+fn holds_four_files(is_long: Bool) {
+  var server = start("four-{is_long}", "512M")
+  analyst = log_in("root").hire("ada", "analyst")
+  for batch in 0..4 {
+    file = file_of("{batch}", most_claims, is_long)
+    if in_time(() => upload(analyst, file)).claim_count != most_claims {
+      panic("a file was refused")
+    }
+  }
+
+  _ = exec.stop(server, :kill, 0s)
+  server = start("four-{is_long}", "512M")
+  table = analyst.api.post_json<Made>("/tables", slowest_table(is_long)).id
+  report = in_time(() => post(analyst, "/tables/{table}/replays"))
+  if report.replayed != 200_000 or report.imported != 200_000 { panic("the replay missed claims") }
+
+  if upload(analyst, file_of("more", most_claims + 1)).status != 413 { panic("too many claims") }
+  bad = upload(analyst, file_of("0", 150, is_long))
+  if bad.problem_count != 150 or bad.problems.size != 100 { panic("the problems are miscounted") }
+
+  largest = file_of("largest", 1).pad_end(most_bytes, '\n')
+  if upload(analyst, largest + "\n").status != 413 { panic("too many bytes") }
+  if upload(analyst, largest).status != 201 { panic("the largest file was refused") }
+  _ = exec.stop(server, :kill, 0s)
+}
+
+fn each_of_four_is_refused(analyst: Person) {
+  _ = tasks.map_index(4, sender => {
+    for batch in 0..100 {
+      reply = upload(analyst, file_of("{sender}-{batch}"))
+      if reply.status == 507 and reply.error == "no_room" { return }
+      if reply.status != 201 { panic("an import failed") }
+    }
+
+    panic("imports were never refused")
+  })
+}
+
+// Files that take the most memory to read, and many more of them at once than memory could hold.
+fn flood(analyst: Person) {
+  files = [
+    file_of("flood", most_claims, is_long: true),
+    "{header}\n".pad_end(most_bytes, ','),
+    header.pad_end(most_bytes - 2, ',') + "\nH",
+  ]
+
+  _ = tasks.map_index(24, i => {
+    if upload(analyst, files[i % files.size]).error is not "no_room" | "bad_rows" {
+      panic("an import ran out of memory")
+    }
+  })
+}
+
+fn live_work_outlasts_imports() {
+  var server = start("full", "192M")
+  admin = log_in("root")
+  (analyst, handler) = (admin.hire("ada", "analyst"), admin.hire("ann", "handler"))
+  _ = admin.api.request("/teams/fallback/members/{handler.id}", web.Request { method: "PUT" })
+
+  _ = tasks.all(() => each_of_four_is_refused(analyst), () => handler.settle_claims("during", 500))
+  _ = tasks.all(() => flood(analyst), () => handler.settle_claims("flooded", 500))
+  handler.settle_claims("after", 500)
+
+  // With less memory, the server has no room for a draft or for the smallest import.
+  _ = exec.stop(server, :kill, 0s)
+  server = start("full", "128M")
+  if upload(analyst, file_of("small", 1)).error != "no_room" { panic("there should be no room") }
+
+  listed = analyst.api.get_json<Reply>("/imports").items
+  if listed.is_empty() { panic("no import was saved") }
+  for saved in listed {
+    if saved.claim_count != most_claims { panic("an import isn't whole") }
+    if post(analyst, "/imports/{saved.id}/withdraw").status != 200 { panic("it wasn't withdrawn") }
+  }
+
+  _ = exec.stop(server, :kill, 0s)
+}
+
+fn main() {
+  for is_long in [false, true] { holds_four_files(is_long) }
+  live_work_outlasts_imports()
+}
