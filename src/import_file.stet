@@ -39,12 +39,24 @@ fn BadRows.add(edit self, line: Int, flaw: Flaw) {
 
 // The claims of a file with no bad row, and the line that each begins on.
 pub type GoodRows { pub readonly claims: Frozen<List<ImportedClaim>>, lines: List<Int> }
+  claim are_distinct(@claims)
+
+pub spec fn are_distinct(claims: [ImportedClaim]) -> Bool {
+  every i in 0..claims.size {
+    every j in 0..i { claims[j].reference != claims[i].reference }
+  }
+}
 
 // The rows whose references are in use now, if any. Nothing else can turn a good row bad.
 pub fn GoodRows.clashes(self, state: State) -> BadRows? {
+  claim (result is none) == every imported in @claims { state.is_free(imported.reference) }
+
   var bad = BadRows {}
-  for at, past in @claims {
-    if clash(state, past.reference) is some(flaw) { bad.add(@lines[at], flaw) }
+  for at, imported in @claims {
+    invariant bad.problem_count >= 0
+    invariant (bad.problem_count == 0) == every i in 0..at { state.is_free(@claims[i].reference) }
+
+    if clash(state, imported.reference) is some(flaw) { bad.add(@lines[at], flaw) }
   }
 
   if bad.problem_count > 0 { bad } else { none }
@@ -69,17 +81,19 @@ fn read_rows(text: Str, state: State, now: Moment) -> Rows {
 
   var claims = List<ImportedClaim>(), lines = List<Int>(), bad = BadRows {}, earlier = Set<Text>()
   while reader.find_row() {
+    invariant are_distinct(claims) and every imported in claims { earlier.has(imported.reference) }
+
     if claims.size + bad.problem_count >= max_claims {
       fail error.new(413, "an import can have at most {max_claims} claims", code: "too_large")
     }
 
     line = reader.line
-    past = claim_in(header.read_row(edit reader), edit earlier, state, now) catch Flaw(flaw) {
+    imported = claim_in(header.read_row(edit reader), edit earlier, state, now) catch Flaw(flaw) {
       bad.add(line, flaw)
       continue
     }
 
-    claims.push(past)
+    claims.push(imported)
     lines.push(line)
   }
 
@@ -128,6 +142,14 @@ fn Header.read_row(self, edit reader: cells.Reader) -> Row {
 
 // `earlier` has the references of the rows above, good or bad, and gains this one's.
 fn claim_in(row: Row, edit earlier: Set<Text>, state: State, now: Moment) -> ImportedClaim {
+  claim every other: Text {
+    if (old earlier).has(other) { earlier.has(other) }
+  }
+
+  claim if succeeds {
+    earlier.has(result.reference) and not (old earlier).has(result.reference)
+  }
+
   reference = Reference.of(row.at(:reference))
     else fail Flaw { column: :reference, message: "must be 1 to 100 bytes" }
   if earlier.has(reference) {

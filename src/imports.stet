@@ -134,13 +134,30 @@ fn read_if_room(request: Request, file: Str) -> Rows? {
 }
 
 // About what these claims' rows in `last_imported` take.
-fn bytes_to_find(claims: [ImportedClaim]) -> Int { claims.sum(past => past.reference.size + 100) }
+fn bytes_to_find(claims: [ImportedClaim]) -> Int {
+  claims.sum(imported => imported.reference.size + 100)
+}
 
 fn save(edit state: State, id: Str, new: Import) {
+  proved require import_file.are_distinct(new.claims)
+  claim identical(state.imports.row(id), some(new))
+
   state.import_steps = new.step
   state.imports.insert(id, new)
-  for at, past in new.claims {
-    state.last_imported.put(past.reference, Place { import_id: id, at })
+  for at, imported in new.claims {
+    invariant every i in 0..at {
+      state.last_imported.row(new.claims[i].reference) == Place { import_id: id, at: i }
+    }
+
+    invariant every reference: Text {
+      state.last_imported.row(reference) == (old state).last_imported.row(reference)
+        or (state.last_imported.row(reference) is some(place)
+          and place.import_id == id
+          and 0 <= place.at < at
+          and new.claims[place.at].reference == reference)
+    }
+
+    state.last_imported.put(imported.reference, Place { import_id: id, at })
   }
 }
 
@@ -169,6 +186,14 @@ fn withdraw(analyst: Analyst, request: Request, id: Str) -> Response {
 }
 
 fn save_withdrawal(edit state: State, tx: Tx, id: Str) {
+  // Any import can be withdrawn. Doing it again changes nothing.
+  claim succeeds == ((old state).imports.row(id) is not none)
+  claim if succeeds { not state.stands(id) }
+  claim if not (old state).stands(id) { identical(state, old state) }
+  claim every other: Text {
+    if other != id { state.stands(other) == (old state).stands(other) }
+  }
+
   if not state.imports.has(id) { fail error.not_found() }
   if state.withdrawals.has(id) { return }
 

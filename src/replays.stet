@@ -7,7 +7,7 @@ import server/verbs { Verbs }
 import ./access { Analyst }
 import ./paging { Page, Wanted }
 import ./replay { counts_toward, Figure, Hits, Load, Outcome, Outcomes, Past, Tally }
-import ./routing { Code, Rule }
+import ./routing { Code, Facts, Rule }
 import ./state { database, Import, ImportedClaim, is_between, Job, Place, Replay, Scope, State }
 import ./trials
 
@@ -29,11 +29,17 @@ fn is_in(scope: Scope, job: Job) -> Bool {
 }
 
 fn is_in_period(scope: Scope, at: Moment) -> Bool {
+  claim result == is_between(at, scope.from, scope.until)
+
   at >= (scope.from else at) and (scope.until is not some(until) or at < until)
 }
 
 // Whether this import stood when the replay ran.
 fn stood(state: State, scope: Scope, import_id: Str, saved: Import) -> Bool {
+  claim if identical(state.imports.row(import_id), some(saved)) {
+    result == state.stood_in(scope, import_id)
+  }
+
   saved.step <= scope.last_import_step
     and (state.withdrawals.get(import_id) is not some(ended) or scope.last_import_step < ended.step)
 }
@@ -102,18 +108,133 @@ fn tally_of(state: State, rules: [Rule], scope: Scope) -> Tally {
   tally
 }
 
+// The same as `share`, for a claim of an import that stood.
+spec fn imported_share(
+  figure: Figure,
+  rules: [Rule],
+  scope: Scope,
+  imported: ImportedClaim,
+) -> Int {
+  Int(
+    is_between(imported.resolved_at, scope.from, scope.until)
+      and counts_toward(figure, rules, imported.past)
+  )
+}
+
+spec fn count_among(figure: Figure, rules: [Rule], scope: Scope, claims: [ImportedClaim]) -> Int {
+  claims.sum(imported => imported_share(figure, rules, scope, imported))
+}
+
+// How many of these imports' claims a replay should count toward this figure.
+spec fn imported_count(
+  figure: Figure,
+  rules: [Rule],
+  scope: Scope,
+  state: State,
+  imports: SpecMap<Text, Import>,
+) -> Int {
+  imports.entry_list()
+    .sum(entry => count_of_import(figure, rules, scope, state, entry.key, entry.value))
+}
+
+spec fn count_of_import(
+  figure: Figure,
+  rules: [Rule],
+  scope: Scope,
+  state: State,
+  id: Text,
+  saved: Import,
+) -> Int {
+  if state.stood_in(scope, id) { count_among(figure, rules, scope, saved.claims) } else { 0 }
+}
+
+proof fn one_import_less(
+  figure: Figure,
+  rules: [Rule],
+  scope: Scope,
+  state: State,
+  imports: SpecMap<Text, Import>,
+  id: Text,
+) {
+  claim if imports.get(id) is some(saved) {
+    imported_count(figure, rules, scope, state, imports)
+      == imported_count(figure, rules, scope, state, imports.without(id))
+        + count_of_import(figure, rules, scope, state, id, saved)
+  }
+}
+
 // Adds the imported claims that a scope covers.
 fn add_imported(edit tally: Tally, state: State, rules: [Rule], scope: Scope) {
+  require tally.rules.size == rules.size
+  claim every figure: Figure {
+    tally.count(figure)
+      == (old tally).count(figure)
+        + imported_count(figure, rules, scope, state, state.imports.contents())
+  }
+
+  spec var left = state.imports.contents()
   for row in state.imports.all() {
+    invariant tally.rules.size == rules.size
+    invariant every id: Text { identical(left.get(id), _rest.rows_left().get(id)) }
+    invariant every figure: Figure {
+      tally.count(figure) + imported_count(figure, rules, scope, state, left)
+        == (old tally).count(figure)
+          + imported_count(figure, rules, scope, state, state.imports.contents())
+    }
+
     saved = row.value()
     if stood(state, scope, row.key(), saved) { add_claims(edit tally, rules, scope, saved.claims) }
+    prove every figure: Figure {
+      imported_count(figure, rules, scope, state, left)
+        == imported_count(figure, rules, scope, state, left.without(row.key()))
+          + count_of_import(figure, rules, scope, state, row.key(), saved)
+    } by {
+      one_import_less(figure, rules, scope, state, left, row.key())
+    }
+
+    spec left = left.without(row.key())
   }
 }
 
 fn add_claims(edit tally: Tally, rules: [Rule], scope: Scope, claims: [ImportedClaim]) {
-  for imported in claims {
+  require tally.rules.size == rules.size
+  claim tally.rules.size == rules.size
+  claim every figure: Figure {
+    tally.count(figure) == (old tally).count(figure) + count_among(figure, rules, scope, claims)
+  }
+
+  for at, imported in claims {
+    invariant tally.rules.size == rules.size
+    invariant every figure: Figure {
+      tally.count(figure)
+        == (old tally).count(figure) + count_among(figure, rules, scope, claims[..at])
+    }
+
     if is_in_period(scope, imported.resolved_at) { tally.add(rules, imported.past) }
   }
+}
+
+// How many claims a replay should count toward this figure, wherever they came from.
+spec fn full_count(figure: Figure, rules: [Rule], scope: Scope, state: State) -> Int {
+  true_count(figure, rules, scope, state.jobs.contents())
+    + imported_count(figure, rules, scope, state, state.imports.contents())
+}
+
+// Counts all that a scope covers. The Int is how many of those claims were imported.
+fn count_all(state: State, rules: [Rule], scope: Scope) -> (Tally, Int) {
+  claim every figure: Figure {
+    result.0.count(figure) == full_count(figure, rules, scope, state)
+  }
+
+  claim result.1 == imported_count(:replayed, rules, scope, state, state.imports.contents())
+
+  var tally = tally_of(state, rules, scope)
+  filed = tally.replayed
+  prove filed == tally.count(:replayed)
+  add_imported(edit tally, state, rules, scope)
+  prove tally.replayed == tally.count(:replayed)
+  imported = tally.replayed - filed
+  (tally, imported)
 }
 
 data Period { from: Moment?, until: Moment? }
@@ -147,6 +268,12 @@ fn work_out(state: State, id: Str, period: Period) -> (Scope, Tally, Int) {
     }
   }
 
+  claim if succeeds and state.import_steps_are_counted() {
+    every import_id: Text {
+      state.stood_in(result.0, import_id) == state.stands(import_id)
+    }
+  }
+
   claim if succeeds {
     result.0 == Scope {
       from: period.from,
@@ -157,9 +284,10 @@ fn work_out(state: State, id: Str, period: Period) -> (Scope, Tally, Int) {
   }
 
   claim if succeeds and state.tables.row(id) is some(table) {
-    every figure: Figure {
-      result.1.count(figure) == true_count(figure, table.rules, result.0, state.jobs.contents())
-    }
+    result.2 == imported_count(:replayed, table.rules, result.0, state, state.imports.contents())
+      and every figure: Figure {
+        result.1.count(figure) == full_count(figure, table.rules, result.0, state)
+      }
   }
 
   table = error.found(state.tables.get(id))
@@ -170,10 +298,7 @@ fn work_out(state: State, id: Str, period: Period) -> (Scope, Tally, Int) {
     last_import_step: state.import_steps,
   }
 
-  var tally = tally_of(state, table.rules, scope)
-  filed = tally.replayed
-  add_imported(edit tally, state, table.rules, scope)
-  imported = tally.replayed - filed
+  (tally, imported) = count_all(state, table.rules, scope)
   (scope, tally, imported)
 }
 
@@ -240,8 +365,8 @@ spec fn Report.shows(self, figure: Figure) -> Int {
 // From the stored claims to the report: each count is the number of claims that really have it.
 pub proof fn reports_are_true(state: State, rules: [Rule], scope: Scope, figure: Figure) {
   claim every saved: Replay {
-    if identical(saved.tally, tally_of(state, rules, scope)) {
-      report("", saved).shows(figure) == true_count(figure, rules, scope, state.jobs.contents())
+    if identical(saved.tally, count_all(state, rules, scope).0) {
+      report("", saved).shows(figure) == full_count(figure, rules, scope, state)
     }
   }
 }
@@ -257,6 +382,7 @@ fn report(id: Str, saved: Replay) -> Report {
     and every at, row in result.rules { row.rule == at + 1 }
   claim result.from == saved.scope.from and result.until == saved.scope.until
   claim result.replayed == saved.tally.replayed and result.outcomes == saved.tally.outcomes
+  claim result.imported == saved.imported
   claim result.teams.sum(team => team.before) == result.replayed
   claim result.teams.sum(team => team.after) == result.replayed
   claim result.teams.sum(team => team.resolved) == result.replayed
@@ -387,12 +513,18 @@ fn fill_from_imports(
   start: Place?,
   limit: Int,
 ) {
+  claim adds_only_what_stood(old page.items, page.items, state, scope)
+
   for row in state.imports.all().from(start?.import_id else "") {
+    invariant adds_only_what_stood(old page.items, page.items, state, scope)
+
     (import_id, saved) = (row.key(), row.value())
     if not stood(state, scope, import_id, saved) { continue }
 
     first = if start is some(place) and place.import_id == import_id { place.at } else { 0 }
     for at in first..saved.claims.size {
+      invariant adds_only_what_stood(old page.items, page.items, state, scope)
+
       item = listed_import(rules, scope, filter, import_id, saved.claims[at]) else continue
       if page.items.size >= limit {
         page.next = cursor_at(Place { import_id, at })
@@ -401,6 +533,17 @@ fn fill_from_imports(
 
       page.items.push(item)
     }
+  }
+}
+
+spec fn adds_only_what_stood(
+  before: [ReplayedClaim],
+  after: [ReplayedClaim],
+  state: State,
+  scope: Scope,
+) -> Bool {
+  every at in before.size..after.size {
+    after[at].import_id is some(id) and state.stood_in(scope, id)
   }
 }
 
@@ -415,7 +558,10 @@ fn listed(rules: [Rule], scope: Scope, filter: Filter, id: Str, job: Job) -> Rep
   )
   claim if result is some(row) {
     row.id == id
-      and row.reference == job.reference
+      and row.import_id is none
+      and row.has(job.reference, job.facts)
+      and job.status is :resolved(resolution)
+      and row.resolved_at == resolution.at
       and row.transfers == job.transfers
       and every figure: Figure { Int(row.shows(figure)) == share(figure, rules, scope, job) }
   }
@@ -450,6 +596,23 @@ fn listed_import(
   import_id: Str,
   imported: ImportedClaim,
 ) -> ReplayedClaim? {
+  claim Int(result is not none) == imported_share(
+    if filter.outcome is some(only) { :outcome(only) } else { :replayed },
+    rules,
+    scope,
+    imported,
+  )
+  claim if result is some(row) {
+    row.id is none
+      and row.transfers is none
+      and row.import_id == import_id
+      and row.has(imported.reference, imported.past.facts)
+      and row.resolved_at == imported.resolved_at
+      and every figure: Figure {
+        Int(row.shows(figure)) == imported_share(figure, rules, scope, imported)
+      }
+  }
+
   if not is_in_period(scope, imported.resolved_at) { return none }
   replay.Verdict { route, outcome } = replay.judge(rules, imported.past)
   if filter.outcome is some(only) and outcome != only { return none }
@@ -470,6 +633,13 @@ fn listed_import(
     rule: route.rule,
     outcome,
   }
+}
+
+spec fn ReplayedClaim.has(self, reference: Text, facts: Facts) -> Bool {
+  @reference == reference
+    and @product == facts.product
+    and @region == facts.region
+    and @amount_cents == facts.amount_cents
 }
 
 spec fn ReplayedClaim.shows(self, figure: Figure) -> Bool {

@@ -178,12 +178,22 @@ pub fn State.has_team(self, team: Str) -> Bool {
 }
 
 pub fn State.is_filed(self, reference: Str) -> Bool {
+  claim result == any id: Text { @jobs.row(id)?.reference == reference }
+
   @jobs.count_by(it => it.reference, reference) > 0
 }
 
 // Whether an import that stands has this reference.
 pub fn State.is_imported(self, reference: Str) -> Bool {
   @last_imported.get(reference) is some(place) and not @withdrawals.has(place.import_id)
+}
+
+// What the claims mean by a reference that's neither filed nor imported.
+pub spec fn State.is_free(self, reference: Text) -> Bool {
+  (every id: Text { @jobs.row(id)?.reference != reference })
+    and (if @last_imported.row(reference) is some(place) {
+      @withdrawals.row(place.import_id) is not none
+    })
 }
 
 pub spec fn State.stands(self, import_id: Text) -> Bool {

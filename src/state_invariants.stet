@@ -77,6 +77,71 @@ spec fn covered(state: State, scope: Scope, id: Text) -> Job? {
   if state.jobs.row(id) is some(job) and scope.covers(job) { job } else { none }
 }
 
+// Imports
+
+// So a replay that stops at `import_steps` covers just the imports that stand.
+pub spec fn State.import_steps_are_counted(self) -> Bool {
+  every id: Text {
+    (if @imports.row(id) is some(saved) { saved.step <= @import_steps })
+      and (if @withdrawals.row(id) is some(ended) {
+        ended.step <= @import_steps and @imports.row(id) is not none
+      })
+  }
+}
+
+pub proof fn import_steps_start_out_counted() { claim State {}.import_steps_are_counted() }
+
+// What `scopes_stand` says, of imports.
+spec fn imports_stand(before: State, after: State) -> Bool {
+  before.import_steps <= after.import_steps and every scope: Scope {
+    every id: Text {
+      if scope.last_import_step <= before.import_steps {
+        before.stood_in(scope, id) == after.stood_in(scope, id)
+          and (if before.stood_in(scope, id) {
+            identical(before.imports.row(id), after.imports.row(id))
+          })
+      }
+    }
+  }
+}
+
+// The reference of the claim at this place, if its import stands.
+spec fn State.standing_at(self, import_id: Text, at: Int) -> Text? {
+  if @stands(import_id) and @imports.row(import_id) is some(saved) and 0 <= at < saved.claims.size {
+    saved.claims[at].reference
+  } else {
+    none
+  }
+}
+
+// No claim of a standing import shares its reference with another, or with a claim that was filed.
+pub proof fn no_reference_is_in_two_places(state: State, one: Place, other: Place, job_id: Text) {
+  claim State {}.references_are_placed()
+  claim if state.references_are_placed()
+      and state.standing_at(one.import_id, one.at) is some(reference) {
+    state.jobs.row(job_id)?.reference != reference
+      and (state.standing_at(other.import_id, other.at) != reference or one == other)
+  }
+}
+
+// Each claim of a standing import is where `last_imported` says, and no filed claim is there.
+spec fn State.references_are_placed(self) -> Bool {
+  (every import_id: Text {
+    every at: Int {
+      if @standing_at(import_id, at) is some(reference) {
+        @last_imported.row(reference) is some(place)
+          and place.import_id == import_id
+          and place.at == at
+      }
+    }
+  })
+    and every id: Text {
+      if @jobs.row(id) is some(job) and @last_imported.row(job.reference) is some(place) {
+        @withdrawals.row(place.import_id) is not none
+      }
+    }
+}
+
 // Histories
 
 // A claim's history has events 1 to `event_count`, and as many transfers as the claim shows.

@@ -333,6 +333,9 @@ pub State is saved_state.Stored {
       proved require if before.teams_are_real() { after.teams_are_real() }
       proved require if before.resolutions_are_counted() { after.resolutions_are_counted() }
       proved require scopes_stand(before, after)
+      proved require if before.import_steps_are_counted() { after.import_steps_are_counted() }
+      proved require imports_stand(before, after)
+      proved require if before.references_are_placed() { after.references_are_placed() }
       proved require every id: Text { history_grows(before, after, id) }
     }
   }
@@ -346,9 +349,9 @@ fn all_saved(before: State, after: State, holds: fn(Text, Job?, Job) -> Bool) ->
 
 // Whether each of an import's references leads to its own claim, and to none that was filed.
 fn has_own_references(state: State, import_id: Str, claims: [ImportedClaim]) -> Bool {
-  every at, past in claims {
-    state.last_imported.get(past.reference) == Place { import_id, at }
-      and not state.is_filed(past.reference)
+  every at, imported in claims {
+    state.last_imported.get(imported.reference) == Place { import_id, at }
+      and not state.is_filed(imported.reference)
   }
 }
 

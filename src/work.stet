@@ -7,6 +7,7 @@ import ./state { Action, Event, Job, Reason, Reference, Resolution, State }
 
 // Returns the new claim's id.
 pub fn file(edit state: State, edit tx: Tx, reference: Reference, facts: Facts) -> Text {
+  claim succeeds == (old state).is_free(reference)
   claim if succeeds {
     state.jobs.row(result) is some(job) and job.reference == reference and job.facts == facts
   }
