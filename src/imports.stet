@@ -129,13 +129,18 @@ fn read_if_room(request: Request, file: Str) -> Rows? {
   rows = database.read(request, state => import_file.read(file, state, now))
 
   // The claims are Frozen, so they count toward the store's memory already.
-  if rows is :good(good) and not trials.has_room(bytes_to_find(good.claims)) { return none }
+  if rows is :good(good) and not trials.has_room(bytes_to_save(database.state(), good.claims)) {
+    return none
+  }
+
   rows
 }
 
-// About what these claims' rows in `last_imported` take.
-fn bytes_to_find(claims: [ImportedClaim]) -> Int {
-  claims.sum(imported => imported.reference.size + 100)
+// An estimate for these claims' rows in `last_imported`, and for their neighbors there, which the
+// change copies. With long, scattered references, that was measured at up to 50 MB.
+fn bytes_to_save(state: State, claims: [ImportedClaim]) -> Int {
+  neighbors = min(state.last_imported.size(), 5 * claims.size)
+  claims.sum(imported => imported.reference.size + 100) + 200 * neighbors
 }
 
 fn save(edit state: State, id: Str, new: Import) {
