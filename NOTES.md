@@ -21,10 +21,13 @@ None.
     and standing imports, even when requests race.
 11. An import is saved whole or not at all, even in a crash. It changes no live claim, and never uses
     up the memory that live work needs.
-12. A saved replay's report and list stay the same and agree, whatever is imported or withdrawn later.
+12. A saved replay's report and list stay the same and agree, whatever is imported, withdrawn or
+    reopened later.
+13. Only a resolved claim can be reopened, and it then waits in just one queue.
+14. A reopened claim is the same claim, and its history says who reopened it, each time.
 
 ## Other rules
-- A queue is in the order of filing. A transferred, released or rerouted claim keeps its age.
+- A queue is in the order of filing. A transferred, released, reopened or rerouted claim keeps its age.
 - A handler may hold several claims, and holds each until it's transferred, resolved or released.
   Disabling their account doesn't release them, and they can't leave a team while holding its claims.
 - The fallback queue is a team like any other: it has members, and can be named by a rule or a
@@ -35,8 +38,8 @@ None.
 - It routes 1,000 at once, and the rest in the background, during which it shows `"rerouting": true`.
   Until then a handler can take a claim from its old team, and it stays. If the clock is set back
   meanwhile, that lasts until the clock catches up, or another table is activated.
-- A claim that's released after an activation is routed by the new table, unless it was transferred.
-  That doesn't count toward the activation's `moved`.
+- A claim that's released or reopened after an activation is routed by the new table, unless it was
+  ever transferred. That doesn't count toward the activation's `moved`.
 - An activation that's replaced while it's rerouting stops, and the newer one routes all that's left.
 - Activating the active table changes nothing. To roll back, activate an older one.
 - A table can't be edited or deleted, and nor can a team.
@@ -44,7 +47,9 @@ None.
   claim. To compare two tables, replay both over the same period.
 - A replay's period includes `from` but not `until`. Its `teams` leaves out any whose counts are all 0.
 - A claim's `reference` is unique among filed claims and standing imports, and is compared exactly.
-  A claim can't be edited or reopened.
+  A claim can't be edited.
+- A replay takes each filed claim as it was when the replay began. It leaves out one that was open, and
+  goes by the latest resolution of any other. If the claim is reopened later, the list still has that row.
 - An import's cells and column names aren't trimmed, and their case matters. Only a line with nothing
   on it is blank. A CR without an LF, or a quote inside a cell that isn't quoted, is broken CSV.
 - An imported amount is written as it would be for filing, so `12.0` is 12, and `+12` and `012` are bad.
