@@ -40,6 +40,7 @@ type Step =
   | release
   | transfer(Desk)
   | resolve
+  | reopen
 
 type Steps = List<Step> where it.size <= 30
 type Stage = waiting | held | resolved
@@ -173,6 +174,11 @@ fn Office.apply(edit self, tx: Tx, step: Step) {
       work.resolve(edit @state, tx, @claims[at].id)
       @claims[at].stage = :resolved
     }
+    :reopen => if @claims.find_where(job => job.stage == :resolved) is some(at) {
+      work.reopen(edit @state, tx, @claims[at].id, none)
+      @claims[at].stage = :waiting
+      if @claims[at].follows_rules() { _ = @route(at) }
+    }
   }
 }
 
@@ -232,6 +238,14 @@ test "a claim that's taken before its batch stays put, until it's released" {
   // It's released after the last batch, so no batch will come for it.
   expect desks_after(taken + [:run_newest_batch, :run_newest_batch, :release])
     == List.filled(7, Desk.motor)
+}
+
+test "a claim that's reopened during or after an activation follows it, unless it was transferred" {
+  batches = List.filled(each(0, 3), Step.run_newest_batch)
+  later: List<Step> = [Step.resolve, :activate(:all_to_motor)] + batches + [Step.reopen]
+  expect desks_after([Step.next(:fallback)] + later) == List.filled(7, Desk.motor)
+  expect desks_after([Step.next(:fallback), :transfer(:home), :next(:home)] + later)
+    == [:home, :motor, :motor, :motor, :motor, :motor, :motor]
 }
 
 test "activations reach every waiting claim, whatever happens meanwhile" (

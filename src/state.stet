@@ -56,7 +56,7 @@ pub data Routing { active: Active, rule: Int?, team: Code }
 // The insurer's own number for a claim.
 pub type Reference = Text where 1 <= it.size <= 100
 
-// Claims are numbered from 1 in the order that they're resolved.
+// Resolutions are numbered from 1. A claim that's reopened and resolved again gets a new number.
 pub data Resolution { number: Int, at: Moment }
 
 // A claimed job has the id of the handler who holds it.
@@ -123,7 +123,7 @@ pub JobIndexes is store.Indexes<Text, Job> {
   }
 }
 
-pub type Action = filed | rerouted | claimed | released | transferred | resolved
+pub type Action = filed | rerouted | claimed | released | transferred | resolved | reopened
 
 pub type Reason = Text where 1 <= it.size <= 2_000
 
@@ -160,6 +160,9 @@ pub type State {
   pub jobs: store.Table<Text, Job, store.InMemory, JobIndexes> = store.Table(),
   pub history: store.Table<(Text, Int), Event> = store.Table(),  // by job, and then from 1 up
   pub resolved_count: Int = 0,
+  // Each job as it was just before it was reopened, for the replays that counted it then.
+  pub reopenings: store.Table<(Text, Int), Job> = store.Table(),  // by job and number
+  pub reopened_count: Int = 0,  // Reopenings are numbered from 1, across all jobs.
   pub imports: store.Table<Text, Import> = store.Table(),
   pub withdrawals: store.Table<Text, Withdrawal> = store.Table(),  // by import
   pub last_imported: store.Table<Text, Place> = store.Table(),  // by reference, even if withdrawn

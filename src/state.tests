@@ -349,8 +349,59 @@ test "only a waiting claim that was never transferred is routed" {
     == "only a waiting claim that was never transferred is routed"
 }
 
-test "a resolved claim never changes" {
-  expect broken_by("ann", state => put_back(edit state, "done")) == "a resolved claim never changes"
+// Keeps a job as it is now, under the next reopening's number.
+fn keep(edit state: State, id: Str) {
+  job = state.jobs.get(id) else panic("the job exists")
+  state.reopened_count += 1
+  state.reopenings.put((id, state.reopened_count), job)
+}
+
+fn reopen(edit state: State, id: Str) {
+  keep(edit state, id)
+  edit_job(edit state, id, job => job.status = :waiting)
+  record(edit state, id, :reopened, "cy")
+}
+
+test "a resolved claim changes only by being reopened, and what it was is kept" {
+  rule = "a resolved claim changes only by being reopened, and what it was is kept"
+  expect broken_by("cy", state => reopen(edit state, "done")) == ""
+  expect broken_by("ann", state => put_back(edit state, "done")) == rule
+  expect broken_by("cy", state => {
+    reopen(edit state, "done")
+    expect state.reopenings.update(("done", 1), job => job.transfers = 1)
+  }) == rule
+}
+
+test "a reopening is of a resolved claim, has the next number, and never changes" {
+  rule = "a reopening is of a resolved claim, has the next number, and never changes"
+  expect broken_by("ann", state => reopen(edit state, each("waiting", "held"))) == rule
+  expect broken_by("cy", state => keep(edit state, "done")) == rule
+  expect broken_by("cy", state => {
+    state.reopened_count += 1
+    reopen(edit state, "done")
+  }) == rule
+
+  var before = example()
+  reopen(edit before, "done")
+  var after = copy before
+  match each(0..3) {
+    0 => expect after.reopenings.update(("done", 1), job => job.transfers = 1)
+    1 => after.reopenings.remove(("done", 1))
+    else => after.reopened_count += each(-1, 1)
+  }
+
+  expect broken_between(before, after, "cy") == rule
+}
+
+test "a reopening is recorded as that, and by whom" {
+  expect broken_by("cy", state => {
+    reopen(edit state, "done")
+    edit_event(edit state, "done", 3, event => match each(0..3) {
+      0 => event.action = :released
+      1 => event.by = "ann"
+      else => event.from = "home"
+    })
+  }) == "each step is recorded as what it was, and by whom"
 }
 
 test "an activation never touches a claimed job, even the analyst's own" {
@@ -429,7 +480,7 @@ test "trying a draft never changes live work" {
 
 test "nor does a draft or a replay change a history, a team, or any other stored thing" {
   is_draft = each(true, false)
-  side_effect = each(0..6)
+  side_effect = each(0..7)
   expect broken_by("ada", state => {
     if is_draft {
       state.tables.insert("t2", table_for("home"))
@@ -444,6 +495,7 @@ test "nor does a draft or a replay change a history, a team, or any other stored
       2 => state.seats.remove(("motor", "bo"))
       3 => state.teams.insert("pet", Team { name: "a team" })
       4 => state.activations.put(1, Activation { table: "t1", by: "ada", at, next_batch_at: at })
+      5 => keep(edit state, "done")
       else => state.resolved_count += 1
     }
   }, Role.analyst.rank) == "trying a draft never changes live work"

@@ -17,6 +17,8 @@ pub State is saved_state.Stored {
       jobs,
       history,
       resolved_count,
+      reopenings,
+      reopened_count,
       imports,
       withdrawals,
       last_imported,
@@ -69,11 +71,13 @@ pub State is saved_state.Stored {
     // Live work is everything else that's stored.
     leaves_live_work = active == before.active
       and resolved_count == before.resolved_count
+      and reopened_count == before.reopened_count
       and teams.all_changes(before.teams, (_, _, _) => false)
       and seats.all_changes(before.seats, (_, _, _) => false)
       and activations.all_changes(before.activations, (_, _, _) => false)
       and jobs.all_changes(before.jobs, (_, _, _) => false)
       and history.all_changes(before.history, (_, _, _) => false)
+      and reopenings.all_changes(before.reopenings, (_, _, _) => false)
 
     kept =
       tx.keeps_rule("trying a draft never changes live work", tries_nothing or leaves_live_work)
@@ -203,7 +207,8 @@ pub State is saved_state.Stored {
     kept_log_stays = tx.keeps_rule("an activation is never removed or rewritten", log_stays)
     proved require kept_log_stays
 
-    // A claim that's routed again as it's released isn't counted, and then the log doesn't change.
+    // A claim that's routed again as it's released or reopened isn't counted, and then the log
+    // doesn't change.
     reroutes = history.total_change(before.history, event => Int(event.action == :rerouted))
     moves_add_up = activations.all_changes(before.activations, (number, was, now) => {
       i128(now?.moved else 0) - i128(was?.moved else 0)
@@ -259,12 +264,39 @@ pub State is saved_state.Stored {
     kept_claims_stay = tx.keeps_rule("a claim is never removed or rewritten", claims_stay)
     proved require kept_claims_stay
 
-    resolved_jobs_stay = jobs.all_old_rows(before.jobs, job => job.status is not :resolved(_))
-    kept_resolved_jobs_stay = tx.keeps_rule("a resolved claim never changes", resolved_jobs_stay)
-    proved require kept_resolved_jobs_stay
+    only_reopened = all_saved(before, after, (id, was, job) => {
+      was?.status is not some(:resolved(_))
+        or (job.status is :waiting
+          and before.reopened_count < reopened_count
+          and reopenings.get((id, reopened_count)) == was)
+    })
 
-    // A replay's scope ends at a number, so a later resolution must never get an earlier one.
-    newly_resolved = jobs.total_change(before.jobs, job => Int(job.status is :resolved(_)))
+    kept_only_reopened = tx.keeps_rule(
+      "a resolved claim changes only by being reopened, and what it was is kept",
+      only_reopened,
+    )
+    proved require kept_only_reopened
+
+    // A replay's scope ends at a number, so a later reopening must never get an earlier one.
+    newly_reopened = reopenings.total_change(before.reopenings, _ => 1)
+    reopenings_are_real = newly_reopened == i128(reopened_count) - i128(before.reopened_count)
+      and 0 <= newly_reopened <= 1
+      and reopenings.all_changes(before.reopenings, ((id, number), was, _) => {
+        was is none
+          and number == reopened_count
+          and before.jobs.get(id)?.status is some(:resolved(_))
+          and jobs.get(id)?.status == :waiting
+      })
+
+    kept_reopenings_are_real = tx.keeps_rule(
+      "a reopening is of a resolved claim, has the next number, and never changes",
+      reopenings_are_real,
+    )
+    proved require kept_reopenings_are_real
+
+    // The same goes for a resolution. Each reopening leaves one claim fewer that's resolved.
+    newly_resolved =
+      jobs.total_change(before.jobs, job => Int(job.status is :resolved(_))) + newly_reopened
     numbered_in_order = newly_resolved == i128(resolved_count) - i128(before.resolved_count)
       and 0 <= newly_resolved <= 1
       and all_saved(before, after, (_, _, job) => {
@@ -363,14 +395,14 @@ fn action_between(was: Job?, job: Job) -> Action? {
   if job.transfers != earlier.transfers { return :transferred }
   if job.status == earlier.status { return none }
   match job.status {
-    :waiting => :released
+    :waiting => if earlier.status is :resolved(_) { :reopened } else { :released }
     :claimed(_) => :claimed
     :resolved(_) => :resolved
   }
 }
 
 // Whether a job's new events are just these: what the caller did to it, if anything, and then the
-// move that the rules made, if any. A release can have both.
+// move that the rules made, if any. A release or a reopening can have both.
 fn is_told_truly(before: State, after: State, tx: Tx, id: Str, was: Job?, job: Job) -> Bool {
   var number = was?.event_count else 0, team = was?.team
   if action_between(was, job) is some(action) {

@@ -120,6 +120,20 @@ pub fn release(edit state: State, tx: Tx, id: Str) {
   _ = reroute(edit state, tx, id)  // Another table may have been activated while it was held.
 }
 
+// Puts a resolved claim back in the queue. Anyone may do that.
+pub fn reopen(edit state: State, tx: Tx, id: Str, reason: Reason?) {
+  job = error.found(state.jobs.get(id))
+  if job.status is not :resolved(_) {
+    fail error.conflict("that claim isn't resolved", code: "not_resolved")
+  }
+
+  state.reopened_count += 1
+  state.reopenings.insert((id, state.reopened_count), job)
+  event = Event { ..event_on(job, :reopened, tx), reason }
+  save(edit state, id, Job { ..job, status: :waiting }, event)
+  _ = reroute(edit state, tx, id)  // Another table may have been activated since it was routed.
+}
+
 // Routes up to `limit` of the waiting claims that an earlier table placed, and returns how many of
 // them changed teams.
 pub fn reroute_batch(edit state: State, tx: Tx, limit: Int) -> Int {
