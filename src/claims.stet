@@ -16,6 +16,7 @@ pub fn add_routes(edit router: http.Router<Text>) {
   router.write("POST /claims/:id/transfer", transfer)
   router.write("POST /claims/:id/resolve", resolve)
   router.write("POST /claims/:id/release", release)
+  router.write("POST /claims/:id/reopen", reopen)
   router.read("GET /teams/:team/queue", queue)
   router.write("POST /teams/:team/next", take_next)
   router.read("GET /people/:id/claims", held)
@@ -141,6 +142,23 @@ fn resolve(caller: SignedIn<Text>, request: Request, id: Str) -> Response {
 fn release(caller: SignedIn<Text>, request: Request, id: Str) -> Response {
   database.write(request, caller, (state, tx) => {
     work.release(edit state, tx, id)
+    http.json_of(200, view_of(state, id))
+  })
+}
+
+data Reopen is Json { reason: Reason? }
+
+// The body may be left out.
+fn reopen(
+  caller: SignedIn<Text>,
+  request: Request,
+  id: Str,
+  body: http.Body,
+  wanted: http.Later<Reopen>,
+) -> Response {
+  reason = if body.bytes.is_empty() { none } else { wanted.read().reason }
+  database.write(request, caller, (state, tx) => {
+    work.reopen(edit state, tx, id, reason)
     http.json_of(200, view_of(state, id))
   })
 }

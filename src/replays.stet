@@ -50,7 +50,7 @@ fn past(job: Job) -> Past {
   Past { facts: job.facts, routed_to: job.routed.team, resolved_in: job.team }
 }
 
-// `State.rules` fixes `routed` once a claim is transferred, and `team` once it's resolved. This is
+// `State.rules` fixes `routed` once a claim is transferred, and `team` while it's resolved. This is
 // kept apart from `past`, which it checks.
 spec fn past_of(job: Job) -> Past {
   Past {
@@ -277,6 +277,7 @@ fn work_out(state: State, id: Str, period: Period) -> (Scope, Tally, Int) {
       until: period.until,
       last_resolution: state.resolved_count,
       last_import_step: state.import_steps,
+      last_reopening: state.reopened_count,
     }
   }
 
@@ -293,6 +294,7 @@ fn work_out(state: State, id: Str, period: Period) -> (Scope, Tally, Int) {
     until: period.until,
     last_resolution: state.resolved_count,
     last_import_step: state.import_steps,
+    last_reopening: state.reopened_count,
   }
 
   (tally, imported) = count_all(state, table.rules, scope)
@@ -479,7 +481,7 @@ fn list_claims(
       Page<ReplayedClaim> { items: [], next: none }
     } else {
       paging.reply(state.jobs.all().page(wanted.from, wanted.limit, (job_id, job) => {
-        listed(table.rules, scope, filter, job_id, job)
+        listed_as_replayed(state, table.rules, scope, filter, job_id, job)
       }))
     }
 
@@ -538,6 +540,21 @@ spec fn adds_only_what_stood(
   every at in before.size..after.size {
     after[at].import_id is some(id) and state.stood_in(scope, id)
   }
+}
+
+// A claim that has been reopened since the replay ran is listed as it was just before the first
+// time. If it was open when the replay ran, that resolution is too late for the scope.
+fn listed_as_replayed(
+  state: State,
+  rules: [Rule],
+  scope: Scope,
+  filter: Filter,
+  id: Str,
+  job: Job,
+) -> ReplayedClaim? {
+  since = state.reopenings.all().under(id).after((id, scope.last_reopening))
+  [(_, earlier)] = since.limit(1).to_list() else return listed(rules, scope, filter, id, job)
+  listed(rules, scope, filter, id, earlier)
 }
 
 // A claim's row in a replay's list, or none if it's left out. The list has just the claims that the

@@ -24,9 +24,15 @@ pub data Table {
   written_at: Moment,
 }
 
-// Which claims a replay covers: those that had been resolved when it ran, here or in an import that
+// Which claims a replay covers: those that were resolved when it ran, here or in an import that
 // stood then, at or after `from` and before `until`.
-pub data Scope { from: Moment?, until: Moment?, last_resolution: Int, last_import_step: Int = 0 }
+pub data Scope {
+  from: Moment?,
+  until: Moment?,
+  last_resolution: Int,
+  last_import_step: Int = 0,
+  last_reopening: Int = 0,
+}
 
 // `imported` is how many of the tally's claims came from imports.
 pub data Replay { by: Text, at: Moment, scope: Scope, tally: Tally, imported: Int = 0 }

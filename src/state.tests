@@ -439,8 +439,14 @@ test "a resolution has the next number, and the true time" {
   expect broken_by("ann", state => state.resolved_count += each(-1, 1)) == rule
 }
 
-fn add_replay(edit state: State, table: Str, last_resolution: Int = 0, last_import_step: Int = 0) {
-  scope = Scope { from: none, until: none, last_resolution, last_import_step }
+fn add_replay(
+  edit state: State,
+  table: Str,
+  last_resolution: Int = 0,
+  last_import_step: Int = 0,
+  last_reopening: Int = 0,
+) {
+  scope = Scope { from: none, until: none, last_resolution, last_import_step, last_reopening }
   state.replays.put((table, "r1"), Replay {
     by: "ada",
     at: Moment.epoch(),
@@ -461,6 +467,7 @@ test "a replay is of a real table, and of the past" {
   expect broken_by("ada", state => add_replay(edit state, "untried", last_resolution: 2)) == rule
   expect broken_by("ada", state => add_replay(edit state, "untried", last_import_step: 3)) == ""
   expect broken_by("ada", state => add_replay(edit state, "untried", last_import_step: 4)) == rule
+  expect broken_by("ada", state => add_replay(edit state, "untried", last_reopening: 1)) == rule
   expect broken_by("ada", state => add_replay(edit state, "t9")) == rule
 }
 

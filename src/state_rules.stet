@@ -55,6 +55,7 @@ pub State is saved_state.Stored {
       replay is not some(new)
         or (tables.has(table)
           and new.scope.last_resolution <= resolved_count
+          and new.scope.last_reopening <= reopened_count
           and new.scope.last_import_step <= import_steps)
     })
 
