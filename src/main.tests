@@ -1439,6 +1439,55 @@ test "when two people reopen a claim at once, just one does, and its reference s
   })
 }
 
+test "whatever fails, a claim is reopened once or not at all, and a retry gets its reply" {
+  set_time_limit(5m)
+  with_server(() => {
+    Office { admin, analyst } = open_office()
+    ann = hire(admin, "ann", ["fallback"])
+    id = post_claim(admin, "C1", "car").text_at("id")
+    ann.take_and_resolve("fallback", id)
+    saved = replay_of(analyst, switch_on(analyst, all_to_large))
+
+    request = (ann.client, "/claims/{id}/reopen", Text(`{"reason":"A late invoice."}`))
+    first_try = simulate(() => post_once(request))
+    is_reopened = admin.get("/claims/{id}").text_at("status") == "waiting"
+    expect is_reopened or first_try.end is not :status(200)
+    expect queue_sizes(admin) == [0, 0, Int(is_reopened), 0]
+
+    retry = post_once(request)
+    expect retry.status() == 200
+    if first_try.end is :status(200) { expect retry.body == first_try.body }
+    expect history_of(admin, id)[2..]
+      == ["resolved fallback", "reopened fallback", "rerouted large"]
+    expect saved.counts() == (1, 0) and saved.is_unchanged(analyst)
+  })
+}
+
+test "a replay that races a reopening and a new resolution lists what it counted" {
+  with_server(() => {
+    Office { admin, analyst } = open_office()
+    ann = hire(admin, "ann", ["fallback", "large"])
+    id = post_claim(admin, "C1", "car").text_at("id")
+    ann.take_and_resolve("fallback", id)
+    table = switch_on(analyst, all_to_large)
+    (raced, _) = simulate(
+      only: [],
+      () => tasks.all(
+        () => replay_of(analyst, table),
+        () => {
+          _ = ann.reopen(id)
+          ann.take_and_resolve("large", id)
+        },
+      ),
+    )
+
+    expect raced.counts() == (raced.rows.size, 0) and raced.is_unchanged(analyst)
+    for outcome in outcomes {
+      expect raced.report.int_at("outcomes.{outcome}") == list_of(analyst, raced.path, outcome).size
+    }
+  })
+}
+
 test "a reason for reopening is optional, and valid as for a transfer" {
   longest = json.object().put("reason", "a".repeat(2_000)).finish()
   with_server(() => {
@@ -1675,6 +1724,8 @@ data ModelClaim {
   holder: Person? = none,
   transfers: Int = 0,
   resolved_at: Moment? = none,
+  every_resolved_at: List<Moment> = [],  // including those that a reopening undid
+  reopened_by: List<Text> = [],
   moves: List<Desk>,
   import_id: Text? = none,
 }
@@ -1706,6 +1757,7 @@ type Step =
   | transfer(Person, Desk)
   | resolve(Person)
   | release(Person)
+  | reopen(Person, u8)
   | try_draft(ModelRules, from: Edge?, until: Edge?)
   | activate(ModelRules)
   | import_rows(ModelRows)
@@ -1751,7 +1803,7 @@ fn rules_json(rules: [ModelRule]) -> Text {
 data ModelReplay { path: Text, rules: List<ModelRule>, done: List<ModelClaim> }
 
 fn time_at(edge: Edge, model: [ModelClaim]) -> Moment {
-  times = model.filter_map(job => job.resolved_at)
+  times = model.flat_map(job => job.every_resolved_at)
   times[Int(edge.claim_at) % times.size] + if edge.is_just_after { 1ms } else { 0ms }
 }
 
@@ -1879,6 +1931,13 @@ fn expect_claim(client: TestClient, job: ModelClaim) {
   })
 
   expect moves == job.moves
+
+  events = client.get("/claims/{job.id}/history")
+  reopenings = List
+    .filled_by(events.int_at("items.size"), i => "items.{i}")
+    .filter(event => events.text_at("{event}.action") == "reopened")
+
+  expect reopenings.map(event => events.text_at("{event}.by")) == job.reopened_by
 }
 
 fn last_event_at(client: TestClient, id: Str) -> Moment {
@@ -2003,12 +2062,26 @@ fn run_against_model(steps: [Step]) {
         expect people[Int(person)].resolve(job.id).status()
           == if job.holder == person { 200 } else { 403 }
         if job.holder == person {
-          job = ModelClaim { ..job, holder: none, resolved_at: last_event_at(admin, job.id) }
+          at = last_event_at(admin, job.id)
+          job = ModelClaim { ..job, holder: none, resolved_at: at }
+          job.every_resolved_at.push(at)
         }
       }
       :release(person) => if edit model.first_where(job => job.holder == person) is some(job) {
         expect people[Int(person)].release(job.id).status() == 200
         job.holder = none
+      }
+      :reopen(person, which) => {
+        at = Int(which) % model.size
+        edit job = model[at]
+        reply = people[Int(person)].reopen(job.id)
+        if job.is_resolved() {
+          expect reply.status() == 200
+          job.resolved_at = none
+          job.reopened_by.push(people[Int(person)].id)
+        } else {
+          expect is_not_resolved(reply)
+        }
       }
       :try_draft(rules, from, until) => {
         (first, last) =
@@ -2125,6 +2198,30 @@ test "so do long runs of imports, withdrawals and replays" {
       14..=16 => :try_draft(pets_to_home(), edge, none)
       else => :try_draft(pets_to_home(), none, edge)
     })
+  }
+
+  with_server(() => run_against_model(steps))
+}
+
+// Generated steps seldom resolve a claim again after reopening it.
+test "so do long runs of reopenings, with activations and replays between them" {
+  set_time_limit(5m)
+  var rng = random.new(each(1, 2, 3)), steps = opening() + [Step.resolve(:ann), :resolve(:bo)]
+  for _ in 0..40 {
+    (person, desk, other) =
+      (Person.all[rng.below(2)], Desk.all[rng.below(3)], Desk.all[rng.below(3)])
+    edge = Edge { claim_at: u8(rng.below(256)), is_just_after: rng.below(2) == 0 }
+    steps.push(:reopen(person, u8(rng.below(3))))
+    match rng.below(8) {
+      0 => steps.push(:activate([ModelRule { team: desk, product: :car }]))
+      1 => steps.push(:try_draft(pets_to_home(), edge, none))
+      2 => steps.push(:try_draft(pets_to_home(), none, edge))
+      3 => steps += [:next(person, desk), :transfer(person, other), :resolve(person)]
+      else => {
+        for team in Desk.all { steps += [:next(person, team), :resolve(person)] }
+        steps.push(:try_draft(pets_to_home(), none, none))
+      }
+    }
   }
 
   with_server(() => run_against_model(steps))
