@@ -265,6 +265,14 @@ fn work_out(state: State, id: Str, period: Period) -> (Scope, Tally, Int) {
     }
   }
 
+  claim if succeeds and state.reopenings_are_counted() {
+    every job_id: Text {
+      every job: Job {
+        state.shows_as(result.0, job_id, job) == identical(state.jobs.row(job_id), some(job))
+      }
+    }
+  }
+
   claim if succeeds and state.import_steps_are_counted() {
     every import_id: Text {
       state.stood_in(result.0, import_id) == state.stands(import_id)
@@ -552,9 +560,34 @@ fn listed_as_replayed(
   id: Str,
   job: Job,
 ) -> ReplayedClaim? {
-  since = state.reopenings.all().under(id).after((id, scope.last_reopening))
-  [(_, earlier)] = since.limit(1).to_list() else return listed(rules, scope, filter, id, job)
+  claim if identical(state.jobs.row(id), some(job)) {
+    (any seen: Job { state.shows_as(scope, id, seen) }) and every seen: Job {
+      if state.shows_as(scope, id, seen) { result == listed(rules, scope, filter, id, seen) }
+    }
+  }
+
+  (number, earlier) = next_reopening(state, scope, id) else {
+    prove if identical(state.jobs.row(id), some(job)) { state.shows_as(scope, id, job) }
+    return listed(rules, scope, filter, id, job)
+  }
+
+  prove state.is_next_reopening(scope, id, number, earlier)
+  prove state.shows_as(scope, id, earlier)
   listed(rules, scope, filter, id, earlier)
+}
+
+// A claim's first reopening since the replay ran, as its number and the job as it was.
+fn next_reopening(state: State, scope: Scope, id: Str) -> (Int, Job)? {
+  claim if result is some((number, job)) { state.is_next_reopening(scope, id, number, job) }
+  claim if result is none {
+    every number: Int {
+      if scope.last_reopening < number { state.reopenings.row((id, number)) is none }
+    }
+  }
+
+  since = state.reopenings.all().under(id).after((id, scope.last_reopening))
+  [((_, number), job)] = since.limit(1).to_list() else return none
+  (number, job)
 }
 
 // A claim's row in a replay's list, or none if it's left out. The list has just the claims that the

@@ -23,7 +23,7 @@ spec fn State.is_rerouting(self) -> Bool {
 
 // Each claim was routed by the active table or by an earlier one. If any of the earlier ones still
 // follow the rules, a batch is coming for them.
-spec fn State.is_routed(self) -> Bool {
+pub spec fn State.is_routed(self) -> Bool {
   (if @active.table is some(table) { @tables.row(table) is not none }) and every id: Text {
     if @jobs.row(id) is some(job) { @has_placed(job) }
   }
@@ -60,21 +60,50 @@ pub spec fn State.resolutions_are_counted(self) -> Bool {
 
 pub proof fn resolutions_start_out_counted() { claim State {}.resolutions_are_counted() }
 
-// What `State.rules` has every change prove: a scope that ends in the past, as a saved replay's
-// does, still picks out the same claims, and they're as they were. So the list of a replay's claims
-// agrees with its counts for good.
-spec fn scopes_stand(before: State, after: State) -> Bool {
-  before.resolved_count <= after.resolved_count and every scope: Scope {
-    every id: Text {
-      if scope.last_resolution <= before.resolved_count {
-        identical(covered(before, scope, id), covered(after, scope, id))
-      }
+// So a replay that stops at `reopened_count` takes each claim as it is now.
+pub spec fn State.reopenings_are_counted(self) -> Bool {
+  every id: Text {
+    every number: Int {
+      if @reopenings.row((id, number)) is not none { number <= @reopened_count }
     }
   }
 }
 
-spec fn covered(state: State, scope: Scope, id: Text) -> Job? {
-  if state.jobs.row(id) is some(job) and scope.covers(job) { job } else { none }
+pub proof fn reopenings_start_out_counted() { claim State {}.reopenings_are_counted() }
+
+// Whether a scope takes the claim with this id to be `job`. That's what it was just before its next
+// reopening, or what it is now if there has been none.
+pub spec fn State.shows_as(self, scope: Scope, id: Text, job: Job) -> Bool {
+  (identical(@jobs.row(id), some(job)) and every number: Int {
+    if scope.last_reopening < number { @reopenings.row((id, number)) is none }
+  }) or any next: Int { @is_next_reopening(scope, id, next, job) }
+}
+
+pub spec fn State.is_next_reopening(self, scope: Scope, id: Text, next: Int, job: Job) -> Bool {
+  scope.last_reopening < next
+    and identical(@reopenings.row((id, next)), some(job))
+    and every number: Int {
+      if scope.last_reopening < number < next { @reopenings.row((id, number)) is none }
+    }
+}
+
+// What `State.rules` has every change prove: a scope that ends in the past, as a saved replay's
+// does, still picks out the same claims, and takes them as they were. So the list of a replay's
+// claims agrees with its counts for good.
+spec fn scopes_stand(before: State, after: State) -> Bool {
+  before.resolved_count <= after.resolved_count
+    and before.reopened_count <= after.reopened_count
+    and every scope: Scope {
+      every id: Text {
+        every job: Job {
+          if scope.last_resolution <= before.resolved_count
+              and scope.last_reopening <= before.reopened_count
+              and scope.covers(job) {
+            before.shows_as(scope, id, job) == after.shows_as(scope, id, job)
+          }
+        }
+      }
+    }
 }
 
 // Imports

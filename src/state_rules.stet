@@ -365,7 +365,8 @@ pub State is saved_state.Stored {
       proved require if before.is_routed() { after.is_routed() }
       proved require if before.teams_are_real() { after.teams_are_real() }
       proved require if before.resolutions_are_counted() { after.resolutions_are_counted() }
-      proved require scopes_stand(before, after)
+      proved require if before.reopenings_are_counted() { after.reopenings_are_counted() }
+      proved require if before.reopenings_are_counted() { scopes_stand(before, after) }
       proved require if before.import_steps_are_counted() { after.import_steps_are_counted() }
       proved require imports_stand(before, after)
       proved require if before.references_are_placed() { after.references_are_placed() }

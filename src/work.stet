@@ -122,6 +122,37 @@ pub fn release(edit state: State, tx: Tx, id: Str) {
 
 // Puts a resolved claim back in the queue. Anyone may do that.
 pub fn reopen(edit state: State, tx: Tx, id: Str, reason: Reason?) {
+  claim succeeds == ((old state).jobs.row(id)?.status is some(:resolved(_)))
+  claim state.jobs.differs_only_at((old state).jobs, id)
+  claim identical(state.activations, (old state).activations)
+
+  // It's the same claim, and its history says who reopened it and why.
+  claim if succeeds and (old state).jobs.row(id) is some(was) {
+    state.jobs.row(id) is some(job)
+      and job.reference == was.reference
+      and job.facts == was.facts
+      and job.filed_at == was.filed_at
+      and job.transfers == was.transfers
+      and state.history.row((id, was.event_count + 1)) == Event {
+        action: :reopened,
+        at: tx.now,
+        by: tx.user_id,
+        from: was.team,
+        to: was.team,
+        reason,
+      }
+  }
+
+  // It waits where a released claim would, and is in no other queue.
+  claim if succeeds and (old state).is_routed() and (old state).jobs.row(id) is some(was) {
+    goes_to = if was.transfers > 0 { was.team } else { (old state).routing_for(was.facts).team }
+    is_waiting_in(state, id, goes_to)
+  }
+
+  claim every team: Text {
+    if state.jobs.rows_with(it => it.waiting_in, team).has(id) { is_waiting_in(state, id, team) }
+  }
+
   job = error.found(state.jobs.get(id))
   if job.status is not :resolved(_) {
     fail error.conflict("that claim isn't resolved", code: "not_resolved")
