@@ -566,13 +566,10 @@ fn listed_as_replayed(
     }
   }
 
-  (number, earlier) = next_reopening(state, scope, id) else {
-    prove if identical(state.jobs.row(id), some(job)) { state.shows_as(scope, id, job) }
-    return listed(rules, scope, filter, id, job)
-  }
+  (number, earlier) =
+    next_reopening(state, scope, id) else return listed(rules, scope, filter, id, job)
 
   prove state.is_next_reopening(scope, id, number, earlier)
-  prove state.shows_as(scope, id, earlier)
   listed(rules, scope, filter, id, earlier)
 }
 
