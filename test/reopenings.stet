@@ -1,0 +1,52 @@
+// A claim can be reopened any number of times, and each saved replay still lists it as it was.
+import exec
+import json { Json }
+import web
+import ./support/built { log_in, Made, Person, start }
+
+const rounds = 3_000
+
+data Page is Json { items: List<json.RawJson> }
+
+// Replays a table, and returns the path of that replay's list.
+fn replay(analyst: Person, table: Str) -> Url {
+  saved = analyst.api.post_json<Made>("/tables/{table}/replays", "\{}")
+  "/tables/{table}/replays/{saved.id}/claims"
+}
+
+fn rows_at(analyst: Person, list: Url) -> Text {
+  page = analyst.api.get_json<Page>(list)
+  if page.items.size != 1 { panic("the claim isn't listed just once") }
+  json.encode(page)
+}
+
+fn main() {
+  var server = start()
+  admin = log_in("root")
+  api = admin.api
+  _ = api.request("/teams/fallback/members/{admin.id}", web.Request { method: "PUT" })
+  table = api.post_json<Made>("/tables", `{"name":"a draft","rules":[]}`).id
+  new = `{"reference":"C1","product":"car","region":"north","amount_cents":1}`
+  id = api.post_json<Made>("/claims", new).id
+  longest = json.object().put("reason", "a".repeat(2_000)).finish()
+
+  var seen = List<(Url, Text)>()
+  for round in 0..rounds {
+    _ = api.post("/teams/fallback/next", :empty)
+    _ = api.post("/claims/{id}/resolve", :empty)
+    if round % 500 == 0 {
+      list = replay(admin, table)
+      seen.push((list, rows_at(admin, list)))
+    }
+
+    _ = api.post("/claims/{id}/reopen", if round % 2 == 0 { :empty } else { :json(longest) })
+  }
+
+  _ = exec.stop(server, :kill, 0s)
+  server = start()
+  for (list, rows) in seen {
+    if rows_at(admin, list) != rows { panic("a saved replay changed") }
+  }
+
+  _ = exec.stop(server, :kill, 0s)
+}
