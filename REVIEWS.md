@@ -77,3 +77,51 @@ All on the built server. Apart from the above, nothing was wrong.
 - Acting on another's claim, a disabled account, admins changing admins, and look-alike names.
 - Filling 128 MB to 2 GB with imports, drafts, replays or claims, and then restarting.
 - Not tried: setting the clock back, which NOTES.md says can stall rerouting, and disk faults.
+
+## 2027-01-09, of 9186d1f, looking where the review above didn't
+
+No new bug was found. The code hasn't changed since that review, so its two bugs are still open.
+
+### For the owner to decide
+
+- **An activation can take the memory that live work needs.** Each claim that it moves gains an event,
+  and no room is asked for first. With `STET_MEMORY=128M` and 170,000 waiting claims, a second
+  activation that moved them all got 200, and then stalled at about 58,000. Filing and taking got 507,
+  and so did rolling back. At 512M, filled with imports, four activations of 100,000 did no harm.
+- **A flood of large drafts can make a handler's request fail.** Fill 512M with imports, and have 40 to
+  60 clients keep posting a 1 MB table, such as one with a rule for the regions `r0` to `r109999`.
+  Most get 500, and not 507 `no_room`. In some 190,000 handlers' requests meanwhile, one filing and one
+  resolution got 500 for lack of memory. That's against the letter of rule 2, but isn't listed as a
+  bug, since no real office sends that load. With 20 clients, no request got 500.
+- **A clock that's set back stalls rerouting,** as NOTES.md says. After an hour's step, 1,001 of 3,001
+  claims stayed in their old queue until it caught up. Neither a restart nor activating that table
+  again helped.
+- **`/healthz` says 200 while nothing can be saved,** as when the disk refuses writes or the data
+  folder is gone. A monitor wouldn't notice that handlers can't work.
+- **If the data folder is missing at a start, the server starts empty,** and makes the first admin
+  again. That's the library's default, which `DATA_THERE=1` turns off. README.md mentions neither that
+  setting nor backups.
+- **An amount of `900.00` is refused, though `900.0` is accepted,** in an import and in a filing. So an
+  export with two decimals has every row called bad, with "must be a whole number".
+
+### What was tried
+
+All on the built server, except the clock, which was moved in a simulated one.
+
+- Data from four earlier releases (1e672a8, 83dcdc8, 99f6b11 and bb1b45d), stopped cleanly or killed.
+  Claims, histories, sessions, keys and checks carried over, and old replays kept their reports and
+  lists through two rounds of reopening. Going back to the old build is refused, and harms nothing.
+- Each data file removed, cut short or corrupted. The server either had every claim or wouldn't start,
+  except that a journal cut short after a crash loses its tail, with a line in the log. Also writes
+  that fail and recover, the folder moved or replaced in use, a link to it, and a second server on it.
+- 25 kills during imports and overlapping activations of 20,000 claims, 18 of them while the journal
+  was being rewritten. Every import was whole and there once, and `moved` totaled the 432,000 events.
+- Six million imported claims, where an import took under a second. Four million replayed by 500
+  rules in 7 to 16 seconds, and by 48 requests at once, of which 34 ran out of time with 503. Filing
+  went on throughout.
+- 128 variants of the product-and-postcode table, in other orders and with other limits, were all
+  accepted. So were 244 random tables that 83dcdc8 accepts, with the same counts of gaps and dead rules.
+- Callers who are disabled or demoted in mid-request, or who hang up during checks and uploads. Slow
+  readers of the largest replies on a nearly full server: 100 at once, at 192M, cost one filing a 500.
+- Chunked, gzipped and UTF-16 files, cells of 8 MB, the years 0 and 9999, leap seconds, and odd ids and
+  cursors in the paths and lists.
