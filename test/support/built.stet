@@ -54,14 +54,14 @@ fn post_once(handler: Person, path: Url, body: Str, key: Str) -> Text {
   json.decode<Made>(handler.api.request(path, request).body).id
 }
 
-// Files, takes and resolves claims in the fallback queue, and fails if any request does.
-pub fn Person.settle_claims(self, batch: Str, count: Int = 2_000) {
+// Files, takes and resolves claims in this team's queue, and fails if any request does.
+pub fn Person.settle_claims(self, batch: Str, count: Int = 2_000, team: Str = "fallback") {
   _ = tasks.map_index(20, clerk => {
     for i in clerk..count by 20 {
       reference = "{batch}-{i}"
       new = NewClaim { reference, product: "car", region: "north", amount_cents: i }
       _ = post_once(self, "/claims", json.encode(new), "file-{reference}")
-      taken = post_once(self, "/teams/fallback/next", "\{}", "take-{reference}")
+      taken = post_once(self, "/teams/{team}/next", "\{}", "take-{reference}")
       _ = post_once(self, "/claims/{taken}/resolve", "\{}", "resolve-{reference}")
     }
   })

@@ -1,0 +1,86 @@
+// A built server with the teams motor and home, an analyst and a handler, for the scripts that fill
+// its memory.
+import exec
+import json { Json }
+import web
+import ./built { log_in, Made, Person, start }
+
+// `shifts` counts the times that the handler has worked, so that each has its own references.
+pub type Office { folder: Text, server: exec.Child, pub readonly analyst: Person, shifts: Int = 0 }
+
+pub fn Office.new(folder: Str, memory: Str) -> Office {
+  server = start(folder, memory)
+  admin = log_in("root")
+  (analyst, handler) = (admin.hire("ada", "analyst"), admin.hire("ann", "handler"))
+  for team in ["motor", "home"] { add_team(admin, team) }
+  for team in ["motor", "home", "fallback"] {
+    _ = admin.api.request("/teams/{team}/members/{handler.id}", web.Request { method: "PUT" })
+  }
+
+  Office { folder, server, analyst }
+}
+
+pub fn add_team(admin: Person, team: Str) {
+  _ = admin.api.post("/teams", :json(json.object().put("team", team).put("name", team).finish()))
+}
+
+pub type Stop = term | kill
+
+pub fn Office.restart(edit self, stop: Stop, memory: Str) {
+  _ = exec.stop(@server, if stop is :term { :term } else { :kill }, 60s)
+  @server = start(@folder, memory)
+}
+
+pub fn Office.close(self) { _ = exec.stop(@server, :kill, 0s) }
+
+// The handler logs in, and files, takes and resolves claims, which the active table has to send to
+// this team. It fails if any of that does.
+pub fn Office.work(edit self, team: Str = "fallback", count: Int = 500) {
+  @shifts += 1
+  log_in("ann").settle_claims("shift-{@shifts}", count, team)
+}
+
+data Refusal is Json { error: Text }
+
+// Posts as the analyst, and returns false if there's no room. Any other refusal is a panic.
+pub fn Office.has_accepted(self, path: Url, body: web.Body = :empty) -> Bool {
+  request = web.Request { method: "POST", body, timeout: 60s }
+  :response(response) = @analyst.api.send(path, request) else panic("there was no response")
+  if response.status is 200 | 201 { return true }
+  if response.status == 507 and json.decode<Refusal>(response.body).error == "no_room" {
+    return false
+  }
+
+  panic("a request failed, and not with no_room")
+}
+
+pub const header = "reference,product,region,amount_cents,routed_to,resolved_in,resolved_at"
+
+// Imports files of this many rows until there's no room, and returns how many were accepted.
+pub fn Office.fill_with_imports(self, rows: Int) -> Int {
+  var files = 0
+  loop {
+    var file = "{header}\n"
+    for i in 0..rows {
+      file.add("H-{(files * rows + i).zero_pad(7)},car,north,5,motor,motor,2020-01-01\n")
+    }
+
+    if not @has_accepted("/imports?name=old", :bytes("text/csv", file)) { return files }
+    files += 1
+  }
+}
+
+// The fields that the scripts read, of an item of any list.
+pub data Item is Json { id: Text = "", claim_count: Int = 0 }
+
+data Page is Json { items: List<Item>, next: Text? }
+
+// Reads every page of a list.
+pub fn Office.list(self, name: Str) -> List<Item> {
+  var items = List<Item>(), from = ""
+  loop {
+    page = @analyst.api.get_json<Page>("/{name}?limit=200&from={from}")
+    items.extend(page.items)
+    from = page.next else return items
+  }
+}
