@@ -84,3 +84,15 @@ pub fn Office.list(self, name: Str) -> List<Item> {
     from = page.next else return items
   }
 }
+
+pub data Rule {
+  team: Text = "motor",
+  products: List<Text>? = none,
+  regions: List<Text>? = none,
+  min_cents: Int? = none,
+  max_cents: Int? = none,
+}
+
+data NewTable is Json { name: Text = "a draft", rules: List<Rule> }
+
+pub fn draft_of(take rules: List<Rule>) -> Text { json.encode(NewTable { rules }) }
