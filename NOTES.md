@@ -25,6 +25,8 @@ None.
     reopened later.
 13. Only a resolved claim can be reopened, and it then waits in just one queue.
 14. A reopened claim is the same claim, and its history says who reopened it, each time.
+15. No import, draft or replay that was accepted leaves handlers unable to work, before or after a
+    restart with the same settings.
 
 ## Other rules
 - A queue is in the order of filing. A transferred, released, reopened or rerouted claim keeps its age.

@@ -2,6 +2,7 @@
 // two claims here, and run only when a step says so, so a few steps reach every order of events.
 import server/saved_state
 import ./access { Role }
+import ./fitted { Fitted }
 import ./replay { Tally }
 import ./routing { Code, Facts, Rule }
 import ./state { Replay, Scope, Seat, Table, Team }
@@ -80,7 +81,7 @@ fn Office.new() -> Office {
     rules = rules_of(draft)
     state.tables.insert(draft.name, Table {
       name: "a table",
-      rules: Frozen.of(rules),
+      rules: Fitted { items: Frozen.of(rules) },
       dead_rule_count: 0,
       gap_count: 0,
       author: "ada",

@@ -7,6 +7,7 @@ import server/http { Created, Reply, Request, Response }
 import server/saved_state { Tx }
 import server/verbs { Verbs }
 import ./access { Analyst }
+import ./fitted { Fitted }
 import ./import_file { BadRows, GoodRows, Problem, Rows }
 import ./paging { Page, Wanted }
 import ./state { database, Import, ImportedClaim, Name, Place, State, Withdrawal }
@@ -41,7 +42,7 @@ fn view(state: State, id: Str, saved: Import) -> ImportView {
     name: saved.name,
     by: saved.by,
     at: saved.at,
-    claim_count: saved.claims.size,
+    claim_count: saved.claims.items.size,
     withdrawn_by: withdrawal?.by,
     withdrawn_at: withdrawal?.at,
   }
@@ -114,7 +115,7 @@ fn create(analyst: Analyst, request: Request, label: Label, file: Str) -> Respon
         name: label.name,
         by: tx.user_id,
         at: tx.now,
-        claims: good.claims,
+        claims: Fitted { items: good.claims },
       })
 
       Created(view_of(state, id)).respond()
@@ -144,14 +145,14 @@ fn bytes_to_save(state: State, claims: [ImportedClaim]) -> Int {
 }
 
 fn save(edit state: State, id: Str, new: Import) {
-  proved require import_file.are_distinct(new.claims)
+  proved require import_file.are_distinct(new.claims.items)
   claim identical(state.imports.row(id), some(new))
 
   state.import_steps = new.step
   state.imports.insert(id, new)
-  for at, imported in new.claims {
+  for at, imported in new.claims.items {
     invariant every i in 0..at {
-      state.last_imported.row(new.claims[i].reference) == Place { import_id: id, at: i }
+      state.last_imported.row(new.claims.items[i].reference) == Place { import_id: id, at: i }
     }
 
     invariant every reference: Text {
@@ -159,7 +160,7 @@ fn save(edit state: State, id: Str, new: Import) {
         or (state.last_imported.row(reference) is some(place)
           and place.import_id == id
           and 0 <= place.at < at
-          and new.claims[place.at].reference == reference)
+          and new.claims.items[place.at].reference == reference)
     }
 
     state.last_imported.put(imported.reference, Place { import_id: id, at })

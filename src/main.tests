@@ -1607,6 +1607,37 @@ test "a claim's history shows the table and the rule behind each routing" {
   })
 }
 
+// Data from an earlier release
+
+// What the release at 932f3af saved: an active table, an import, a replay and a waiting claim.
+const old_data = embed "../test/support/old_data/"
+
+fn with_old_data(scene: fn()) {
+  paths = old_data.map(((name, _)) => "data/{name}")
+  files = List.filled_by(paths.size, i => (paths[i][..], old_data[i].1))
+  scenarios.run(
+    main,
+    settings: ["ADMIN_NAME=eve", "ADMIN_PASSWORD=eve password"],
+    files: files,
+    scene,
+  )
+}
+
+test "a table and an import that an earlier release saved are read as they were" {
+  with_old_data(() => {
+    admin = log_in("eve")
+    table = admin.get("/tables").text_at("items.0.id")
+    expect admin.get("/tables/{table}").json_at("rules")
+      == `[{"team":"motor","products":["van","car"],"regions":["south","north"],"min_cents":0,"max_cents":500},`
+        + `{"team":"fallback","min_cents":9,"max_cents":1000000000000000}]`
+
+    replay = admin.get("/tables/{table}/replays").text_at("items.0.id")
+    list = "/tables/{table}/replays/{replay}/claims"
+    expect column(admin, list, "reference") == ["H-2", "H-1 "]
+    expect column(admin, list, "outcome") == ["fixed", "broken"]
+  })
+}
+
 // Failures, and requests that nobody planned for
 
 // This runs many times, with a crash, a power loss or a disk fault at each write in turn.

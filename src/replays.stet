@@ -145,7 +145,7 @@ spec fn count_of_import(
   id: Text,
   saved: Import,
 ) -> Int {
-  if state.stood_in(scope, id) { count_among(figure, rules, scope, saved.claims) } else { 0 }
+  if state.stood_in(scope, id) { count_among(figure, rules, scope, saved.claims.items) } else { 0 }
 }
 
 proof fn one_import_less(
@@ -183,7 +183,10 @@ fn add_imported(edit tally: Tally, state: State, rules: [Rule], scope: Scope) {
     }
 
     saved = row.value()
-    if stood(state, scope, row.key(), saved) { add_claims(edit tally, rules, scope, saved.claims) }
+    if stood(state, scope, row.key(), saved) {
+      add_claims(edit tally, rules, scope, saved.claims.items)
+    }
+
     prove every figure: Figure {
       imported_count(figure, rules, scope, state, left)
         == imported_count(figure, rules, scope, state, left.without(row.key()))
@@ -290,9 +293,10 @@ fn work_out(state: State, id: Str, period: Period) -> (Scope, Tally, Int) {
   }
 
   claim if succeeds and state.tables.row(id) is some(table) {
-    result.2 == imported_count(:replayed, table.rules, result.0, state, state.imports.contents())
+    result.2
+        == imported_count(:replayed, table.rules.items, result.0, state, state.imports.contents())
       and every figure: Figure {
-        result.1.count(figure) == full_count(figure, table.rules, result.0, state)
+        result.1.count(figure) == full_count(figure, table.rules.items, result.0, state)
       }
   }
 
@@ -305,7 +309,7 @@ fn work_out(state: State, id: Str, period: Period) -> (Scope, Tally, Int) {
     last_reopening: state.reopened_count,
   }
 
-  (tally, imported) = count_all(state, table.rules, scope)
+  (tally, imported) = count_all(state, table.rules.items, scope)
   (scope, tally, imported)
 }
 
@@ -489,12 +493,12 @@ fn list_claims(
       Page<ReplayedClaim> { items: [], next: none }
     } else {
       paging.reply(state.jobs.all().page(wanted.from, wanted.limit, (job_id, job) => {
-        listed_as_replayed(state, table.rules, scope, filter, job_id, job)
+        listed_as_replayed(state, table.rules.items, scope, filter, job_id, job)
       }))
     }
 
     if page.next is none {
-      fill_from_imports(edit page, state, table.rules, scope, filter, start, wanted.limit)
+      fill_from_imports(edit page, state, table.rules.items, scope, filter, start, wanted.limit)
     }
 
     page
@@ -507,7 +511,11 @@ fn cursor_at(place: Place) -> Text { "{place.import_id}.{place.at}" }
 fn place_in(state: State, cursor: Str) -> Place? {
   (import_id, index) = cursor.cut('.')
   at = try (try index).parse_digits(10)
-  if at < (try state.imports.get(import_id)).claims.size { Place { import_id, at } } else { none }
+  if at < (try state.imports.get(import_id)).claims.items.size {
+    Place { import_id, at }
+  } else {
+    none
+  }
 }
 
 // Adds imported claims until the page is full, beginning at `start`, or else at the first.
@@ -527,8 +535,8 @@ fn fill_from_imports(
     if not stood(state, scope, import_id, saved) { continue }
 
     first = if start is some(place) and place.import_id == import_id { place.at } else { 0 }
-    for at in first..saved.claims.size {
-      item = listed_import(rules, scope, filter, import_id, saved.claims[at]) else continue
+    for at in first..saved.claims.items.size {
+      item = listed_import(rules, scope, filter, import_id, saved.claims.items[at]) else continue
       if page.items.size >= limit {
         page.next = cursor_at(Place { import_id, at })
         return

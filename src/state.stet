@@ -4,6 +4,7 @@ part state_rules, state_invariants
 import server/saved_state { Tx }
 import server/store
 import ./access { Role }
+import ./fitted { Fitted }
 import ./replay { Past, Tally }
 import ./routing { Code, Facts, Route, Rule }
 
@@ -14,10 +15,10 @@ pub data Team { name: Name }
 // A person's place in a team, which lets them take claims from its queue.
 pub data Seat { since: Moment }
 
-// A routing table. Its rules are Frozen so that routing a claim doesn't copy them.
+// A routing table. Its rules are shared, so routing a claim doesn't copy them.
 pub data Table {
   name: Name,
-  rules: Frozen<List<Rule>>,
+  rules: Fitted<Rule>,
   dead_rule_count: Int,
   gap_count: Int,
   author: Text,
@@ -148,7 +149,7 @@ pub data Event {
 pub data ImportedClaim { reference: Reference, past: Past, resolved_at: Moment }
 
 // An import is one row, so it's saved whole or not at all. Its claims are in their file's order.
-pub data Import { step: Int, name: Name, by: Text, at: Moment, claims: Frozen<List<ImportedClaim>> }
+pub data Import { step: Int, name: Name, by: Text, at: Moment, claims: Fitted<ImportedClaim> }
 
 // This is kept apart from its import, so that withdrawing writes only a few bytes.
 pub data Withdrawal { step: Int, by: Text, at: Moment }
@@ -220,14 +221,14 @@ pub spec fn State.stood_in(self, scope: Scope, import_id: Text) -> Bool {
 pub fn State.routing_for(self, facts: Facts) -> Routing {
   claim result.active == @active
   claim if @active.table is some(id) and @tables.row(id) is some(table) {
-    Route { rule: result.rule, team: result.team } == routing.route(table.rules, facts)
+    Route { rule: result.rule, team: result.team } == routing.route(table.rules.items, facts)
   } else {
     result.team == routing.fallback and result.rule is none
   }
 
   Route { rule, team } = if @active.table is some(id) {
     table = @tables.get(id) else panic("the active table exists")
-    routing.route(table.rules, facts)
+    routing.route(table.rules.items, facts)
   } else {
     routing.route([], facts)
   }

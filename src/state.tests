@@ -19,7 +19,7 @@ fn table_for(team: Code) -> Table {
   rules: List<Rule> = [Rule { team }]
   Table {
     name: "all",
-    rules: Frozen.of(rules),
+    rules: Fitted { items: Frozen.of(rules) },
     dead_rule_count: 0,
     gap_count: 0,
     author: "ada",
@@ -520,7 +520,7 @@ fn add_import(edit state: State, import_id: Str, references: [Reference]) {
     name: "an export",
     by: "ada",
     at: Moment.epoch(),
-    claims: Frozen.of(claims),
+    claims: Fitted { items: Frozen.of(claims) },
   })
 
   for at, reference in references { state.last_imported.put(reference, Place { import_id, at }) }

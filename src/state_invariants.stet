@@ -42,7 +42,7 @@ spec fn State.teams_are_real(self) -> Bool {
   every id: Text {
     (if @jobs.row(id) is some(job) { @has_team(job.team) })
       and (if @tables.row(id) is some(table) {
-        every rule in table.rules { @has_team(rule.team) }
+        every rule in table.rules.items { @has_team(rule.team) }
       })
   }
 }
@@ -136,8 +136,10 @@ spec fn imports_stand(before: State, after: State) -> Bool {
 
 // The reference of the claim at this place, if its import stands.
 spec fn State.standing_at(self, import_id: Text, at: Int) -> Text? {
-  if @stands(import_id) and @imports.row(import_id) is some(saved) and 0 <= at < saved.claims.size {
-    saved.claims[at].reference
+  if @stands(import_id)
+      and @imports.row(import_id) is some(saved)
+      and 0 <= at < saved.claims.items.size {
+    saved.claims.items[at].reference
   } else {
     none
   }

@@ -37,7 +37,7 @@ pub State is saved_state.Stored {
     proved require kept_tables_stay
 
     teams_are_real = tables.all_changes(before.tables, (_, _, table) => {
-      table is not some(new) or new.rules.all(rule => after.has_team(rule.team))
+      table is not some(new) or new.rules.items.all(rule => after.has_team(rule.team))
     })
 
     kept_teams_are_real = tx.keeps_rule("a table names only real teams", teams_are_real)
@@ -128,12 +128,12 @@ pub State is saved_state.Stored {
       was?.reference == job.reference or not after.is_imported(job.reference)
     })
       and imports.all_changes(before.imports, (id, _, now) => {
-        now is not some(new) or has_own_references(after, id, new.claims)
+        now is not some(new) or has_own_references(after, id, new.claims.items)
       })
       and last_imported.all_changes(before.last_imported, (reference, _, place) => {
         not before.is_imported(reference)
           and place is some(new)
-          and imports.get(new.import_id)?.claims.get(new.at)?.reference == reference
+          and imports.get(new.import_id)?.claims.items.get(new.at)?.reference == reference
       })
 
     kept_in_one_place = tx.keeps_rule("a reference is in only one place", in_one_place)

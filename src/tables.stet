@@ -4,6 +4,7 @@ import json { Json }
 import server/http { Created, Reply, Request, Response, SignedIn }
 import server/verbs { Verbs }
 import ./access { Analyst }
+import ./fitted { Fitted }
 import ./paging { Page, Wanted }
 import ./routing { Rule }
 import ./state { database, Name, State, Table }
@@ -39,7 +40,7 @@ fn view(state: State, id: Str, table: Table) -> TableView {
     active: state.active.table == id,
     author: table.author,
     written_at: table.written_at,
-    rule_count: table.rules.size,
+    rule_count: table.rules.items.size,
     dead_rule_count: table.dead_rule_count,
     gap_count: table.gap_count,
   }
@@ -57,7 +58,7 @@ fn list(_: SignedIn<Text>, request: Request, wanted: Wanted) -> Page<TableView> 
 fn show(_: SignedIn<Text>, request: Request, id: Str) -> TableView {
   database.read(request, state => {
     table = error.found(state.tables.get(id))
-    TableView { ..view(state, id, table), rules: table.rules }
+    TableView { ..view(state, id, table), rules: table.rules.items }
   })
 }
 
@@ -88,7 +89,7 @@ fn create(analyst: Analyst, request: Request, sent: http.Later<NewTable>) -> Res
     id = tx.new_id()
     table = Table {
       name,
-      rules,
+      rules: Fitted { items: rules },
       dead_rule_count,
       gap_count,
       author: tx.user_id,
@@ -102,10 +103,11 @@ fn create(analyst: Analyst, request: Request, sent: http.Later<NewTable>) -> Res
 
 fn save(edit state: State, id: Str, table: Table, has_room: Bool) {
   // Tables are never removed, so a limit on their number would one day block every new one.
-  claim succeeds == (has_room and every rule in table.rules { (old state).has_team(rule.team) })
+  claim succeeds
+    == (has_room and every rule in table.rules.items { (old state).has_team(rule.team) })
   claim if succeeds { identical(state.tables.row(id), some(table)) }
 
-  check_teams(state, table.rules)
+  check_teams(state, table.rules.items)
   if not has_room { fail trials.no_room() }
   state.tables.insert(id, table)
 }

@@ -72,7 +72,7 @@ data CheckReport is Json {
 }
 
 fn check(_: Analyst, request: Request, id: Str) -> Response {
-  rules = database.read(request, state => error.found(state.tables.get(id)).rules)
+  rules = database.read(request, state => error.found(state.tables.get(id)).rules.items)
   in_turn(() => {
     if not has_room_to_check() { fail no_room() }
     report = request.compute(() => report_on(rules))

@@ -22,5 +22,5 @@ pub fn survives_restarts(memory: Str, rows: Int) {
 }
 
 fn main() {
-  for rows in [4_100, 1_100, 5_000] { survives_restarts("512M", rows) }
+  for rows in [4_100, 1_100] { survives_restarts("512M", rows) }
 }

@@ -1,0 +1,2 @@
+
+4294425090 8657 14 2 6156
