@@ -2,6 +2,7 @@
 // its memory.
 import exec
 import json { Json }
+import tasks
 import web
 import ./built { log_in, Made, Person, start }
 
@@ -71,7 +72,12 @@ pub fn Office.fill_with_imports(self, rows: Int) -> Int {
 }
 
 // The fields that the scripts read, of an item of any list.
-pub data Item is Json { id: Text = "", claim_count: Int = 0 }
+pub data Item is Json {
+  id: Text = "",
+  claim_count: Int = 0,
+  moved: Int = 0,
+  rerouting: Bool = false,
+}
 
 data Page is Json { items: List<Item>, next: Text? }
 
@@ -96,3 +102,53 @@ pub data Rule {
 data NewTable is Json { name: Text = "a draft", rules: List<Rule> }
 
 pub fn draft_of(take rules: List<Rule>) -> Text { json.encode(NewTable { rules }) }
+
+// Saves and replays a table that sends everything to this team, and returns its id.
+pub fn Office.table_for(self, team: Str) -> Text {
+  id = @analyst.api.post_json<Made>("/tables", draft_of([Rule { team }])).id
+  _ = @analyst.api.post("/tables/{id}/replays", :empty)
+  id
+}
+
+data NewClaim is Json { reference: Text, product: Text, region: Text, amount_cents: Int }
+
+// Files claims, and leaves them waiting. It can be called once.
+pub fn Office.file_backlog(self, count: Int) {
+  _ = tasks.map_index(50, clerk => {
+    for i in clerk..count by 50 {
+      new = NewClaim { reference: "C-{i}", product: "car", region: "north", amount_cents: i }
+      _ = @analyst.api.post("/claims", :json(json.encode(new)))
+    }
+  })
+}
+
+// Waits for the latest activation to finish rerouting, and returns how many claims it moved.
+pub fn Office.finish_rerouting(self) -> Int {
+  deadline = Clock.monotonic() + 2m
+  loop {
+    latest = @analyst.api.get_json<Page>("/activations?limit=1").items[0]
+    if not latest.rerouting { return latest.moved }
+    if Clock.monotonic() > deadline { panic("an activation stalled") }
+    _ = tasks.sleep(20ms)
+  }
+}
+
+fn Office.queues_and_log(self) -> (json.RawJson, json.RawJson) {
+  (
+    @analyst.api.get_json<json.RawJson>("/teams"),
+    @analyst.api.get_json<json.RawJson>("/activations"),
+  )
+}
+
+// Returns whether it was accepted. If so it has to move this many claims, and if not change
+// nothing.
+pub fn Office.has_activated(self, table: Str, waiting: Int) -> Bool {
+  before = json.encode(@queues_and_log())
+  if not @has_accepted("/tables/{table}/activate") {
+    if json.encode(@queues_and_log()) != before { panic("a refused activation changed something") }
+    return false
+  }
+
+  if @finish_rerouting() != waiting { panic("an activation missed some claims") }
+  true
+}
