@@ -1,8 +1,8 @@
 // Whatever an analyst has stored, it takes no more memory after a restart than it did before. This
 // draws imports, drafts and replays of many shapes.
 import random { Rng }
-import ./support/built { log_in, Made }
-import ./support/office { add_team, draft_of, header, Office, Rule, Stop }
+import ./support/built { Made }
+import ./support/office { draft_of, header, Office, Rule, Stop }
 
 // With 256M, they're accepted until 115 MiB is in use. With 184M, a handler is refused from 129. So
 // a restart with that much shows any growth of over a seventh, which a large server couldn't
@@ -22,10 +22,9 @@ const team_count = 900
 // Each team resolved one claim, in a year of its own, so a replay's period chooses how many it has.
 // Returns the tables to replay.
 fn prepare_replays(full: Office) -> List<Text> {
-  admin = log_in("root")
   var file = "{header}\n"
   for i in 0..team_count {
-    add_team(admin, "t{i}")
+    full.add_team("t{i}")
     file.add("T-{i},car,north,5,t{i},t{i},{1_000 + i}-01-01\n")
   }
 

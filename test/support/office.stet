@@ -7,22 +7,33 @@ import web
 import ./built { log_in, Made, Person, start }
 
 // `shifts` counts the times that the handler has worked, so that each has its own references.
-pub type Office { folder: Text, server: exec.Child, pub readonly analyst: Person, shifts: Int = 0 }
+pub type Office {
+  folder: Text,
+  server: exec.Child,
+  admin: Person,
+  pub readonly analyst: Person,
+  handler_id: Text,
+  shifts: Int = 0,
+}
 
 pub fn Office.new(folder: Str, memory: Str) -> Office {
   server = start(folder, memory)
   admin = log_in("root")
   (analyst, handler) = (admin.hire("ada", "analyst"), admin.hire("ann", "handler"))
-  for team in ["motor", "home"] { add_team(admin, team) }
-  for team in ["motor", "home", "fallback"] {
-    _ = admin.api.request("/teams/{team}/members/{handler.id}", web.Request { method: "PUT" })
-  }
-
-  Office { folder, server, analyst }
+  office = Office { folder, server, admin, analyst, handler_id: handler.id }
+  office.seat_handler("fallback")
+  for team in ["motor", "home"] { office.add_team(team) }
+  office
 }
 
-pub fn add_team(admin: Person, team: Str) {
-  _ = admin.api.post("/teams", :json(json.object().put("team", team).put("name", team).finish()))
+// Adds a team that the handler is in.
+pub fn Office.add_team(self, team: Str) {
+  _ = @admin.api.post("/teams", :json(json.object().put("team", team).put("name", team).finish()))
+  @seat_handler(team)
+}
+
+fn Office.seat_handler(self, team: Str) {
+  _ = @admin.api.request("/teams/{team}/members/{@handler_id}", web.Request { method: "PUT" })
 }
 
 pub type Stop = term | kill
@@ -77,6 +88,7 @@ pub data Item is Json {
   claim_count: Int = 0,
   moved: Int = 0,
   rerouting: Bool = false,
+  table: Text = "",
 }
 
 data Page is Json { items: List<Item>, next: Text? }
