@@ -25,8 +25,10 @@ None.
     reopened later.
 13. Only a resolved claim can be reopened, and it then waits in just one queue.
 14. A reopened claim is the same claim, and its history says who reopened it, each time.
-15. No import, draft or replay that was accepted leaves handlers unable to work, before or after a
-    restart with the same settings.
+15. No import, draft, replay or activation that was accepted leaves handlers unable to work, before
+    or after a restart with the same settings.
+16. An activation that's refused changes nothing. One that's accepted finishes, unless it's replaced
+    or live work itself fills the memory meanwhile.
 
 ## Other rules
 - A queue is in the order of filing. A transferred, released, reopened or rerouted claim keeps its age.
@@ -73,9 +75,12 @@ None.
   well before claims are refused. So a server needs about 128 MiB. Raising `STET_MEMORY` makes room.
 - So does an import, before its rows are checked, and also if saving it would take the data that far.
   Within 32 MiB of that 70%, its file isn't even received, so a retry of a saved import gets 507 too.
+- An activation gets 507 `no_room` unless 8 MiB would be left below that 70% if it moved every waiting
+  claim that follows the rules, whichever it would really move. Until it finishes, drafts, checks,
+  replays and imports can't have the room that it still needs.
 - Two imports' files are received at a time, and the others wait. Each has 10 minutes in all.
-- Tables are checked one at a time, as they're saved or on request, and imports wait in the same line.
-  A check gets 507 `no_room` unless there's room below that 70% for 32 MiB and twice its report.
+- Tables are checked one at a time, as they're saved or on request, and imports and activations wait
+  in the same line. A check gets 507 `no_room` unless there's room below that 70% for 32 MiB and twice its report.
   Reports that are still being sent count.
 - An idempotency key lasts a day, and a person who has 100,000 gets 429 for the next.
 - There can be 1,000 teams, and any number of tables, replays and imports.

@@ -8,10 +8,11 @@ import server/verbs { Verbs }
 import ./access { Analyst }
 import ./paging { Page, Wanted }
 import ./state { Activation, Active, database, State }
+import ./trials
 import ./work
 
 pub fn add_routes(edit router: http.Router<Text>) {
-  router.write("POST /tables/:id/activate", activate)
+  router.with(trials.long_work, group => group.write("POST /tables/:id/activate", activate))
   router.read("GET /activations", list)
   router.background(() => {
     jobs.when_due(
@@ -36,19 +37,34 @@ fn view(number: Int, activation: Activation) -> ActivationView {
   ActivationView { number, table, by, at, moved, rerouting: next_batch_at is not none }
 }
 
-// Activating the table that's already active changes nothing, so a retry is harmless.
 fn activate(analyst: Analyst, request: Request, id: Str) -> Response {
-  database.write(request, analyst.caller, (state, tx) => {
-    if not state.tables.has(id) { fail error.not_found() }
-    if state.active.table == id { return reply(state) }
-
-    if state.replays.count_under(id) == 0 {
-      fail error.conflict("replay the table before you activate it", code: "not_replayed")
-    }
-
-    switch_to(edit state, tx, id, batch_size)
-    reply(state)
+  trials.in_turn(() => {
+    has_room = trials.has_room_to_activate()
+    database.write(request, analyst.caller, (state, tx) => {
+      make_active(edit state, tx, id, has_room)
+      reply(state)
+    })
   })
+}
+
+fn make_active(edit state: State, tx: Tx, id: Str, has_room: Bool) {
+  claim if succeeds { state.active.table == id }
+  claim if fails or not has_room { identical(state, old state) }
+
+  // Activating the table that's already active changes nothing, so a retry is harmless.
+  claim if (old state).active.table == id and (old state).tables.row(id) is not none {
+    succeeds and identical(state, old state)
+  }
+
+  if not state.tables.has(id) { fail error.not_found() }
+  if state.active.table == id { return }
+
+  if state.replays.count_under(id) == 0 {
+    fail error.conflict("replay the table before you activate it", code: "not_replayed")
+  }
+
+  if not has_room { fail trials.no_room() }
+  switch_to(edit state, tx, id, batch_size)
 }
 
 // Makes a table the active one, and routes the first `limit` of the waiting claims by it.

@@ -1,6 +1,7 @@
 // These tests run the real server on a simulated network, disk and clock.
 import json
 import random
+import runtime
 import tasks
 import time
 import server/access_test { Customer }
@@ -661,6 +662,26 @@ test "a table can't be activated until it has been replayed" {
 }
 
 const all_to_large = `[{"team":"large"}]`
+
+test "with no room, an activation is refused and changes nothing, unless its table is active" {
+  with_server(() => {
+    analyst = open_office().analyst
+    (active, other) = (switch_on(analyst, by_product), try_out(analyst, all_to_large))
+    id = post_claim(analyst, "C1", "motor").text_at("id")
+    paths: List<Text> = ["/teams", "/activations", "/tables", "/claims/{id}/history"]
+    before = paths.map(path => analyst.get(path).body)
+
+    runtime.simulate_memory_shortage(true)
+    refused = analyst.post("/tables/{other}/activate", "")
+    expect refused.status() == 507 and refused.text_at("error") == "no_room"
+    expect analyst.post("/tables/{active}/activate", "").status() == 200
+    expect analyst.post("/tables/nothing/activate", "").status() == 404
+    expect paths.map(path => analyst.get(path).body) == before
+
+    runtime.simulate_memory_shortage(false)
+    expect analyst.post("/tables/{other}/activate", "").int_at("moved") == 1
+  })
+}
 
 test "an activation moves waiting claims, but not claimed, transferred or resolved ones" {
   with_server(() => {

@@ -1,4 +1,5 @@
-// The routes that check a routing table, whether or not it's active, and the limits on trying one.
+// The routes that check a routing table, whether or not it's active, and the limits on trying or
+// activating one.
 import error
 import json { Json }
 import semaphore
@@ -10,7 +11,7 @@ import ./access { Analyst }
 import ./areas { Area }
 import ./coverage { Coverage, DeadRule }
 import ./routing { Facts, Rule }
-import ./state { database }
+import ./state { database, State }
 
 // For the routes that may compute for seconds. They do it where other requests still get turns.
 pub const long_work = http.Options { time_limit: 120s }
@@ -22,10 +23,43 @@ const kept_for_live_work = 64 << 20
 // Whether memory has room for another draft, replay or import, which needs `bytes` more than it has
 // now. Ask just before the change, but refuse inside it, so that a retry of one that was saved
 // still gets its reply.
-pub fn has_room(bytes: Int = 0) -> Bool { config.has_memory_for_growth(kept_for_live_work + bytes) }
+pub fn has_room(bytes: Int = 0) -> Bool { has_unpromised(kept_for_live_work + bytes) }
+
+// An activation that's still rerouting was promised the room to finish.
+fn has_unpromised(bytes: Int) -> Bool {
+  state = database.state()
+  behind = state.jobs.all_by(it => it.routed_under).before(state.active.number).count()
+  config.has_memory_for_growth(bytes + bytes_to_reroute(state, behind))
+}
+
+// An activation may use most of what's kept for live work, since it may be a rollback. This much is
+// left, which is room for thousands of claims.
+const kept_from_activations = 8 << 20
+
+// It takes over from any that's still rerouting, so it can have the room that was promised to that.
+pub fn has_room_to_activate() -> Bool {
+  state = database.state()
+  to_route = state.jobs.all_by(it => it.routed_under).count()
+  config.has_memory_for_growth(kept_from_activations + bytes_to_reroute(state, to_route))
+}
+
+// An estimate for moving this many claims. Each gains an event, which names a team three times, and
+// its own row and its queue name one three times more. The rows beside them are copied too, which
+// was measured at up to 4 KB for a claim that waits among many that are resolved.
+fn bytes_to_reroute(state: State, count: Int) -> Int {
+  var code_size = routing.fallback.size
+  for row in state.teams.all() { code_size = max(code_size, row.key().size) }
+
+  neighbors = min(state.history.size(), 64 * count)
+  count * (150 + 6 * code_size) + 64 * neighbors
+}
 
 pub fn no_room() -> error.Error {
-  full = error.new(507, "tables can't be tried until STET_MEMORY is raised", code: "no_room")
+  full = error.new(
+    507,
+    "tables can't be tried or activated until STET_MEMORY is raised",
+    code: "no_room",
+  )
   error.with_client_message(full, "the memory that's left is kept for live work")
 }
 
@@ -35,14 +69,14 @@ const check_memory = 32 << 20
 
 // A report may be copied once as it's written.
 pub fn has_room_to_check(report_bytes: Int = 0) -> Bool {
-  config.has_memory_for_growth(check_memory + 2 * report_bytes)
+  has_unpromised(check_memory + 2 * report_bytes)
 }
 
 pub locked port CheckTurns = semaphore.Semaphore
 
 pub fn new_turns() -> semaphore.Semaphore { semaphore.Semaphore.new(1) }
 
-// Checks and imports run one at a time, or each of many would count on the same free memory.
+// Checks, imports and activations take turns, or each of many would count on the same free memory.
 pub fn in_turn<T>(work: fn() -> T fails error.Error) -> T {
   semaphore.with_permit(CheckTurns, work) catch tasks.CancelReason(_) {
     fail error.new(503, "too many tables and imports are waiting to be checked")

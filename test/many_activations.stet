@@ -4,8 +4,8 @@ import random
 import tasks
 import ./support/office { Office, Stop }
 
-// At this size, about 50 MB is free once the tables have been saved.
-const memory = "112M"
+// This is too little to save a table, but it fills quickly.
+const memory = "80M"
 
 // An analyst may wait for each activation to finish, or a script may send a great many at once.
 type Pace = one_by_one | all_at_once
@@ -16,7 +16,7 @@ fn outlasts_activations(seed: u64, pace: Pace) {
   teams = ["a", "b"].map(letter => letter.repeat(width))
   for team in teams { full.add_team(team) }
   tables = teams.map(team => full.table_for(team))
-  waiting = rng.between(10_000, 40_000)
+  waiting = rng.between(10_000, 25_000)
   full.file_backlog(waiting)
   full.restart(:term, memory)
 
