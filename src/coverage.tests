@@ -195,7 +195,11 @@ test "any table of product limits and postcodes is accepted, and its gaps are ri
   order: Order,
 ) {
   set_time_limit(5m)
-  rules = postcode_table(seed, order)
+  expect_right_gaps(postcode_table(seed, order), seed)
+}
+
+// It's accepted with a catch-all or without, and a drawn claim is in one gap if no rule matches it.
+fn expect_right_gaps(rules: [Rule], seed: u64) {
   expect check(rules + [Rule { team: "general" }]).gaps.is_empty()
 
   gaps = check(rules).gaps
@@ -212,6 +216,50 @@ test "any table of product limits and postcodes is accepted, and its gaps are ri
     expect holders
       == Int(routing.route(rules, Facts { product, region, amount_cents }).rule is none)
   }
+}
+
+fn postcodes(first: Int, count: Int) -> Set<Code> {
+  Set.of(List.filled_by(count, i => code("r{first + i}")))
+}
+
+// What the rest of a table does with its 3,000 postcodes.
+type Sharing = among_teams | large_claims | both
+
+// Gives each of 100 products a rule for a few of the postcodes, or for all of one team's, which may
+// have a limit too. They're below any rule for large claims, and above or among the teams' rules.
+fn exceptions_table(seed: u64, sharing: Sharing, is_shuffled: Bool) -> List<Rule> {
+  var rng = random.new(seed), rules = List<Rule>()
+  (count, has_limits) = ([1, 5, 250][rng.below(3)], rng.chance(0.5))
+  for i in 0..100 {
+    rules.push(Rule {
+      team: "special",
+      products: codes([code("p{i}")]),
+      regions: postcodes(count * rng.below(3_000 / count), count),
+      min_cents: if has_limits { rng.below(1_000) } else { 0 },
+    })
+  }
+
+  if sharing is not :large_claims {
+    for k in 0..12 {
+      rules.push(Rule { team: "small", regions: postcodes(250 * k, 250) })
+    }
+  }
+
+  if is_shuffled { rng.shuffle(edit rules) }
+  if sharing is not :among_teams {
+    rules.insert(0, Rule { team: "large", regions: postcodes(0, 3_000), min_cents: 500 })
+  }
+
+  rules
+}
+
+test "any table with exceptions by product and postcode is accepted, and its gaps are right" (
+  seed: u64,
+  sharing: Sharing,
+  is_shuffled: Bool,
+) {
+  set_time_limit(5m)
+  expect_right_gaps(exceptions_table(seed, sharing, is_shuffled), seed)
 }
 
 test "a check gives up if its gaps would be too long to write, though they'd fit in memory" {

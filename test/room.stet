@@ -85,6 +85,25 @@ fn postcode_table(products: Int, teams: Int, postcodes: Int, code_size: Int) -> 
   json.encode(NewTable { rules: limits + shares })
 }
 
+// Gives each of 100 products a rule for one team's postcodes, above the 12 teams' rules.
+fn exceptions_above_teams(code_size: Int) -> Text {
+  groups = List.filled_by(12, k => postcodes(250 * k, 250, code_size))
+  exceptions = List.filled_by(100, i => Rule { products: ["p{i}"], regions: groups[i % 12] })
+  json.encode(NewTable { rules: exceptions + groups.map(regions => Rule { regions }) })
+}
+
+// Gives each a rule for five postcodes, below a rule for large claims in all 3,000.
+fn exceptions_below_large(code_size: Int) -> Text {
+  large: List<Rule> = [Rule { regions: postcodes(0, 3_000, code_size), min_cents: 1_000_000 }]
+  exceptions =
+    List.filled_by(100, i => Rule { products: ["p{i}"], regions: postcodes(5 * i, 5, code_size) })
+  json.encode(NewTable { rules: large + exceptions })
+}
+
+fn postcodes(first: Int, count: Int, code_size: Int) -> List<Text> {
+  List.filled_by(count, i => "r{first + i}".pad_end(code_size, '-'))
+}
+
 const get_report = web.Request { max_body: 32 << 20 }
 
 fn save_and_check(analyst: Person, body: Str) -> Text {
@@ -123,6 +142,8 @@ fn live_work_outlasts_checks() {
     postcode_table(100, 12, 250, code_size: 40),
     postcode_table(250, 250, 1, code_size: 20),
     draft(1, most_regions),
+    exceptions_above_teams(code_size: 34),
+    exceptions_below_large(code_size: 40),
   ]
 
   tables = bodies.map(body => save_and_check(analyst, body))
