@@ -10,8 +10,9 @@ pub data Coverage {
   gaps: List<Area>,
 }
 
-// This bounds the check's time and memory. Lowering it could leave a saved table with no check.
-const usual_max_size = 200_000
+// This bounds the check's time and memory. Lowering it could leave a saved table with no check. It
+// allows each of 100 products its own list of 3,000 postcodes.
+pub const usual_max_size = 350_000
 
 // A report spells out the regions that its gaps share, so it has a limit of its own.
 const max_gap_bytes = 30_000_000

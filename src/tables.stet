@@ -68,8 +68,9 @@ data NewTable is Json { name: Name, rules: Rules }
 data Checked { name: Name, rules: Frozen<List<Rule>>, dead_rule_count: Int, gap_count: Int }
 
 fn check(request: Request, take new: NewTable) -> Checked {
+  max_size = trials.max_check_size()
   (dead_rule_count, gap_count) = request.compute(() => {
-    found = trials.coverage_of(new.rules)
+    found = trials.coverage_of(new.rules, max_size)
     (found.examples.count(example => example is none), found.gaps.size)
   })
 

@@ -2,6 +2,7 @@
 // activating one.
 import error
 import json { Json }
+import runtime
 import semaphore
 import tasks
 import server/config
@@ -63,9 +64,10 @@ pub fn no_room() -> error.Error {
   error.with_client_message(full, "the memory that's left is kept for live work")
 }
 
-// About what the largest check takes, apart from writing its report. It's less than what's kept for
-// live work, so a server that has just begun to refuse drafts can still check an ordinary table.
+// About what a check of an ordinary size takes, apart from writing its report. It's less than
+// what's kept for live work, so a server that has just begun to refuse drafts can still run one.
 const check_memory = 32 << 20
+const ordinary_size = 200_000
 
 // A report may be copied once as it's written.
 pub fn has_room_to_check(report_bytes: Int = 0) -> Bool {
@@ -87,8 +89,17 @@ pub fn add_routes(edit router: http.Router<Text>) {
   router.with(long_work, group => { group.read("GET /tables/:id/check", check) })
 }
 
-pub fn coverage_of(rules: [Rule]) -> Coverage {
-  coverage.check(rules) catch areas.TooIntricate(_) {
+// How large a check may grow now. The largest take up to 56 MB, so they need as much room as a
+// draft, beside what other requests hold, such as the bodies of the drafts that are waiting their
+// turn.
+pub fn max_check_size() -> Int {
+  in_requests = (runtime.read(:memory) else 0) - (runtime.read(:memory_long_lived) else 0)
+  if has_room(max(in_requests, 0)) { coverage.usual_max_size } else { ordinary_size }
+}
+
+pub fn coverage_of(rules: [Rule], max_size: Int) -> Coverage {
+  coverage.check(rules, max_size) catch areas.TooIntricate(_) {
+    if max_size < coverage.usual_max_size { fail no_room() }
     fail error.new(
       422,
       "the rules cut the possible claims into too many pieces to check",
@@ -109,7 +120,8 @@ fn check(_: Analyst, request: Request, id: Str) -> Response {
   rules = database.read(request, state => error.found(state.tables.get(id)).rules.items)
   in_turn(() => {
     if not has_room_to_check() { fail no_room() }
-    report = request.compute(() => report_on(rules))
+    max_size = max_check_size()
+    report = request.compute(() => report_on(rules, max_size))
     if not has_room_to_check(report.gaps.sum(gap => gap.json_size())) { fail no_room() }
 
     // A slow client keeps its reply past the turn. Only a shared one counts toward the room in use.
@@ -117,8 +129,8 @@ fn check(_: Analyst, request: Request, id: Str) -> Response {
   })
 }
 
-fn report_on(rules: [Rule]) -> CheckReport {
-  found = coverage_of(rules)
+fn report_on(rules: [Rule], max_size: Int) -> CheckReport {
+  found = coverage_of(rules, max_size)
   var live_rules = List<LiveRule>()
   for at, example in found.examples {
     if example is some(facts) { live_rules.push(LiveRule { rule: at + 1, example: facts }) }

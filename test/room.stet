@@ -165,7 +165,25 @@ fn live_work_outlasts_checks() {
   _ = exec.stop(server, :kill, 0s)
 }
 
+// A saved table never turns too intricate, and an ordinary one needs less room than the largest.
+fn checks_fit_a_small_server() {
+  var server = start("small", "512M")
+  analyst = log_in("root")
+  ordinary = save_and_check(analyst, postcode_table(100, 12, 250, code_size: 1))
+  largest = save_and_check(analyst, exceptions_below_large(code_size: 40))
+
+  _ = exec.stop(server, :kill, 0s)
+  server = start("small", "96M")
+  if analyst.api.send("/tables/{largest}/check", get_report).status() != 507 {
+    panic("there should be no room")
+  }
+
+  _ = analyst.api.request("/tables/{ordinary}/check", get_report)
+  _ = exec.stop(server, :kill, 0s)
+}
+
 fn main() {
   for hoard in Hoard.all { live_work_outlasts(hoard) }
   live_work_outlasts_checks()
+  checks_fit_a_small_server()
 }
