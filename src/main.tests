@@ -1212,6 +1212,23 @@ test "a file with a bad row saves nothing, and the reply says where each one is"
   })
 }
 
+test "a padded reference is refused, in a filing or an import, and none is trimmed" {
+  with_server(() => {
+    analyst = open_office().analyst
+    expect post_claim(analyst, "C-1", "car").status() == 201
+    for padded in ["C-1 ", " C-2", "C-3\t", "C-4\u{a0}", " "] {
+      refused = post_claim(analyst, padded, "car")
+      expect refused.status() == 400 and refused.text_at("field") == "reference"
+    }
+
+    expect problems_in(post_import(analyst, file_of(["C-1 ", "H 1", `" H-2"`, "c-1"])))
+      == ["2 reference", "4 reference"]
+
+    made = post_import(analyst, file_of(["H 1", "c-1"]))
+    expect made.status() == 201 and made.int_at("claim_count") == 2
+  })
+}
+
 test "when two imports and a filing race for a reference, just one gets it" {
   with_server(() => {
     analyst = open_office().analyst
@@ -1764,6 +1781,19 @@ test "a table and an import that an earlier release saved are read as they were"
     list = "/tables/{table}/replays/{replay}/claims"
     expect column(admin, list, "reference") == ["H-2", "H-1 "]
     expect column(admin, list, "outcome") == ["fixed", "broken"]
+  })
+}
+
+test "a claim that an earlier release saved with a padded reference is found and worked on" {
+  with_old_data(() => {
+    ann = hire(log_in("eve"), "ann", ["motor"])
+    found = ann.client.get("/claims?reference=C-9%20")
+    expect found.text_at("items.0.reference") == "C-9 "
+
+    id = found.text_at("items.0.id")
+    ann.take_and_resolve("motor", id)
+    expect ann.reopen(id).text_at("reference") == "C-9 "
+    expect post_claim(ann.client, "C-9", "car").status() == 201
   })
 }
 
