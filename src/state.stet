@@ -1,6 +1,7 @@
 // The stored data. state_rules.stet has the rules that every change to it follows.
 part state_rules, state_invariants
 
+import unicode
 import server/saved_state { Tx }
 import server/store
 import ./access { Role }
@@ -62,6 +63,10 @@ pub data Routing { active: Active, rule: Int?, team: Code }
 
 // The insurer's own number for a claim.
 pub type Reference = Text where 1 <= it.size <= 100
+
+// Whether it begins or ends with white space. Only references that were saved by an earlier release
+// may.
+pub fn is_padded(reference: Str) -> Bool { unicode.trim(reference).size < reference.size }
 
 // Resolutions are numbered from 1. A claim that's reopened and resolved again gets a new number.
 pub data Resolution { number: Int, at: Moment }

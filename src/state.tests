@@ -607,3 +607,27 @@ test "a reference is in only one place, and is free once it's withdrawn" {
     state.last_imported.put("H3", Place { import_id: "standing", at: 0 })
   }) == rule
 }
+
+// Unicode's White_Space property, from PropList.txt.
+const white_space = "\t\n\u{b}\u{c}\r \u{85}\u{a0}\u{1680}\u{2000}\u{2001}\u{2002}\u{2003}\u{2004}"
+  + "\u{2005}\u{2006}\u{2007}\u{2008}\u{2009}\u{200a}\u{2028}\u{2029}\u{202f}\u{205f}\u{3000}"
+
+test "a reference is padded just when its first or last character is white space" {
+  spaces = white_space.char_list()
+  for number in 0..0x10000 {
+    char = Char.of(u32(number)) else continue
+    for reference in ["{char}", "{char}é", "é{char}"] {
+      expect is_padded(reference) == spaces.has(char)
+    }
+
+    expect not is_padded("C{char}1")
+  }
+}
+
+test "no new reference begins or ends with white space" {
+  rule = "no new reference begins or ends with white space"
+  padded: Reference = each("N1 ", "\u{3000}N1", "\n")
+  expect broken_by("ann", state => add_job(edit state, padded, "motor")) == rule
+  expect broken_by_analyst(state => add_import(edit state, "new", ["H3", padded])) == rule
+  expect broken_by("ann", state => add_job(edit state, "N 1", "motor")) == ""
+}

@@ -139,6 +139,18 @@ pub State is saved_state.Stored {
     kept_in_one_place = tx.keeps_rule("a reference is in only one place", in_one_place)
     proved require kept_in_one_place
 
+    // Otherwise a claim could be in two places, under two spellings that look alike.
+    none_is_padded = all_saved(before, after, (_, was, job) => {
+      was?.reference == job.reference or not is_padded(job.reference)
+    })
+      and imports.all_changes(before.imports, (_, _, now) => {
+        now is not some(new) or new.claims.items.all(imported => not is_padded(imported.reference))
+      })
+
+    kept_none_is_padded =
+      tx.keeps_rule("no new reference begins or ends with white space", none_is_padded)
+    proved require kept_none_is_padded
+
     // Routing
 
     may_activate = tx.role >= Role.analyst.rank
