@@ -29,6 +29,7 @@ None.
     or after a restart with the same settings.
 16. An activation that's refused changes nothing. One that's accepted finishes, unless it's replaced
     or live work itself fills the memory meanwhile.
+17. No new reference begins or ends with white space.
 
 ## Other rules
 - A queue is in the order of filing. A transferred, released, reopened or rerouted claim keeps its age.

@@ -5,7 +5,7 @@ import server/http { Created, Reply, Request, Response, SignedIn }
 import server/verbs { Verbs }
 import ./paging { Page, Wanted }
 import ./routing { Cents, Code, Facts }
-import ./state { Action, database, Job, Reason, Reference, Routing, State }
+import ./state { Action, database, Job, NewReference, Reason, Reference, Routing, State }
 import ./work
 
 pub fn add_routes(edit router: http.Router<Text>) {
@@ -67,7 +67,7 @@ fn view(id: Str, job: Job) -> ClaimView {
 
 fn view_of(state: State, id: Str) -> ClaimView { view(id, error.found(state.jobs.get(id))) }
 
-data NewClaim is Json { reference: Reference, product: Code, region: Code, amount_cents: Cents }
+data NewClaim is Json { reference: NewReference, product: Code, region: Code, amount_cents: Cents }
 
 fn file(caller: SignedIn<Text>, request: Request, new: NewClaim) -> Response {
   database.write(request, caller, (state, tx) => {

@@ -6,7 +6,7 @@ import time
 import ./cells
 import ./replay { Past }
 import ./routing { Cents, Code, Facts }
-import ./state { ImportedClaim, Reference, State }
+import ./state { ImportedClaim, is_padded, Reference, State }
 
 const max_claims = 50_000
 const max_problems = 100
@@ -40,6 +40,7 @@ fn BadRows.add(edit self, line: Int, flaw: Flaw) {
 // The claims of a file with no bad row, and the line that each begins on.
 pub type GoodRows { pub readonly claims: Frozen<List<ImportedClaim>>, lines: List<Int> }
   claim are_distinct(@claims)
+  claim every imported in @claims { not is_padded(imported.reference) }
 
 pub spec fn are_distinct(claims: [ImportedClaim]) -> Bool {
   every i in 0..claims.size {
@@ -82,6 +83,7 @@ fn read_rows(text: Str, state: State, now: Moment) -> Rows {
   var claims = List<ImportedClaim>(), lines = List<Int>(), bad = BadRows {}, earlier = Set<Text>()
   while reader.find_row() {
     invariant are_distinct(claims) and every imported in claims { earlier.has(imported.reference) }
+    invariant every imported in claims { not is_padded(imported.reference) }
 
     if claims.size + bad.problem_count >= max_claims {
       fail error.new(413, "an import can have at most {max_claims} claims", code: "too_large")
@@ -150,8 +152,14 @@ fn claim_in(row: Row, edit earlier: Set<Text>, state: State, now: Moment) -> Imp
     earlier.has(result.reference) and not (old earlier).has(result.reference)
   }
 
+  claim if succeeds { not is_padded(result.reference) }
+
   reference = Reference.of(row.at(:reference))
     else fail Flaw { column: :reference, message: "must be 1 to 100 bytes" }
+  if is_padded(reference) {
+    fail Flaw { column: :reference, message: "can't begin or end with white space" }
+  }
+
   if earlier.has(reference) {
     fail Flaw { column: :reference, message: "is in an earlier row" }
   }

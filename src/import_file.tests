@@ -30,13 +30,13 @@ fn row_for(reference: Str) -> Text { "{reference},{good_cells()[1..].join(",")}\
 
 test "columns are found by name, and others are ignored even if they repeat" {
   file = "\u{feff}\r\nnote,resolved_at,resolved_in,routed_to,amount_cents,region,product,reference,note\r\n"
-    + "\"a,\nb\",2026-04-01T00:30:00+01:00,motor,fallback,\"12\",north,car,\" H \"\"1\"\"\",\r\n"
+    + "\"a,\nb\",2026-04-01T00:30:00+01:00,motor,fallback,\"12\",north,car,\"H \"\"1\"\"\",\r\n"
     + ",2026-02-01,fallback,motor,0,south,van,H2,"
 
   :good(good) = read_now(file) else panic("the rows are good")
   expect good.lines == [3, 5]
   expect good.claims[0] == ImportedClaim {
-    reference: ` H "1"`,
+    reference: `H "1"`,
     past: Past {
       facts: Facts { product: "car", region: "north", amount_cents: 12 },
       routed_to: "fallback",
@@ -50,7 +50,7 @@ test "columns are found by name, and others are ignored even if they repeat" {
 
 fn good_values(column: Column) -> List<Text> {
   match column {
-    :reference => ["Taken", " ", "é".repeat(50)]
+    :reference => ["Taken", "H 1", "é".repeat(50)]
     :product | :region => ["a-0_z", "a".repeat(40)]
     :amount_cents => ["0", "12.0", "1000000000000000"]
     :routed_to | :resolved_in => ["motor", "fallback"]
@@ -60,7 +60,7 @@ fn good_values(column: Column) -> List<Text> {
 
 fn bad_values(column: Column) -> List<Text> {
   match column {
-    :reference => ["", "taken", "é".repeat(50) + "a"]
+    :reference => ["", "taken", " ", "H1 ", "\"\nH1\"", "H1\u{2003}", "é".repeat(50) + "a"]
     :product | :region => ["", "Car", "car ", "a".repeat(41)]
     :amount_cents => [
       "",

@@ -68,6 +68,8 @@ pub type Reference = Text where 1 <= it.size <= 100
 // may.
 pub fn is_padded(reference: Str) -> Bool { unicode.trim(reference).size < reference.size }
 
+pub type NewReference = Reference where not is_padded(it), "can't begin or end with white space"
+
 // Resolutions are numbered from 1. A claim that's reopened and resolved again gets a new number.
 pub data Resolution { number: Int, at: Moment }
 

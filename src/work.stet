@@ -3,10 +3,10 @@ import error
 import server/saved_state { Tx }
 import ./access { Role }
 import ./routing { Code, Facts }
-import ./state { Action, Event, Job, Reason, Reference, Resolution, State }
+import ./state { Action, Event, Job, NewReference, Reason, Resolution, State }
 
 // Returns the new claim's id.
-pub fn file(edit state: State, edit tx: Tx, reference: Reference, facts: Facts) -> Text {
+pub fn file(edit state: State, edit tx: Tx, reference: NewReference, facts: Facts) -> Text {
   claim succeeds == (old state).is_free(reference)
   claim if succeeds {
     state.jobs.row(result) is some(job) and job.reference == reference and job.facts == facts
