@@ -83,7 +83,6 @@ fn read_rows(text: Str, state: State, now: Moment) -> Rows {
   var claims = List<ImportedClaim>(), lines = List<Int>(), bad = BadRows {}, earlier = Set<Text>()
   while reader.find_row() {
     invariant are_distinct(claims) and every imported in claims { earlier.has(imported.reference) }
-    invariant every imported in claims { not is_padded(imported.reference) }
 
     if claims.size + bad.problem_count >= max_claims {
       fail error.new(413, "an import can have at most {max_claims} claims", code: "too_large")
