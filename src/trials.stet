@@ -51,7 +51,8 @@ fn bytes_to_reroute(state: State, count: Int) -> Int {
   var code_size = routing.fallback.size
   for row in state.teams.all() { code_size = max(code_size, row.key().size) }
 
-  neighbors = min(state.history.size(), 64 * count)
+  // The bytes for a claim allow for two of those rows.
+  neighbors = (state.history.size() - 2 * count).clamp(0, 64 * count)
   count * (150 + 6 * code_size) + 64 * neighbors
 }
 

@@ -13,7 +13,7 @@ fn finishes_or_is_refused() {
     small.work(active, 100)
     if is_accepted { continue }
 
-    if round == 0 { panic("there was room for one activation") }
+    if round < 2 { panic("there was room to activate, and to roll back") }
     if not small.has_accepted("/tables/{tables[1 - round % 2]}/activate") {
       panic("the active table was refused")
     }
