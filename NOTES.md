@@ -81,8 +81,9 @@ None.
   replays and imports can't have the room that it still needs.
 - Two imports' files are received at a time, and the others wait. Each has 10 minutes in all.
 - Tables are checked one at a time, as they're saved or on request, and imports and activations wait
-  in the same line. A check gets 507 `no_room` unless there's room below that 70% for 32 MiB and twice its report.
-  Reports that are still being sent count. One of over 200,000 areas and codes needs the 64 MiB that
-  a draft does, beside what other requests hold, or it gets 507 even if it would be `too_intricate`.
+  in the same line. A check gets 507 `no_room` unless there's room below that 70% for 32 MiB and
+  twice its report. Reports that are still being sent count.
+- A check of over 200,000 areas and codes needs the 64 MiB that a draft does, beside what other
+  requests hold. Without that it gets 507 `no_room`, even if it would turn out `too_intricate`.
 - An idempotency key lasts a day, and a person who has 100,000 gets 429 for the next.
 - There can be 1,000 teams, and any number of tables, replays and imports.
