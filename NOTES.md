@@ -5,31 +5,27 @@ None.
 
 ## Rules that must always hold
 1. Every claim goes to the team of the first rule that matches it, or else to the fallback queue.
-2. Trying a draft never changes live work. Neither that nor checking a table ever uses up the memory
-   that live work needs.
-3. A claim that I've taken is mine: no activation moves it, and no other handler gets it.
-4. Every move between teams is on record, and no claim or record is ever lost or rewritten.
-   Each record says what really happened, and who did it. So does the log of activations.
-5. A replay's counts add up exactly to the claims replayed. Each is the number of claims that really
-   have it, and the list of those claims always agrees.
-6. In every table that's accepted, a rule is called dead exactly when no claim could fire it, and
+2. Trying a draft never changes live work, and nor does an import.
+3. No draft, check, replay, import or activation uses up the memory that live work needs, before or
+   after a restart with the same settings.
+4. A claim that I've taken is mine: no activation moves it, and no other handler gets it.
+5. Every move between teams and every reopening is on record, and no claim or record is ever lost or
+   rewritten. Each record says what really happened, and who did it. So does the log of activations.
+6. Only a resolved claim can be reopened. It's still the same claim, and it waits in just one queue.
+7. In every table that's accepted, a rule is called dead exactly when no claim could fire it, and
    the gaps are exactly the claims that no rule matches.
-7. Once an activation has finished rerouting, it has missed no waiting claim that follows the rules.
-8. Only the head admin can change another admin, and there's always an enabled admin.
-9. A saved replay covers just the period that was asked for.
+8. A replay covers just the period that was asked for. Its counts add up exactly to the claims
+   replayed, and each is the number of claims that really have it.
+9. A saved replay's report and list agree, and stay the same whatever is imported, withdrawn or
+   reopened later.
 10. No replay counts a claim twice: a reference is never in more than one place among filed claims
     and standing imports, even when requests race.
-11. An import is saved whole or not at all, even in a crash. It changes no live claim, and never uses
-    up the memory that live work needs.
-12. A saved replay's report and list stay the same and agree, whatever is imported, withdrawn or
-    reopened later.
-13. Only a resolved claim can be reopened, and it then waits in just one queue.
-14. A reopened claim is the same claim, and its history says who reopened it, each time.
-15. No import, draft, replay or activation that was accepted leaves handlers unable to work, before
-    or after a restart with the same settings.
-16. An activation that's refused changes nothing. One that's accepted finishes, unless it's replaced
-    or live work itself fills the memory meanwhile.
-17. No new reference begins or ends with white space.
+11. No new reference begins or ends with white space.
+12. An import is saved whole or not at all, even in a crash.
+13. An activation that's refused changes nothing. One that's accepted finishes, unless it's replaced
+    or live work itself fills the memory meanwhile, and it has then missed no waiting claim that
+    follows the rules.
+14. Only the head admin can change another admin, and there's always an enabled admin.
 
 ## Other rules
 - A queue is in the order of filing. A transferred, released, reopened or rerouted claim keeps its age.
@@ -37,32 +33,26 @@ None.
   Disabling their account doesn't release them, and they can't leave a team while holding its claims.
 - The fallback queue is a team like any other: it has members, and can be named by a rule or a
   transfer. Before the first activation, every claim goes there.
-- A table has to be replayed before it's activated. A replay of any period will do, even an empty one,
-  and gaps, dead rules and a poor replay don't block it.
-- An activation routes the waiting claims again, apart from those that a handler has transferred.
-- It routes 1,000 at once, and the rest in the background, during which it shows `"rerouting": true`.
-  Until then a handler can take a claim from its old team, and it stays. If the clock is set back
-  meanwhile, that lasts until the clock catches up, or another table is activated.
-- A claim that's released or reopened after an activation is routed by the new table, unless it was
-  ever transferred. That doesn't count toward the activation's `moved`.
+- A replay of any period lets a table be activated, even an empty one. Gaps, dead rules and a poor
+  replay don't block it.
+- An activation routes 1,000 claims at once, and the rest in the background, during which it shows
+  `"rerouting": true`. Until then a handler can take a claim from its old team, and it stays. If the
+  clock is set back meanwhile, that lasts until the clock catches up, or another table is activated.
+- A claim that's released after an activation is routed by the new table, unless it was ever
+  transferred. That doesn't count toward the activation's `moved`.
 - An activation that's replaced while it's rerouting stops, and the newer one routes all that's left.
-- Activating the active table changes nothing. To roll back, activate an older one.
-- A table can't be edited or deleted, and nor can a team.
+- To roll back, activate an older table.
+- A team can't be edited.
 - A load shift is measured against what really happened: the team that the rules gave each replayed
   claim. To compare two tables, replay both over the same period.
 - A replay's period includes `from` but not `until`. Its `teams` leaves out any whose counts are all 0.
-- A claim's `reference` is unique among filed claims and standing imports, and is compared exactly.
-  A claim can't be edited.
-- A replay takes each filed claim as it was when the replay began. It leaves out one that was open, and
-  goes by the latest resolution of any other. If the claim is reopened later, the list still has that row.
+- A replay takes the claims and the imports as they were when it began. So one that overlaps a
+  withdrawal may still count that import, and one that overlaps an import may not count it.
 - An import's cells and column names aren't trimmed, and their case matters. Only a line with nothing
   on it is blank. A CR without an LF, or a quote inside a cell that isn't quoted, is broken CSV.
 - An imported amount is written as it would be for filing, so `12.0` is 12, and `+12` and `012` are bad.
 - A bad row's reference still counts against later rows, unless it has the wrong number of cells.
   Bad rows count toward the limit of 50,000.
-- A replay covers the imports that stood when it began. So one that overlaps a withdrawal may still
-  count that import, and one that overlaps an import may not count it.
-- A withdrawn import keeps its claims, for the replays that counted them, so it frees no memory.
 - Teams, products and regions are codes: 1 to 40 of `a-z`, `0-9`, `-` and `_`. Amounts are whole
   cents of one currency, from 0 to 10^15.
 - There's no list of products or regions, so a claim may have any. A table has a gap unless some rule
