@@ -6,102 +6,19 @@ import tasks
 import time
 import server/access_test { Customer }
 import server/request_search
-import server/scenarios { Reply, TestClient, anonymous, as_user, becomes_true, kill, start, wait }
+import server/scenarios { anonymous, as_user, becomes_true, kill, Reply, start, TestClient, wait }
+import ./scenes/helpers {
+  add_person, all_to_large, by_product, column, csv_header, file_of, hire, history_of,
+  is_not_resolved, large_first, list_of, log_in, make_history, Office, open_office, outcomes,
+  post_claim, post_import, post_once, post_table, problems_in, queue_sizes, references_in,
+  replay_of, SeenReplay, switch_on, try_out, try_to_log_in, withdraw,
+}
 
 with scenarios
 
-fn with_server(scene: fn()) {
+pub fn with_server(scene: fn()) {
   scenarios.run(main, settings: ["ADMIN_NAME=root", "ADMIN_PASSWORD=root password"], scene)
 }
-
-fn try_to_log_in(name: Str) -> Reply {
-  anonymous().post("/login", "name={name}&password={name}+password", :form)
-}
-
-fn log_in(name: Str) -> TestClient { as_user(name).with_login(try_to_log_in(name)) }
-
-// Makes an account, and returns its id.
-fn add_person(admin: TestClient, name: Str, role: Role) -> Text {
-  body = json.object().put("name", name).put("password", "{name} password").put("role", role)
-  admin.post("/people", body.finish()).text_at("id")
-}
-
-data Office { admin: TestClient, analyst: TestClient }
-
-// Makes an analyst, and the teams motor, home and large.
-fn open_office() -> Office {
-  admin = log_in("root")
-  for team in ["motor", "home", "large"] {
-    expect admin.post("/teams", json.object().put("team", team).put("name", team).finish()).status()
-      == 201
-  }
-
-  _ = add_person(admin, "ada", :analyst)
-  Office { admin, analyst: log_in("ada") }
-}
-
-data Handler { client: TestClient, id: Text }
-
-fn hire(admin: TestClient, name: Str, teams: [Str]) -> Handler {
-  id = add_person(admin, name, :handler)
-  for team in teams {
-    expect admin.put("/teams/{team}/members/{id}", "").status() == 204
-  }
-
-  Handler { client: log_in(name), id }
-}
-
-fn Handler.next(self, team: Str) -> Reply { @client.post("/teams/{team}/next", "") }
-
-fn Handler.transfer(self, id: Str, team: Str) -> Reply {
-  @client.post(
-    "/claims/{id}/transfer",
-    json.object().put("team", team).put("reason", "not ours").finish(),
-  )
-}
-
-fn Handler.resolve(self, id: Str) -> Reply { @client.post("/claims/{id}/resolve", "") }
-
-fn Handler.release(self, id: Str) -> Reply { @client.post("/claims/{id}/release", "") }
-
-// Each of a claim's events, as its action and the team that it left the claim in.
-fn history_of(client: TestClient, id: Str) -> List<Text> {
-  events = client.get("/claims/{id}/history")
-  List.filled_by(
-    events.int_at("items.size"),
-    i => "{events.text_at("items.{i}.action")} {events.text_at("items.{i}.to")}",
-  )
-}
-
-fn post_table(client: TestClient, rules: Str) -> Reply {
-  client.post("/tables", `{"name":"a draft","rules":` + rules + "}")
-}
-
-// Writes a table and replays it, and returns its id.
-fn try_out(analyst: TestClient, rules: Str) -> Text {
-  id = post_table(analyst, rules).text_at("id")
-  expect analyst.post("/tables/{id}/replays", "").status() == 201
-  id
-}
-
-fn switch_on(analyst: TestClient, rules: Str) -> Text {
-  id = try_out(analyst, rules)
-  expect analyst.post("/tables/{id}/activate", "").status() == 200
-  id
-}
-
-fn post_claim(
-  client: TestClient,
-  reference: Str,
-  product: Str,
-  cents: Int = 500,
-  region: Str = "north",
-) -> Reply {
-  body = json.object().put("reference", reference).put("product", product).put("region", region)
-  client.post("/claims", body.put("amount_cents", cents).finish())
-}
-
-const by_product = `[{"team":"motor","products":["motor"]},{"team":"home","products":["home"]}]`
 
 // People
 
@@ -769,8 +686,6 @@ test "a table can't be activated until it has been replayed" {
   })
 }
 
-const all_to_large = `[{"team":"large"}]`
-
 test "with no room, an activation is refused and changes nothing, unless its table is active" {
   with_server(() => {
     analyst = open_office().analyst
@@ -857,12 +772,6 @@ test "a backlog of several batches is all moved, despite a crash partway" {
   })
 }
 
-// Each team's count of waiting claims, in the order fallback, home, large and motor.
-fn queue_sizes(client: TestClient) -> List<Int> {
-  teams = client.get("/teams")
-  List.filled_by(4, i => teams.int_at("teams.{i}.waiting"))
-}
-
 fn is_rerouting(client: TestClient) -> Bool {
   log = client.get("/activations")
   List.filled_by(log.int_at("items.size"), i => log.json_at("items.{i}.rerouting")).has("true")
@@ -901,39 +810,6 @@ test "while a backlog is rerouted, handlers work, another table takes over and i
 }
 
 // Replays
-
-// Files a claim, and has the handler work it until it's resolved in `team`.
-fn Handler.settle(self, reference: Str, product: Str, cents: Int, team: Str) {
-  filed = post_claim(@client, reference, product, cents)
-  id = filed.text_at("id")
-  expect @next(filed.text_at("team")).text_at("id") == id
-  if filed.text_at("team") != team {
-    _ = @transfer(id, team)
-    expect @next(team).text_at("id") == id
-  }
-
-  expect @resolve(id).status() == 200
-}
-
-// Resolves four claims under `by_product`, an hour apart. Under `large_first`, each has another
-// outcome.
-fn make_history(office: Office) -> Handler {
-  _ = switch_on(office.analyst, by_product)
-  ann = hire(office.admin, "ann", ["motor", "home", "large", "fallback"])
-  for (reference, product, cents, team) in [
-    ("still_right", "motor", 999, "motor"),
-    ("fixed", "motor", 1000, "large"),
-    ("broken", "home", 5000, "home"),
-    ("still_wrong", "pet", 5, "home"),
-  ] {
-    ann.settle(reference, product, cents, team)
-    wait(1h)
-  }
-
-  ann
-}
-
-const large_first = `[{"team":"large","min_cents":1000},{"team":"motor","products":["motor"]}]`
 
 test "a replay counts where past claims would have landed, and leaves live work alone" {
   with_server(() => {
@@ -1118,8 +994,6 @@ test "a replay lists the claims behind its counts, even after more are resolved"
 
 // Imports
 
-const csv_header = "reference,product,region,amount_cents,routed_to,resolved_in,resolved_at"
-
 const old_claims = """
   reference,product,region,amount_cents,routed_to,resolved_in,resolved_at,note
   H-1,car,north,90000,motor,motor,2026-01-15T10:00:00Z,
@@ -1127,25 +1001,6 @@ const old_claims = """
   H-3,house,north,500000,home,home,2026-04-01T00:30:00+01:00,"roof, and wall"
   H-4,house,south,700,fallback,home,2026-04-01T00:00:00Z,
   """
-
-fn post_import(client: TestClient, file: Str) -> Reply {
-  client.post("/imports?name=old", file, :text)
-}
-
-// A file with a good row for each reference.
-fn file_of(references: [Text]) -> Text {
-  rows = references.map(reference => "{reference},car,north,1,fallback,fallback,2026-01-01\n")
-  "{csv_header}\n{rows.join("")}"
-}
-
-// The line and the column of each problem with a file that's refused for its rows.
-fn problems_in(reply: Reply) -> List<Text> {
-  expect reply.status() == 400 and reply.text_at("error") == "bad_rows"
-  List.filled_by(reply.int_at("problem_count"), i => {
-    expect not reply.text_at("problems.{i}.message").is_empty()
-    "{reply.int_at("problems.{i}.line")} {reply.json_at("problems.{i}.column").trim_chars(ascii_set(`"`))}"
-  })
-}
 
 test "an analyst imports past claims, which are in no queue and can't be filed again" {
   with_server(() => {
@@ -1303,8 +1158,6 @@ test "an analyst who loses their role during an upload imports nothing" {
   })
 }
 
-fn withdraw(client: TestClient, id: Str) -> Reply { client.post("/imports/{id}/withdraw", "") }
-
 test "any analyst withdraws an import, once, and its references are then free" {
   with_server(() => {
     Office { admin, analyst } = open_office()
@@ -1329,44 +1182,6 @@ test "any analyst withdraws an import, once, and its references are then free" {
     expect again.status() == 200 and again.body == withdrawn.body
     expect post_claim(analyst, "H-2", "car").status() == 409
   })
-}
-
-// A replay's list, read two rows at a time.
-fn list_of(client: TestClient, replay: Str, outcome: Str = "") -> List<Text> {
-  var rows = List<Text>(), cursor = ""
-  loop {
-    page = client.get("{replay}/claims?outcome={outcome}&limit=2&from={cursor}")
-    count = page.int_at("items.size")
-    for i in 0..count { rows.push(page.json_at("items.{i}")) }
-    if page.json_at("next") == "null" {
-      expect count <= 2 and (count > 0 or cursor == "")
-      return rows
-    }
-
-    expect count == 2
-    cursor = page.text_at("next")
-  }
-}
-
-fn references_in(rows: [Text]) -> List<Text> {
-  rows.map(row => json.parse(row).at("reference").text())
-}
-
-// A replay's report and list, as they were when it was made.
-data SeenReplay { path: Text, report: Reply, rows: List<Text> }
-
-fn replay_of(analyst: TestClient, table: Str, period: Str = "") -> SeenReplay {
-  report = analyst.post("/tables/{table}/replays?{period}", "")
-  path = "/tables/{table}/replays/{report.text_at("id")}"
-  SeenReplay { path, report, rows: list_of(analyst, path) }
-}
-
-fn SeenReplay.counts(self) -> (Int, Int) {
-  (@report.int_at("replayed"), @report.int_at("imported"))
-}
-
-fn SeenReplay.is_unchanged(self, analyst: TestClient) -> Bool {
-  analyst.get(@path).body == @report.body and list_of(analyst, @path) == @rows
 }
 
 const vehicles_and_houses = `[{"team":"motor","products":["car","van"]},`
@@ -1465,18 +1280,6 @@ test "a replay that races a withdrawal and a new import counts a claim once, or 
 }
 
 // Reopening
-
-fn Handler.reopen(self, id: Str, body: Str = "") -> Reply {
-  @client.post("/claims/{id}/reopen", body)
-}
-
-fn Handler.take_and_resolve(self, team: Str, id: Str) {
-  expect @next(team).text_at("id") == id and @resolve(id).status() == 200
-}
-
-fn is_not_resolved(reply: Reply) -> Bool {
-  reply.status() == 409 and reply.text_at("error") == "not_resolved"
-}
 
 fn cars_to(team: Str) -> Text {
   "[{json.object().put("team", team).put("products", ["car"]).finish()}]"
@@ -1689,19 +1492,6 @@ test "a saved replay stays the same, however often its claims are reopened and r
 
 // Lists and replies
 
-// One field of each item in a list, which is read an item at a time.
-fn column(client: TestClient, path: Str, field: Str) -> List<Text> {
-  var found = List<Text>(), cursor = ""
-  loop {
-    page = client.get("{path}?limit=1&from={cursor}")
-    expect page.int_at("items.size") == 1
-    found.push(page.text_at("items.0.{field}"))
-    if page.json_at("next") == "null" { return found }
-    expect page.text_at("next") != cursor
-    cursor = page.text_at("next")
-  }
-}
-
 test "each list has just its own items, in order, on page after page" {
   with_server(() => {
     Office { admin, analyst } = open_office()
@@ -1828,11 +1618,6 @@ test "whatever fails, what was acknowledged is kept and a retry does nothing twi
     expect admin.get("/teams/large/queue").int_at("items.size") == 2
     expect admin.get("/activations").int_at("items.size") == 1
   })
-}
-
-fn post_once(request: (TestClient, Text, Text)) -> Reply {
-  (client, path, body) = request
-  client.with_header("idempotency-key", "once").post(path, body)
 }
 
 // The next two tests find each route by themselves. This gives them a request that works for each,
@@ -2034,8 +1819,6 @@ fn ModelReplay.outcome_of(self, job: ModelClaim) -> Text {
     (false, false) => "still_wrong"
   }
 }
-
-const outcomes: List<Text> = ["still_right", "fixed", "broken", "still_wrong"]
 
 fn ModelReplay.expect_report(self, report: Reply) {
   expect report.int_at("replayed") == @done.size
