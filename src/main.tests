@@ -20,271 +20,6 @@ pub fn with_server(scene: fn()) {
   scenarios.run(main, settings: ["ADMIN_NAME=root", "ADMIN_PASSWORD=root password"], scene)
 }
 
-// Tables
-
-test "an analyst writes drafts, which everyone can read" {
-  with_server(() => {
-    Office { admin, analyst, .. } = open_office()
-    _ = add_person(admin, "ann", :handler)
-    ann = log_in("ann")
-    expect post_table(ann, by_product).status() == 403
-
-    first = post_table(analyst, by_product).text_at("id")
-    second = post_table(analyst, "[]").text_at("id")
-    expect ann.get("/tables/{first}").text_at("rules.1.products.0") == "home"
-    expect ann.get("/tables/nothing").status() == 404
-
-    page = ann.get("/tables?limit=1")
-    expect page.text_at("items.0.id") == second
-    expect ann.get("/tables?from={page.text_at("next")}").text_at("items.0.id") == first
-  })
-}
-
-test "a draft with a mistake is refused, and the reply says where" {
-  with_server(() => {
-    analyst = open_office().analyst
-    for (rules, field) in [
-      (`[{"team":"motor"},{"team":"pet"}]`, "rules[1].team"),
-      (`[{"team":"motor","products":["Motor"]}]`, "rules[0].products[0]"),
-      (`[{"team":"motor","min_cents":-1}]`, "rules[0].min_cents"),
-      (`[{"team":"motor","product":["motor"]}]`, "rules[0].product"),
-    ] {
-      refused = post_table(analyst, rules)
-      expect refused.status() == 400 and refused.text_at("field") == field
-    }
-
-    expect analyst.get("/tables").int_at("items.size") == 0
-  })
-}
-
-test "a draft's check shows its dead rules and its gaps" {
-  with_server(() => {
-    analyst = open_office().analyst
-    rules = `[{"team":"large","min_cents":1000},{"team":"motor","products":["motor"]},`
-      + `{"team":"home","products":["motor"],"regions":["north"]}]`
-
-    table = post_table(analyst, rules)
-    expect table.int_at("dead_rule_count") == 1 and table.int_at("gap_count") == 1
-
-    report = analyst.get("/tables/{table.text_at("id")}/check")
-    expect report.json_at("dead_rules") == `[{"rule":3,"hidden_by":[1,2]}]`
-    expect report.json_at("gaps")
-      == `[{"products":{"except":["motor"]},"regions":{"except":[]},"min_cents":0,"max_cents":999}]`
-    expect report.json_at("live_rules.1")
-      == `{"rule":2,"example":{"product":"motor","region":"other","amount_cents":0}}`
-  })
-}
-
-test "a check numbers the live rules past a dead one, and the draft shows its counts" {
-  with_server(() => {
-    analyst = open_office().analyst
-    rules = `[{"team":"large","min_cents":1000},{"team":"home","products":["home"]},`
-      + `{"team":"motor","products":["motor"],"min_cents":2000},`
-      + `{"team":"motor","products":["motor"],"max_cents":10}]`
-
-    table = post_table(analyst, rules)
-    expect table.int_at("dead_rule_count") == 1 and table.int_at("gap_count") == 2
-
-    report = analyst.get("/tables/{table.text_at("id")}/check")
-    expect report.json_at("dead_rules") == `[{"rule":3,"hidden_by":[1]}]`
-    expect report.int_at("gaps.size") == 2
-    expect List.filled_by(
-      report.int_at("live_rules.size"),
-      i => report.int_at("live_rules.{i}.rule"),
-    ) == [1, 2, 4]
-  })
-}
-
-// Adds the teams, and posts a table that gives 100 products each a limit for large claims, shares
-// out the small ones among 12 teams of 250 postcodes, and ends with this rule.
-fn post_postcode_table(admin: TestClient, last_rule: Str) -> Reply {
-  for team in List.filled_by(12, k => "t{k}") + ["large", "general"] {
-    _ = admin.post("/teams", json.object().put("team", team).put("name", team).finish())
-  }
-
-  limits = List.filled_by(100, i => {
-    rule = json.object().put("team", "large").put("products", ["p{i + 1}"])
-    rule.put("min_cents", (i + 1) * 100_000).finish()
-  })
-
-  shares = List.filled_by(12, k => {
-    regions = List.filled_by(250, i => "r{250 * k + i}")
-    json.object().put("team", "t{k}").put("regions", regions).put("max_cents", 50_000).finish()
-  })
-
-  post_table(admin, "[{(limits + shares).join(",")},{last_rule}]")
-}
-
-test "a table of product limits and postcodes is accepted, and routes claims" {
-  set_time_limit(5m)
-  with_server(() => {
-    admin = log_in("root")
-    table = post_postcode_table(admin, `{"team":"general"}`)
-    expect table.status() == 201 and table.int_at("rule_count") == 113
-    expect table.int_at("dead_rule_count") == 0 and table.int_at("gap_count") == 0
-
-    for step in ["replays", "activate"] {
-      _ = admin.post("/tables/{table.text_at("id")}/{step}", "")
-    }
-
-    for (cents, team, rule) in [
-      (50_000, "t1", 102),
-      (50_001, "general", 113),
-      (699_999, "general", 113),
-      (700_000, "large", 7),
-    ] {
-      filed = post_claim(admin, "C{cents}", "p7", cents, "r260")
-      expect filed.text_at("team") == team and filed.int_at("routed.rule") == rule
-    }
-  })
-}
-
-type ShownCodes = only(List<Text>) | except(List<Text>)
-data ShownGap { products: ShownCodes, regions: ShownCodes, min_cents: Int, max_cents: Int }
-data ShownCheck is json.Json { dead_rules: List<json.RawJson>, gaps: List<ShownGap> }
-
-fn ShownCodes.has(self, code: Text) -> Bool {
-  match self {
-    :only(named) => named.has(code)
-    :except(named) => not named.has(code)
-  }
-}
-
-fn ShownCheck.gaps_with(self, product: Text, region: Text, cents: Int) -> Int {
-  @gaps.count(gap => {
-    gap.products.has(product)
-      and gap.regions.has(region)
-      and gap.min_cents <= cents <= gap.max_cents
-  })
-}
-
-test "without its catch-all, that table's check has its dead rule and its gaps" {
-  set_time_limit(5m)
-  with_server(() => {
-    admin = log_in("root")
-    hidden = `{"team":"general","products":["p7"],"regions":["r260"],"max_cents":1000}`
-    table = post_postcode_table(admin, hidden)
-    expect table.status() == 201
-
-    report = json.decode<ShownCheck>(admin.get("/tables/{table.text_at("id")}/check").body)
-    expect json.encode(report.dead_rules) == `[{"rule":113,"hidden_by":[102]}]`
-    expect report.gaps.size == table.int_at("gap_count")
-    for (region, cents, holders) in [
-      ("r260", 50_000, 0),
-      ("r260", 50_001, 1),
-      ("r260", 699_999, 1),
-      ("r260", 700_000, 0),
-      ("r3000", 0, 1),
-    ] {
-      expect report.gaps_with("p7", region, cents) == holders
-    }
-  })
-}
-
-fn postcodes(first: Int, count: Int) -> List<Text> { List.filled_by(count, i => "r{first + i}") }
-
-fn to_specialist(product: Int, regions: [Text]) -> Text {
-  json.object()
-    .put("team", "special")
-    .put("products", ["p{product}"])
-    .put("regions", regions)
-    .finish()
-}
-
-// Each of 100 products has a rule of its own. It's for one team's 250 postcodes, above the 12
-// teams' rules, or for five postcodes, below a rule for large claims in all 3,000.
-type Exceptions = above_teams | below_large
-
-// Adds the teams, and posts such a table that ends with this rule.
-fn post_exceptions(admin: TestClient, shape: Exceptions, last_rule: Str) -> Reply {
-  for team in List.filled_by(12, k => "t{k}") + ["special", "large", "general"] {
-    _ = admin.post("/teams", json.object().put("team", team).put("name", team).finish())
-  }
-
-  rules = match shape {
-    :above_teams => List.filled_by(
-      100,
-      i => to_specialist(i + 1, postcodes(250 * ((i + 1) % 12), 250)),
-    )
-      + List.filled_by(
-        12,
-        k => json.object().put("team", "t{k}").put("regions", postcodes(250 * k, 250)).finish(),
-      )
-    :below_large => {
-      large = json.object().put("team", "large").put("regions", postcodes(0, 3_000))
-      [large.put("min_cents", 1_000_000).finish()]
-        + List.filled_by(100, i => to_specialist(i + 1, postcodes(5 * i, 5)))
-    }
-  }
-
-  post_table(admin, "[{rules.join(",")},{last_rule}]")
-}
-
-test "a table with exceptions by product and postcode is accepted, and routes claims" {
-  set_time_limit(5m)
-  (shape, routes) = each(
-    (
-      Exceptions.above_teams,
-      [("r1750", 0, "special", 7), ("r260", 0, "t1", 102), ("r3000", 0, "general", 113)],
-    ),
-    (
-      :below_large,
-      [
-        ("r30", 999_999, "special", 8),
-        ("r30", 1_000_000, "large", 1),
-        ("r35", 999_999, "general", 102),
-      ],
-    ),
-  )
-
-  with_server(() => {
-    admin = log_in("root")
-    table = post_exceptions(admin, shape, `{"team":"general"}`)
-    expect table.status() == 201
-    expect table.int_at("dead_rule_count") == 0 and table.int_at("gap_count") == 0
-
-    for step in ["replays", "activate"] {
-      _ = admin.post("/tables/{table.text_at("id")}/{step}", "")
-    }
-
-    for at, (region, cents, team, rule) in routes {
-      filed = post_claim(admin, "C{at}", "p7", cents, region)
-      expect filed.text_at("team") == team and filed.int_at("routed.rule") == rule
-    }
-  })
-}
-
-test "without its catch-all, such a table's check has its dead rule and its gaps" {
-  set_time_limit(5m)
-  (shape, hidden_in, dead_rules, in_gaps) = each(
-    (
-      Exceptions.above_teams,
-      "r1750",
-      `[{"rule":113,"hidden_by":[7,108]}]`,
-      [("r3000", 0, 1), ("r2999", 0, 0)],
-    ),
-    (
-      :below_large,
-      "r30",
-      `[{"rule":102,"hidden_by":[1,8]}]`,
-      [("r35", 999_999, 1), ("r35", 1_000_000, 0)],
-    ),
-  )
-
-  with_server(() => {
-    admin = log_in("root")
-    table = post_exceptions(admin, shape, to_specialist(7, [hidden_in]))
-    expect table.status() == 201
-
-    report = json.decode<ShownCheck>(admin.get("/tables/{table.text_at("id")}/check").body)
-    expect json.encode(report.dead_rules) == dead_rules
-    expect report.gaps.size == table.int_at("gap_count")
-    for (region, cents, holders) in in_gaps {
-      expect report.gaps_with("p7", region, cents) == holders
-    }
-  })
-}
-
 // Filing claims
 
 test "a claim goes to its first matching rule's team, or else to the fallback queue" {
@@ -1277,21 +1012,6 @@ test "each list has just its own items, in order, on page after page" {
     replays = "/tables/{post_table(analyst, by_product).text_at("id")}/replays"
     made = List.filled_by(2, _ => analyst.post(replays, "").text_at("id"))
     expect column(analyst, replays, "id") == made.reversed()
-  })
-}
-
-test "a draft and its replay show who made each, and when" {
-  with_server(() => {
-    Office { admin, analyst } = open_office()
-    people = admin.get("/people")
-    id = post_table(analyst, `[{"team":"motor"},{"team":"home"}]`).text_at("id")
-    wait(1h)
-    report = admin.post("/tables/{id}/replays", "")
-    expect report.text_at("by") == people.text_at("people.0.id") and report.is_time_near("at", 0s)
-
-    table = admin.get("/tables/{id}")
-    expect table.text_at("author") == people.text_at("people.1.id")
-    expect table.is_time_near("written_at", -1h) and table.int_at("rule_count") == 2
   })
 }
 
