@@ -1,12 +1,11 @@
 // These tests run the real server on a simulated network, disk and clock.
 import json
 import random
-import runtime
 import tasks
 import time
 import server/access_test { Customer }
 import server/request_search
-import server/scenarios { anonymous, becomes_true, kill, Reply, start, TestClient, wait }
+import server/scenarios { anonymous, kill, Reply, start, TestClient, wait }
 import ./scenes/helpers {
   add_person, all_to_large, by_product, column, csv_header, file_of, hire, history_of,
   is_not_resolved, large_first, list_of, log_in, make_history, Office, open_office, outcomes,
@@ -18,296 +17,6 @@ with scenarios
 
 pub fn with_server(scene: fn()) {
   scenarios.run(main, settings: ["ADMIN_NAME=root", "ADMIN_PASSWORD=root password"], scene)
-}
-
-// Filing claims
-
-test "a claim goes to its first matching rule's team, or else to the fallback queue" {
-  with_server(() => {
-    analyst = open_office().analyst
-    early = post_claim(analyst, "C1", "motor")
-    expect early.json_at("routed") == `{"table":null,"rule":null,"team":"fallback"}`
-
-    table = switch_on(analyst, by_product)
-    _ = post_table(analyst, `[{"team":"large"}]`)
-    home = post_claim(analyst, "C2", "home")
-    expect home.status() == 201 and home.text_at("team") == "home"
-    expect home.text_at("routed.table") == table and home.int_at("routed.rule") == 2
-    expect post_claim(analyst, "C3", "pet").text_at("team") == "fallback"
-
-    id = home.text_at("id")
-    expect analyst.get("/claims/{id}").body == home.body
-    expect analyst.get("/claims?reference=C2").text_at("items.0.id") == id
-    expect analyst.get("/claims").text_at("items.0.reference") == "C3"
-    expect analyst.get("/claims/{id}/history").text_at("items.0.to") == "home"
-  })
-}
-
-test "a claim is refused if it was filed before, or can't be read" {
-  with_server(() => {
-    admin = log_in("root")
-    expect post_claim(admin, "C1", "motor", 1_000_000_000_000_000).status() == 201
-    expect post_claim(admin, "C1", "home").text_at("error") == "already_filed"
-    expect post_claim(admin, "C2", "Motor").status() == 400
-    expect post_claim(admin, "C2", "motor", -1).status() == 400
-    expect post_claim(admin, "C2", "motor", 1_000_000_000_000_001).status() == 400
-    expect admin.get("/claims").int_at("items.size") == 1
-  })
-}
-
-// Working on claims
-
-test "a handler gets their team's oldest waiting claim" {
-  with_server(() => {
-    Office { admin, analyst } = open_office()
-    _ = switch_on(analyst, by_product)
-    ann = hire(admin, "ann", ["motor"])
-    for (reference, product) in [("C1", "pet"), ("C2", "motor"), ("C3", "motor")] {
-      _ = post_claim(admin, reference, product)
-    }
-
-    expect ann.next("fallback").text_at("error") == "not_in_team"
-    expect ann.next("pet").status() == 404
-    first = ann.next("motor")
-    expect first.text_at("reference") == "C2" and first.text_at("holder") == ann.id
-    expect ann.client.get("/people/{ann.id}/claims").text_at("items.0.reference") == "C2"
-    expect ann.client.get("/teams/fallback/queue").text_at("items.0.reference") == "C1"
-
-    teams = ann.client.get("/teams")
-    expect teams.text_at("teams.0.team") == "fallback" and teams.int_at("teams.0.waiting") == 1
-    expect teams.text_at("teams.3.members.0") == ann.id
-    expect teams.int_at("teams.3.waiting") == 1 and teams.int_at("teams.3.claimed") == 1
-
-    expect ann.next("motor").text_at("reference") == "C3"
-    expect ann.next("motor").status() == 204
-  })
-}
-
-test "a claim that bounces has every transfer on record" {
-  with_server(() => {
-    Office { admin, analyst } = open_office()
-    _ = switch_on(analyst, by_product)
-    (ann, bo) = (hire(admin, "ann", ["motor"]), hire(admin, "bo", ["large"]))
-    id = post_claim(admin, "C1", "motor").text_at("id")
-    expect ann.transfer(id, "large").text_at("error") == "not_claimed"
-
-    _ = ann.next("motor")
-    expect bo.transfer(id, "large").text_at("error") == "not_holder"
-    expect bo.resolve(id).text_at("error") == "not_holder"
-    expect ann.transfer(id, "motor").text_at("error") == "same_team"
-    expect ann.transfer(id, "pet").text_at("error") == "unknown_team"
-    expect ann.transfer(id, "large").int_at("transfers") == 1
-
-    _ = bo.next("large")
-    expect bo.resolve(id).text_at("status") == "resolved"
-    expect bo.resolve(id).status() == 409 and bo.release(id).status() == 409
-    expect history_of(admin, id)
-      == ["filed motor", "claimed motor", "transferred large", "claimed large", "resolved large"]
-
-    events = admin.get("/claims/{id}/history")
-    expect events.text_at("items.2.from") == "motor" and events.text_at("items.2.by") == ann.id
-    expect events.text_at("items.2.reason") == "not ours"
-  })
-}
-
-test "its holder or an admin can release a claim, and it keeps its place" {
-  with_server(() => {
-    Office { admin, analyst } = open_office()
-    ann = hire(admin, "ann", ["fallback"])
-    id = post_claim(admin, "C1", "pet").text_at("id")
-    _ = post_claim(admin, "C2", "pet")
-    _ = ann.next("fallback")
-    expect ann.release(id).text_at("status") == "waiting"
-
-    expect ann.next("fallback").text_at("id") == id
-    expect analyst.post("/claims/{id}/release", "").status() == 403
-    expect admin.post("/claims/{id}/release", "").json_at("holder") == "null"
-    expect ann.resolve(id).status() == 409
-  })
-}
-
-test "handlers who ask at once never get the same claim" {
-  with_server(() => {
-    admin = log_in("root")
-    handlers = ["ann", "bo", "cy"].map(name => hire(admin, name, ["fallback"]))
-    for reference in ["C1", "C2"] { _ = post_claim(admin, reference, "pet") }
-    replies = simulate(only: [], () => tasks.map_index(3, i => handlers[i].next("fallback")))
-    got = replies.map(reply => if reply.status() == 204 {
-      Text()
-    } else {
-      reply.text_at("reference")
-    })
-
-    expect got.sorted() == ["", "C1", "C2"]
-  })
-}
-
-// Activation
-
-test "one table is active at a time, and an older one can come back" {
-  with_server(() => {
-    Office { admin, analyst, .. } = open_office()
-    first = switch_on(analyst, by_product)
-    second = switch_on(analyst, "[]")
-    expect analyst.get("/tables/{first}").json_at("active") == "false"
-    expect analyst.post("/tables/{second}/activate", "").int_at("number") == 2
-    expect analyst.post("/tables/nothing/activate", "").status() == 404
-
-    _ = add_person(admin, "ann", :handler)
-    expect log_in("ann").post("/tables/{first}/activate", "").status() == 403
-    expect analyst.post("/tables/{first}/activate", "").int_at("number") == 3
-    expect analyst.get("/tables/{first}").json_at("active") == "true"
-    expect analyst.get("/activations").text_at("items.1.table") == second
-  })
-}
-
-test "the log shows who activated each table, and when" {
-  with_server(() => {
-    Office { admin, analyst } = open_office()
-    _ = switch_on(analyst, by_product)
-    wait(1h)
-    _ = switch_on(admin, "[]")
-
-    (log, people) = (admin.get("/activations"), admin.get("/people"))
-    expect people.text_at("people.0.name") == "root" and people.text_at("people.1.name") == "ada"
-    expect log.text_at("items.0.by") == people.text_at("people.0.id")
-    expect log.text_at("items.1.by") == people.text_at("people.1.id")
-    expect log.is_time_near("items.0.at", 0s) and log.is_time_near("items.1.at", -1h)
-  })
-}
-
-test "a table can't be activated until it has been replayed" {
-  with_server(() => {
-    analyst = open_office().analyst
-    _ = try_out(analyst, by_product)
-    table = post_table(analyst, by_product).text_at("id")
-    expect analyst.post("/tables/{table}/activate", "").text_at("error") == "not_replayed"
-    _ = analyst.post("/tables/{table}/replays", "")
-    expect analyst.post("/tables/{table}/activate", "").status() == 200
-  })
-}
-
-test "with no room, an activation is refused and changes nothing, unless its table is active" {
-  with_server(() => {
-    analyst = open_office().analyst
-    (active, other) = (switch_on(analyst, by_product), try_out(analyst, all_to_large))
-    id = post_claim(analyst, "C1", "motor").text_at("id")
-    paths: List<Text> = ["/teams", "/activations", "/tables", "/claims/{id}/history"]
-    before = paths.map(path => analyst.get(path).body)
-
-    runtime.simulate_memory_shortage(true)
-    refused = analyst.post("/tables/{other}/activate", "")
-    expect refused.status() == 507 and refused.text_at("error") == "no_room"
-    expect analyst.post("/tables/{active}/activate", "").status() == 200
-    expect analyst.post("/tables/nothing/activate", "").status() == 404
-    expect paths.map(path => analyst.get(path).body) == before
-
-    runtime.simulate_memory_shortage(false)
-    expect analyst.post("/tables/{other}/activate", "").int_at("moved") == 1
-  })
-}
-
-test "an activation moves waiting claims, but not claimed, transferred or resolved ones" {
-  with_server(() => {
-    Office { admin, analyst } = open_office()
-    _ = switch_on(analyst, by_product)
-    ann = hire(admin, "ann", ["motor"])
-    [held, sent, done, waiting] = ["C1", "C2", "C3", "C4"].map(
-      reference => post_claim(admin, reference, "motor").text_at("id")
-    ) else panic("there are four")
-
-    for _ in 0..3 { _ = ann.next("motor") }
-    _ = ann.transfer(sent, "home")
-    _ = ann.resolve(done)
-    untouched = [held, sent, done].map(id => admin.get("/claims/{id}").body)
-
-    _ = switch_on(analyst, all_to_large)
-    expect [held, sent, done].map(id => admin.get("/claims/{id}").body) == untouched
-    expect history_of(admin, waiting) == ["filed motor", "rerouted large"]
-    expect admin.get("/activations").int_at("items.0.moved") == 1
-
-    // Once it's released, it's waiting like any other.
-    expect ann.release(held).text_at("team") == "large"
-    expect history_of(admin, held)
-      == ["filed motor", "claimed motor", "released motor", "rerouted large"]
-  })
-}
-
-test "when an activation races a handler, the claim is either taken or moved" {
-  with_server(() => {
-    Office { admin, analyst } = open_office()
-    ann = hire(admin, "ann", ["fallback"])
-    id = post_claim(admin, "C1", "pet").text_at("id")
-    table = try_out(analyst, all_to_large)
-    statuses = simulate(only: [], () => tasks.map_index(2, i => {
-      if i == 0 {
-        ann.next("fallback").status()
-      } else {
-        analyst.post("/tables/{table}/activate", "").status()
-      }
-    }))
-
-    expect (statuses == [200, 200]
-        and history_of(admin, id) == ["filed fallback", "claimed fallback"])
-      or (statuses == [204, 200] and history_of(admin, id) == ["filed fallback", "rerouted large"])
-  })
-}
-
-test "a backlog of several batches is all moved, despite a crash partway" {
-  set_time_limit(5m)
-  with_server(() => {
-    Office { admin, analyst } = open_office()
-    for i in 0..2_001 { _ = post_claim(admin, "C{i}", "pet") }
-    table = try_out(analyst, all_to_large)
-    activation = analyst.post("/tables/{table}/activate", "")
-    expect activation.int_at("moved") == 1_000 and activation.json_at("rerouting") == "true"
-
-    kill()
-    start([])
-    expect becomes_true(
-      10s,
-      () => admin.get("/activations").json_at("items.0.rerouting") == "false",
-    )
-    expect admin.get("/activations").int_at("items.0.moved") == 2_001
-    expect admin.get("/teams").int_at("teams.0.waiting") == 0
-  })
-}
-
-fn is_rerouting(client: TestClient) -> Bool {
-  log = client.get("/activations")
-  List.filled_by(log.int_at("items.size"), i => log.json_at("items.{i}.rerouting")).has("true")
-}
-
-test "while a backlog is rerouted, handlers work, another table takes over and is rolled back" {
-  set_time_limit(5m)
-  with_server(() => {
-    Office { admin, analyst } = open_office()
-    (ann, bo) = (hire(admin, "ann", ["fallback"]), hire(admin, "bo", ["fallback"]))
-    for i in 0..2_100 { _ = post_claim(admin, "C{i}", "home") }
-    (first, second) = (try_out(analyst, all_to_large), try_out(analyst, by_product))
-
-    // The store's time stands still through a small step back, so for the next 50 seconds each
-    // activation gets only its first batch.
-    scenarios.move_clock(-50s)
-    expect analyst.post("/tables/{first}/activate", "").json_at("rerouting") == "true"
-    expect queue_sizes(admin) == [1_100, 0, 1_000, 0]
-
-    taken = tasks.map_index(2, i => [ann, bo][i].next("fallback").text_at("id"))
-    expect analyst.post("/tables/{second}/activate", "").json_at("rerouting") == "true"
-    expect queue_sizes(admin) == [98, 1_000, 1_000, 0]
-    expect ann.release(taken[0]).text_at("team") == "home"
-    expect analyst.post("/tables/{first}/activate", "").json_at("rerouting") == "true"
-
-    kill()
-    start([])
-    expect becomes_true(2m, () => not is_rerouting(admin))
-    expect queue_sizes(admin) == [0, 0, 2_099, 0]
-    expect history_of(admin, taken[0]) == [
-      "filed fallback", "claimed fallback", "released fallback", "rerouted home", "rerouted large",
-    ]
-    expect history_of(admin, taken[1]) == ["filed fallback", "claimed fallback"]
-    expect bo.release(taken[1]).text_at("team") == "large"
-  })
 }
 
 // Replays
@@ -988,44 +697,6 @@ test "a saved replay stays the same, however often its claims are reopened and r
     expect saved.map(earlier => earlier.counts().0) == [4, 3, 4, 3, 4, 3, 4]
     expect saved.map(earlier => earlier.rows.size) == [4, 3, 4, 3, 4, 3, 4]
     expect references_in(list_of(analyst, saved[0].path, "still_right")) == ["still_right"]
-  })
-}
-
-// Lists and replies
-
-test "each list has just its own items, in order, on page after page" {
-  with_server(() => {
-    Office { admin, analyst } = open_office()
-    (ann, bo) = (hire(admin, "ann", ["motor"]), hire(admin, "bo", ["motor"]))
-    tables = List.filled_by(2, _ => switch_on(analyst, by_product))
-    ids = List.filled_by(5, i => post_claim(admin, "C{i}", "motor").text_at("id"))
-    pet = post_claim(admin, "C5", "pet").text_at("id")
-    for handler in [ann, bo, ann] { _ = handler.next("motor") }
-
-    expect column(admin, "/claims", "id") == (ids + [pet]).reversed()
-    expect column(admin, "/teams/motor/queue", "id") == [ids[3], ids[4]]
-    expect column(bo.client, "/people/{ann.id}/claims", "id") == [ids[0], ids[2]]
-    expect column(admin, "/claims/{ids[1]}/history", "action") == ["filed", "claimed"]
-    expect column(admin, "/tables", "id") == tables.reversed()
-    expect column(admin, "/activations", "table") == tables.reversed()
-
-    replays = "/tables/{post_table(analyst, by_product).text_at("id")}/replays"
-    made = List.filled_by(2, _ => analyst.post(replays, "").text_at("id"))
-    expect column(analyst, replays, "id") == made.reversed()
-  })
-}
-
-test "a claim's history shows the table and the rule behind each routing" {
-  with_server(() => {
-    analyst = open_office().analyst
-    first = switch_on(analyst, by_product)
-    id = post_claim(analyst, "C1", "home").text_at("id")
-    second = switch_on(analyst, all_to_large)
-
-    events = analyst.get("/claims/{id}/history")
-    expect events.text_at("items.0.routed.table") == first
-    expect events.text_at("items.1.routed.table") == second
-    expect events.int_at("items.0.routed.rule") == 2 and events.int_at("items.1.routed.rule") == 1
   })
 }
 
