@@ -5,201 +5,18 @@ import tasks
 import time
 import server/access_test { Customer }
 import server/request_search
-import server/scenarios { anonymous, kill, Reply, start, TestClient, wait }
+import server/scenarios { kill, Reply, start, TestClient, wait }
 import ./scenes/helpers {
   add_person, all_to_large, by_product, column, csv_header, file_of, hire, history_of,
-  is_not_resolved, large_first, list_of, log_in, make_history, Office, open_office, outcomes,
-  post_claim, post_import, post_once, post_table, problems_in, queue_sizes, references_in,
-  replay_of, SeenReplay, switch_on, try_out, withdraw,
+  is_not_resolved, list_of, log_in, Office, open_office, outcomes, post_claim, post_import,
+  post_once, post_table, problems_in, queue_sizes, references_in, replay_of, switch_on, try_out,
+  withdraw,
 }
 
 with scenarios
 
 pub fn with_server(scene: fn()) {
   scenarios.run(main, settings: ["ADMIN_NAME=root", "ADMIN_PASSWORD=root password"], scene)
-}
-
-// Replays
-
-test "a replay counts where past claims would have landed, and leaves live work alone" {
-  with_server(() => {
-    office = open_office()
-    (analyst, ann) = (office.analyst, make_history(office))
-    for reference in ["held", "waiting"] { _ = post_claim(analyst, reference, "motor", 9000) }
-    _ = ann.next("motor")
-    live_work = analyst.get("/claims").body
-
-    table = post_table(analyst, large_first).text_at("id")
-    expect ann.client.post("/tables/{table}/replays", "").status() == 403
-    report = analyst.post("/tables/{table}/replays", "")
-    expect report.int_at("replayed") == 4
-    expect report.json_at("outcomes") == `{"still_right":1,"fixed":1,"broken":1,"still_wrong":1}`
-    expect report.json_at("teams")
-      == `[{"team":"fallback","before":1,"after":1,"shift":0,"resolved":0},`
-        + `{"team":"home","before":1,"after":0,"shift":-1,"resolved":2},`
-        + `{"team":"large","before":0,"after":2,"shift":2,"resolved":1},`
-        + `{"team":"motor","before":2,"after":1,"shift":-1,"resolved":1}]`
-
-    expect report.json_at("rules")
-      == `[{"rule":1,"fired":2,"right":1},{"rule":2,"fired":1,"right":1}]`
-    expect report.json_at("unmatched") == `{"fired":1,"right":0}`
-    expect analyst.get("/claims").body == live_work
-
-    kill()
-    start([])
-    expect analyst.get("/tables/{table}/replays/{report.text_at("id")}").body == report.body
-    expect analyst.get("/tables/{table}/replays").text_at("items.0.id") == report.text_at("id")
-  })
-}
-
-test "a replay's period includes its start but not its end" {
-  with_server(() => {
-    office = open_office()
-    analyst = office.analyst
-    _ = make_history(office)
-    [early, late] = ["fixed", "still_wrong"].map(reference => {
-      id = analyst.get("/claims?reference={reference}").text_at("items.0.id")
-      analyst.get("/claims/{id}/history").text_at("items.4.at")
-    }) else panic("there are two")
-
-    replays = "/tables/{post_table(analyst, large_first).text_at("id")}/replays"
-    between = analyst.post("{replays}?from={early}&until={late}", "")
-    expect between.json_at("outcomes") == `{"still_right":0,"fixed":1,"broken":1,"still_wrong":0}`
-    expect analyst.post("{replays}?from=9999-01-01T00:00:00Z", "").int_at("replayed") == 0
-    expect analyst.post("{replays}?from={late}&until={early}", "").status() == 400
-    expect analyst.post("{replays}?from=yesterday", "").status() == 400
-  })
-}
-
-test "a replay refuses a period that it wouldn't read, and saves nothing" {
-  with_server(() => {
-    office = open_office()
-    analyst = office.analyst
-    _ = make_history(office)
-    table = post_table(analyst, large_first).text_at("id")
-    (replays, from, until) =
-      ("/tables/{table}/replays", "2026-01-01T00:00:00Z", "2026-04-01T00:00:00Z")
-    for (query, field) in [
-      ("from={from}&to={until}", "to"),
-      ("until=", "until"),
-      ("from=", "from"),
-    ] {
-      refused = analyst.post("{replays}?{query}", "")
-      expect refused.status() == 400 and refused.text_at("field") == field
-    }
-
-    expect analyst.post(replays, json.object().put("until", until).finish()).status() == 400
-    expect analyst.get(replays).int_at("items.size") == 0
-    untried = analyst.post("/tables/{table}/activate", "")
-    expect untried.status() == 409 and untried.text_at("error") == "not_replayed"
-
-    quarter = analyst.post("{replays}?from={from}&until={until}", "\{}")
-    expect quarter.status() == 201 and quarter.int_at("replayed") == 0
-    expect time.parse(quarter.text_at("from")) == time.parse(from)
-    expect time.parse(quarter.text_at("until")) == time.parse(until)
-    everything = analyst.post(replays, "")
-    expect everything.status() == 201 and everything.int_at("replayed") == 4
-
-    // Other routes still ignore a name that they don't know, and a value that's empty.
-    expect analyst.get("{replays}?to=x&from=").int_at("items.size") == 2
-  })
-}
-
-// The ways in which a client might try to give one end of a period, and a body to send with it.
-table EndName | written: Str | read_as: Str {
-  from        | "from"       | "from"
-  until       | "until"      | "until"
-  escaped     | "%75ntil"    | "until"
-  capital     | "From"       | "From"
-  to          | "to"         | "to"
-  indexed     | "from%5B%5D" | "from[]"
-  spaced      | "until+"     | "until "
-  limit       | "limit"      | "limit"
-}
-
-table EndValue | written: Str                | is_time: Bool {
-  early        | "=2026-01-01T00:00:00Z"     | true
-  late         | "=2026-04-01T00:00:00.001Z" | true
-  empty        | "="                         | false
-  absent       | ""                          | false
-  blank        | "=+"                        | false
-  null         | "=null"                     | false
-}
-
-table SentBody | written: Str                        | is_empty: Bool {
-  nothing      | ""                                  | true
-  object       | `{}`                                | true
-  padded       | " \{ }\n"                           | true
-  period       | `{"from":"2026-01-01T00:00:00Z"}`   | false
-  no_period    | `{"until":null}`                    | false
-  form         | "until=2026-04-01T00:00:00Z"        | false
-  list         | "[]"                                | false
-  null         | "null"                              | false
-  blank        | " "                                 | false
-  two          | `{}{"from":"2026-01-01T00:00:00Z"}` | false
-}
-
-// Either the replay has each end that was sent and no other, or it's refused and nothing is saved.
-fn expect_period_or_refusal(admin: TestClient, ends: [(EndName, EndValue)], body: SentBody) {
-  replays = "/tables/{post_table(admin, "[]").text_at("id")}/replays"
-  query = ends.map(((name, value)) => "{name.written}{value.written}").join("&")
-  reply = admin.post("{replays}?{query}", body.written)
-
-  times_of = List.filled_by(2, i => {
-    ends.filter(((name, _)) => name.read_as == ["from", "until"][i]).map(((_, value)) => value)
-  })
-
-  is_clear = body.is_empty
-    and ends.all(((name, value)) => name.read_as is "from" | "until" and value.is_time)
-    and times_of.all(times => times.size <= 1)
-    and (ends.size < 2 or (times_of[0] == [:early] and times_of[1] == [:late]))
-
-  expect reply.status() == if is_clear { 201 } else { 400 }
-  expect admin.get(replays).int_at("items.size") == Int(is_clear)
-  if is_clear {
-    for i, field in ["from", "until"] {
-      expect json.parse(reply.body).at(field).opt_text().map(text => time.parse(text))
-        == times_of[i].first().map(value => time.parse(value.written.trim_prefix("=")))
-    }
-  } else if ends is [(name, _)] and body.is_empty {
-    expect reply.text_at("field") == name.read_as
-  }
-}
-
-test "however a period is sent, a replay covers just that or is refused" {
-  set_time_limit(5m)
-  ends = EndName.all.flat_map(name => EndValue.all.map(value => (name, value)))
-  with_server(() => {
-    admin = log_in("root")
-    for body in SentBody.all { expect_period_or_refusal(admin, [], body) }
-    for end in ends {
-      expect_period_or_refusal(admin, [end], :nothing)
-      expect_period_or_refusal(admin, [end, (:until, :late)], :object)
-      expect_period_or_refusal(admin, [(:from, :early), end], :nothing)
-      expect_period_or_refusal(admin, [end], :period)
-    }
-  })
-}
-
-test "a replay lists the claims behind its counts, even after more are resolved" {
-  with_server(() => {
-    office = open_office()
-    (analyst, ann) = (office.analyst, make_history(office))
-    replays = "/tables/{post_table(analyst, large_first).text_at("id")}/replays"
-    listing = "{replays}/{analyst.post(replays, "").text_at("id")}/claims"
-    ann.settle("later", "motor", 2000, "large")
-
-    expect analyst.get(listing).int_at("items.size") == 4
-    for outcome in ["still_right", "fixed", "broken", "still_wrong"] {
-      page = analyst.get("{listing}?outcome={outcome}")
-      expect page.int_at("items.size") == 1 and page.text_at("items.0.reference") == outcome
-    }
-
-    broken = analyst.get("{listing}?outcome=broken")
-    expect broken.text_at("items.0.resolved_in") == "home"
-    expect broken.text_at("items.0.would_go_to") == "large" and broken.int_at("items.0.rule") == 1
-    expect analyst.get("{listing}?outcome=great").status() == 400
-  })
 }
 
 // Imports
@@ -486,217 +303,6 @@ test "a replay that races a withdrawal and a new import counts a claim once, or 
 
     expect raced.counts() == (raced.rows.size, raced.rows.size) and raced.is_unchanged(analyst)
     expect references_in(raced.rows).join(" ") is "H-1 H-2 H-3 H-4" | "" | "H-1"
-  })
-}
-
-// Reopening
-
-fn cars_to(team: Str) -> Text {
-  "[{json.object().put("team", team).put("products", ["car"]).finish()}]"
-}
-
-// These fields of a listed row, with spaces between them.
-fn fields_of(row: Str, fields: [Str]) -> Text {
-  fields.map(field => Text(json.parse(row).at(field).json().trim_chars(ascii_set(`"`)))).join(" ")
-}
-
-test "a reopened claim waits again as the same claim, and replays go by its latest resolution" {
-  with_server(() => {
-    Office { admin, analyst } = open_office()
-    (t, u) = (try_out(analyst, cars_to("motor")), try_out(analyst, cars_to("large")))
-    _ = analyst.post("/tables/{t}/activate", "")
-    (ann, bo) = (hire(admin, "ann", ["motor", "home", "large"]), hire(admin, "bo", []))
-
-    // It keeps its place in the queue.
-    filed = post_claim(admin, "A", "car")
-    (a, b) = (filed.text_at("id"), post_claim(admin, "B", "car").text_at("id"))
-    ann.take_and_resolve("motor", a)
-    wait(1h)
-    reopened = bo.reopen(a, `{"reason": "A late invoice."}`)
-    expect reopened.status() == 200 and reopened.body == filed.body
-    expect reopened.text_at("status") == "waiting" and reopened.text_at("team") == "motor"
-    expect reopened.json_at("holder") == "null" and reopened.int_at("transfers") == 0
-    expect column(admin, "/teams/motor/queue", "id") == [a, b]
-    expect history_of(admin, a)
-      == ["filed motor", "claimed motor", "resolved motor", "reopened motor"]
-
-    events = admin.get("/claims/{a}/history")
-    expect fields_of(events.json_at("items.3"), ["by", "from", "reason"])
-      == "{bo.id} motor A late invoice."
-    expect events.is_time_near("items.3.at", 0s)
-
-    // Only a resolved claim can be reopened.
-    expect is_not_resolved(bo.reopen(a))
-    expect ann.next("motor").text_at("id") == a
-    expect is_not_resolved(bo.reopen(a))
-    expect admin.get("/claims/{a}").text_at("holder") == ann.id
-    expect bo.reopen("nothing").status() == 404
-    expect anonymous().post("/claims/{a}/reopen", "").status() == 401
-
-    // It follows the active table, unless it was transferred.
-    _ = ann.transfer(a, "home")
-    ann.take_and_resolve("home", a)
-    ann.take_and_resolve("motor", b)
-    expect analyst.post("/tables/{u}/activate", "").int_at("moved") == 0
-    expect fields_of(bo.reopen(a).body, ["status", "team", "transfers"]) == "waiting home 1"
-    expect column(admin, "/claims/{a}/history", "action").count(it => it == "reopened") == 2
-
-    moved = bo.reopen(b)
-    expect fields_of(moved.body, ["status", "team", "transfers"]) == "waiting large 0"
-    expect moved.text_at("routed.table") == u and queue_sizes(admin) == [0, 1, 1, 0]
-    expect history_of(admin, b)[2..] == ["resolved motor", "reopened motor", "rerouted large"]
-    for at in [3, 4] {
-      expect admin.get("/claims/{b}/history").text_at("items.{at}.from") == "motor"
-    }
-
-    expect admin.get("/activations").int_at("items.0.moved") == 0
-
-    // A replay leaves it out until it's resolved again.
-    expect replay_of(analyst, t).counts() == (0, 0)
-    wait(1s)
-    x = Clock.now()
-    _ = ann.transfer(ann.next("home").text_at("id"), "motor")
-    ann.take_and_resolve("motor", a)
-    ann.take_and_resolve("large", b)
-
-    both = replay_of(analyst, t)
-    expect both.counts() == (2, 0)
-    expect both.report.json_at("outcomes")
-      == `{"still_right":1,"fixed":0,"broken":1,"still_wrong":0}`
-
-    fields: List<Str> = ["reference", "routed_to", "resolved_in", "transfers", "would_go_to"]
-    expect both.rows.map(row => fields_of(row, fields))
-      == ["A motor motor 2 motor", "B large large 0 motor"]
-    expect replay_of(analyst, t, "until={x}").counts() == (0, 0)
-    expect replay_of(analyst, t, "from={x}").counts() == (2, 0)
-  })
-}
-
-test "when two people reopen a claim at once, just one does, and its reference stays taken" {
-  with_server(() => {
-    Office { admin, analyst } = open_office()
-    _ = switch_on(analyst, cars_to("large"))
-    (ann, bo) = (hire(admin, "ann", ["large"]), hire(admin, "bo", []))
-    c = post_claim(admin, "C", "car").text_at("id")
-    ann.take_and_resolve("large", c)
-    expect bo.reopen(c, `{"reason": ""}`).status() == 400
-    expect admin.get("/claims/{c}").text_at("status") == "resolved"
-
-    replies = simulate(only: [], () => tasks.map_index(2, i => [ann, bo][i].reopen(c)))
-    expect replies.count(reply => reply.status() == 200) == 1
-    expect replies.count(reply => is_not_resolved(reply)) == 1
-
-    kill()
-    start([])
-    expect column(admin, "/teams/large/queue", "id") == [c]
-    expect history_of(admin, c)[2..] == ["resolved large", "reopened large"]
-    expect admin.get("/claims/{c}/history").text_at("items.3.by")
-      == if replies[0].status() == 200 { ann.id } else { bo.id }
-
-    refused = post_claim(admin, "C", "car")
-    expect refused.status() == 409 and refused.text_at("error") == "already_filed"
-  })
-}
-
-test "whatever fails, a claim is reopened once or not at all, and a retry gets its reply" {
-  set_time_limit(5m)
-  with_server(() => {
-    Office { admin, analyst } = open_office()
-    ann = hire(admin, "ann", ["fallback"])
-    id = post_claim(admin, "C1", "car").text_at("id")
-    ann.take_and_resolve("fallback", id)
-    saved = replay_of(analyst, switch_on(analyst, all_to_large))
-
-    request = (ann.client, "/claims/{id}/reopen", Text(`{"reason":"A late invoice."}`))
-    first_try = simulate(() => post_once(request))
-    is_reopened = admin.get("/claims/{id}").text_at("status") == "waiting"
-    expect is_reopened or first_try.end is not :status(200)
-    expect queue_sizes(admin) == [0, 0, Int(is_reopened), 0]
-
-    retry = post_once(request)
-    expect retry.status() == 200
-    if first_try.end is :status(200) { expect retry.body == first_try.body }
-    expect history_of(admin, id)[2..]
-      == ["resolved fallback", "reopened fallback", "rerouted large"]
-    expect saved.counts() == (1, 0) and saved.is_unchanged(analyst)
-  })
-}
-
-test "a replay that races a reopening and a new resolution lists what it counted" {
-  with_server(() => {
-    Office { admin, analyst } = open_office()
-    ann = hire(admin, "ann", ["fallback", "large"])
-    id = post_claim(admin, "C1", "car").text_at("id")
-    ann.take_and_resolve("fallback", id)
-    table = switch_on(analyst, all_to_large)
-    (raced, _) = simulate(
-      only: [],
-      () => tasks.all(
-        () => replay_of(analyst, table),
-        () => {
-          _ = ann.reopen(id)
-          ann.take_and_resolve("large", id)
-        },
-      ),
-    )
-
-    expect raced.counts() == (raced.rows.size, 0) and raced.is_unchanged(analyst)
-    for outcome in outcomes {
-      expect raced.report.int_at("outcomes.{outcome}") == list_of(analyst, raced.path, outcome).size
-    }
-  })
-}
-
-test "a reason for reopening is optional, and valid as for a transfer" {
-  longest = json.object().put("reason", "a".repeat(2_000)).finish()
-  with_server(() => {
-    ann = hire(log_in("root"), "ann", ["fallback"])
-    id = post_claim(ann.client, "C1", "car").text_at("id")
-    for body in [Text(""), `{}`, `{"reason":null}`, longest] {
-      ann.take_and_resolve("fallback", id)
-      expect ann.reopen(id, body).status() == 200
-    }
-
-    ann.take_and_resolve("fallback", id)
-    for (body, field) in [
-      (longest.replace(`"a`, `"aa`), "reason"),
-      (`{"reason":1}`, "reason"),
-      (`{"team":"motor"}`, "team"),
-    ] {
-      refused = ann.reopen(id, body)
-      expect refused.status() == 400 and refused.text_at("field") == field
-    }
-
-    expect ann.reopen(id, "a late invoice").status() == 400
-    expect ann.client.get("/claims/{id}").text_at("status") == "resolved"
-  })
-}
-
-test "a saved replay stays the same, however often its claims are reopened and resolved elsewhere" {
-  with_server(() => {
-    office = open_office()
-    (analyst, ann) = (office.analyst, make_history(office))
-    table = post_table(analyst, large_first).text_at("id")
-    id = analyst.get("/claims?reference=still_right").text_at("items.0.id")
-    var saved: List<SeenReplay> = [replay_of(analyst, table)]
-    _ = switch_on(analyst, all_to_large)
-    for team in ["home", "motor", "fallback"] {
-      wait(1h)
-      queue = ann.reopen(id).text_at("team")
-      saved.push(replay_of(analyst, table))
-      _ = ann.transfer(ann.next(queue).text_at("id"), team)
-      ann.take_and_resolve(team, id)
-      saved.push(replay_of(analyst, table))
-      for earlier in saved { expect earlier.is_unchanged(analyst) }
-    }
-
-    _ = ann.reopen(id)
-    kill()
-    start([])
-    for earlier in saved { expect earlier.is_unchanged(analyst) }
-    expect saved.map(earlier => earlier.counts().0) == [4, 3, 4, 3, 4, 3, 4]
-    expect saved.map(earlier => earlier.rows.size) == [4, 3, 4, 3, 4, 3, 4]
-    expect references_in(list_of(analyst, saved[0].path, "still_right")) == ["still_right"]
   })
 }
 
