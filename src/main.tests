@@ -1,4 +1,5 @@
-// These tests run the real server on a simulated network, disk and clock.
+// A scene runs the real server on a simulated network, disk and clock. These are about the server
+// as a whole, and scenes/ has a file for each subject.
 import json
 import tasks
 import server/access_test { Customer }
@@ -141,5 +142,3 @@ test "no sequence of requests breaks a rule or causes a panic" (seed: request_se
   set_time_limit(5m)
   request_search.run(with_server, seed, set_up_staff)
 }
-
-// The whole server against a model, which is written from the spec and calls none of the code

@@ -485,7 +485,7 @@ test "trying a draft never changes live work" {
   }, Role.analyst.rank) == rule
 }
 
-test "nor does a draft or a replay change a history, a team, or any other stored thing" {
+test "a draft or a replay changes no history, team or other stored thing" {
   is_draft = each(true, false)
   side_effect = each(0..7)
   expect broken_by("ada", state => {

@@ -95,7 +95,7 @@ test "a claim that bounces has every transfer on record" {
   })
 }
 
-test "its holder or an admin can release a claim, and it keeps its place" {
+test "a claim can be released by its holder or an admin, and keeps its place" {
   with_server(() => {
     Office { admin, analyst } = open_office()
     ann = hire(admin, "ann", ["fallback"])

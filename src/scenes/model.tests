@@ -491,7 +491,7 @@ test "replays agree with the model as references move between imports and filed 
 }
 
 // Generated steps seldom have several imports in a row.
-test "so do long runs of imports, withdrawals and replays" {
+test "long runs of imports, withdrawals and replays agree with the model" {
   set_time_limit(5m)
   var rng = random.new(each(1, 2, 3)), steps = opening()
   for _ in 0..60 {
@@ -516,7 +516,7 @@ test "so do long runs of imports, withdrawals and replays" {
 }
 
 // Generated steps seldom resolve a claim again after reopening it.
-test "so do long runs of reopenings, with activations and replays between them" {
+test "long runs of reopenings, activations and replays agree with the model" {
   set_time_limit(5m)
   var rng = random.new(each(1, 2, 3)), steps = opening() + [Step.resolve(:ann), :resolve(:bo)]
   for _ in 0..40 {
