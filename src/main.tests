@@ -7,7 +7,7 @@ import server/request_search
 import server/scenarios
 import ./scenes/helpers {
   add_person, all_to_large, column, file_of, hire, history_of, log_in, Office, open_office,
-  post_claim, post_import, post_once, switch_on, try_out, withdraw,
+  post_claim, post_import, post_once, post_team, switch_on, try_out, withdraw,
 }
 
 with scenarios
@@ -97,7 +97,7 @@ test "whatever fails, what was acknowledged is kept and a retry does nothing twi
 // and leaves claims at every stage. Everyone works for one insurer, so they share all the data.
 fn set_up_staff(name: Str) -> Customer {
   admin = log_in("root")
-  _ = admin.post("/teams", json.object().put("team", name).put("name", name).finish())
+  _ = post_team(admin, name)
   _ = add_person(admin, "{name}-analyst", :analyst)
   analyst = log_in("{name}-analyst")
   handler = hire(admin, "{name}-handler", [name, "fallback"])

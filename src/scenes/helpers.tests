@@ -3,7 +3,7 @@ import json
 import server/scenarios { anonymous, as_user, Reply, TestClient, wait }
 import ../access { Role }
 
-// People
+// People and teams
 
 pub fn try_to_log_in(name: Str) -> Reply {
   anonymous().post("/login", "name={name}&password={name}+password", :form)
@@ -17,16 +17,16 @@ pub fn add_person(admin: TestClient, name: Str, role: Role) -> Text {
   admin.post("/people", body.finish()).text_at("id")
 }
 
+pub fn post_team(admin: TestClient, team: Str) -> Reply {
+  admin.post("/teams", json.object().put("team", team).put("name", team).finish())
+}
+
 pub data Office { admin: TestClient, analyst: TestClient }
 
 // Makes an analyst, and the teams motor, home and large.
 pub fn open_office() -> Office {
   admin = log_in("root")
-  for team in ["motor", "home", "large"] {
-    expect admin.post("/teams", json.object().put("team", team).put("name", team).finish()).status()
-      == 201
-  }
-
+  for team in ["motor", "home", "large"] { expect post_team(admin, team).status() == 201 }
   _ = add_person(admin, "ada", :analyst)
   Office { admin, analyst: log_in("ada") }
 }

@@ -2,7 +2,7 @@
 import json
 import server/scenarios { Reply, TestClient }
 import ../main { with_server }
-import ./helpers { log_in, post_claim, post_table }
+import ./helpers { log_in, post_claim, post_table, post_team }
 
 with scenarios
 
@@ -56,7 +56,7 @@ fn rules_of(shape: Shape) -> List<Text> {
 // Adds the teams, and posts a table of this shape that ends with this rule.
 fn post_large_table(admin: TestClient, shape: Shape, last_rule: Str) -> Reply {
   for team in List.filled_by(12, k => "t{k}") + ["special", "large", "general"] {
-    _ = admin.post("/teams", json.object().put("team", team).put("name", team).finish())
+    _ = post_team(admin, team)
   }
 
   post_table(admin, "[{rules_of(shape).join(",")},{last_rule}]")

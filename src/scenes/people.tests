@@ -1,7 +1,7 @@
 // Accounts, roles and passwords.
 import server/scenarios { anonymous }
 import ../main { with_server }
-import ./helpers { add_person, log_in }
+import ./helpers { add_person, column, Handler, hire, log_in, post_claim }
 
 with scenarios
 
@@ -33,5 +33,34 @@ test "a person can replace the password that the admin gave them" {
     expect log_in("ann").put("/me/password", change).status() == 200
     expect anonymous().post("/login", "name=ann&password=ann+password", :form).status() == 401
     expect anonymous().post("/login", "name=ann&password=only+ann+knows", :form).status() == 200
+  })
+}
+
+test "logging out ends just that session, and the person's claim is still theirs" {
+  with_server(() => {
+    hal = hire(log_in("root"), "hal", ["fallback"])
+    elsewhere = Handler { ..hal, client: log_in("hal") }
+    id = post_claim(hal.client, "C1", "car").text_at("id")
+    expect hal.next("fallback").text_at("id") == id
+
+    expect hal.client.post("/logout", "").status() == 204
+    expect hal.client.get("/claims").status() == 401
+    expect elsewhere.resolve(id).status() == 200
+  })
+}
+
+test "a disabled handler holds their claim until an admin releases it" {
+  with_server(() => {
+    admin = log_in("root")
+    (hal, ivy) = (hire(admin, "hal", ["fallback"]), hire(admin, "ivy", ["fallback"]))
+    id = post_claim(hal.client, "C1", "car").text_at("id")
+    expect hal.next("fallback").text_at("id") == id
+
+    expect admin.patch("/people/{hal.id}", `{"disabled":true}`).status() == 200
+    expect column(admin, "/people/{hal.id}/claims", "id") == [id]
+    expect ivy.next("fallback").status() == 204
+
+    expect admin.post("/claims/{id}/release", "").status() == 200
+    expect ivy.next("fallback").text_at("id") == id
   })
 }

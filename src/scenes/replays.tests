@@ -3,7 +3,9 @@ import json
 import time
 import server/scenarios { kill, start, TestClient }
 import ../main { with_server }
-import ./helpers { large_first, log_in, make_history, open_office, post_claim, post_table }
+import ./helpers {
+  hire, large_first, log_in, make_history, open_office, post_claim, post_table, switch_on,
+}
 
 with scenarios
 
@@ -184,6 +186,40 @@ test "however a period is sent, a replay covers just that or is refused" {
       expect_period_or_refusal(admin, [end, (:until, :late)], :object)
       expect_period_or_refusal(admin, [(:from, :early), end], :nothing)
       expect_period_or_refusal(admin, [end], :period)
+    }
+  })
+}
+
+test "a rule that names the fallback team is told apart from falling back" {
+  with_server(() => {
+    admin = log_in("root")
+    hal = hire(admin, "hal", ["fallback"])
+    table = switch_on(admin, `[{"team":"fallback","products":["car"]}]`)
+    for (product, rule) in [("car", "1"), ("van", "null")] {
+      filed = post_claim(hal.client, product, product)
+      expect filed.text_at("team") == "fallback" and filed.json_at("routed.rule") == rule
+      hal.take_and_resolve("fallback", filed.text_at("id"))
+    }
+
+    report = admin.post("/tables/{table}/replays", "")
+    expect report.int_at("outcomes.still_right") == 2
+    expect report.json_at("rules") == `[{"rule":1,"fired":1,"right":1}]`
+    expect report.json_at("unmatched") == `{"fired":1,"right":1}`
+
+    check = admin.get("/tables/{table}/check")
+    expect check.int_at("gaps.size") == 1
+      and check.json_at("gaps.0.products") == `{"except":["car"]}`
+  })
+}
+
+test "a replay's report and list are found only under its own table" {
+  with_server(() => {
+    admin = log_in("root")
+    (own, other) = (post_table(admin, "[]").text_at("id"), post_table(admin, "[]").text_at("id"))
+    id = admin.post("/tables/{own}/replays", "").text_at("id")
+    for path in ["replays/{id}", "replays/{id}/claims"] {
+      expect admin.get("/tables/{own}/{path}").status() == 200
+      expect admin.get("/tables/{other}/{path}").status() == 404
     }
   })
 }

@@ -92,3 +92,25 @@ test "a draft and its replay show who made each, and when" {
     expect table.is_time_near("written_at", -1h) and table.int_at("rule_count") == 2
   })
 }
+
+fn catch_alls(count: Int) -> Text {
+  "[{List.filled(count, Text(`{"team":"fallback"}`)).join(",")}]"
+}
+
+test "a table can have 500 rules, and a page of tables a limit of 1 to 200" {
+  with_server(() => {
+    admin = log_in("root")
+    too_long = post_table(admin, catch_alls(501))
+    expect too_long.status() == 400 and too_long.text_at("field") == "rules"
+    longest = post_table(admin, catch_alls(500))
+    expect longest.status() == 201 and longest.int_at("rule_count") == 500
+
+    for limit in [0, 201] {
+      refused = admin.get("/tables?limit={limit}")
+      expect refused.status() == 400 and refused.text_at("field") == "limit"
+    }
+
+    page = admin.get("/tables?limit=200")
+    expect page.int_at("items.size") == 1 and page.text_at("items.0.id") == longest.text_at("id")
+  })
+}

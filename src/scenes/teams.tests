@@ -1,7 +1,7 @@
 // Making teams, and who is in them.
 import server/scenarios { anonymous, kill, start }
 import ../main { with_server }
-import ./helpers { hire, log_in, open_office, post_claim }
+import ./helpers { hire, log_in, open_office, post_claim, post_team }
 
 with scenarios
 
@@ -29,5 +29,18 @@ test "a handler can leave a team, but not with one of its claims" {
     expect admin.delete("/teams/fallback/members/{ann.id}").text_at("error") == "holds_claims"
     expect admin.delete("/teams/motor/members/{ann.id}").status() == 204
     expect ann.next("motor").status() == 403
+  })
+}
+
+test "there can be 1,000 teams beside the fallback team, which is listed first" {
+  set_time_limit(5m)
+  with_server(() => {
+    admin = log_in("root")
+    for i in 0..1_000 { expect post_team(admin, "a{i}").status() == 201 }
+    refused = post_team(admin, "one-more")
+    expect refused.status() == 409 and refused.text_at("error") == "too_many_teams"
+
+    teams = admin.get("/teams")
+    expect teams.int_at("teams.size") == 1_001 and teams.text_at("teams.0.team") == "fallback"
   })
 }
