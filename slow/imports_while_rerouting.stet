@@ -13,7 +13,7 @@ fn main() {
   if not full.has_accepted("/tables/{table}/activate") { panic("there was room to activate") }
 
   _ = full.fill_with_imports(20_000)
-  full.restart(:kill, "640M")
+  full.restart(:kill)
   if full.finish_rerouting() != waiting { panic("the activation missed some claims") }
   full.work(team)
   full.close()

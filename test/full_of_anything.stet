@@ -1,8 +1,8 @@
 // Whatever an analyst has stored, it takes no more memory after a restart than it did before. This
 // draws imports, drafts and replays of many shapes.
 import random { Rng }
-import ./support/built { Made }
 import ./support/office { draft_of, header, Office, Rule, Stop }
+import ./support/person { Made }
 
 // With 256M, they're accepted until 115 MiB is in use. With 184M, a handler is refused from 129. So
 // a restart with that much shows any growth of over a seventh, which a large server couldn't

@@ -8,7 +8,7 @@ fn survives_restarts(folder: Str, rule_at: fn(Int) -> Rule) {
   if drafts < 1_000 { panic("too few drafts were accepted") }
 
   for stop in Stop.all {
-    full.restart(stop, "512M")
+    full.restart(stop)
     full.work()
     if full.list("tables").size != drafts { panic("a draft is missing") }
   }

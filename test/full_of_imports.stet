@@ -7,7 +7,7 @@ pub fn survives_restarts(memory: Str, rows: Int) {
   if files * rows < 200_000 { panic("too few claims were accepted") }
 
   for stop in Stop.all {
-    full.restart(stop, memory)
+    full.restart(stop)
     full.work()
   }
 

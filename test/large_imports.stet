@@ -1,10 +1,10 @@
 // Imports at their real size. Only the built server has a memory limit, so this is where they're
 // shown to fit, to be quick, and to leave room for live work.
-import exec
 import json { Json }
 import tasks
 import web
-import ./support/built { log_in, Made, Person, start }
+import ./support/office { Office }
+import ./support/person { Made, Person }
 
 const header = "reference,product,region,amount_cents,routed_to,resolved_in,resolved_at"
 const most_claims = 50_000
@@ -70,29 +70,30 @@ fn slowest_table(is_long: Bool) -> Text {
 }
 
 fn holds_four_files(is_long: Bool) {
-  var server = start("four-{is_long}", "512M")
-  analyst = log_in("root").hire("ada", "analyst")
+  var office = Office("four-{is_long}", "512M")
   for batch in 0..4 {
     file = file_of("{batch}", most_claims, is_long)
-    if in_time(() => upload(analyst, file)).claim_count != most_claims {
+    if in_time(() => upload(office.analyst, file)).claim_count != most_claims {
       panic("a file was refused")
     }
   }
 
-  _ = exec.stop(server, :kill, 0s)
-  server = start("four-{is_long}", "512M")
-  table = analyst.api.post_json<Made>("/tables", slowest_table(is_long)).id
-  report = in_time(() => post(analyst, "/tables/{table}/replays"))
+  office.restart(:kill)
+  table = office.analyst.api.post_json<Made>("/tables", slowest_table(is_long)).id
+  report = in_time(() => post(office.analyst, "/tables/{table}/replays"))
   if report.replayed != 200_000 or report.imported != 200_000 { panic("the replay missed claims") }
 
-  if upload(analyst, file_of("more", most_claims + 1)).status != 413 { panic("too many claims") }
-  bad = upload(analyst, file_of("0", 150, is_long))
+  if upload(office.analyst, file_of("more", most_claims + 1)).status != 413 {
+    panic("too many claims")
+  }
+
+  bad = upload(office.analyst, file_of("0", 150, is_long))
   if bad.problem_count != 150 or bad.problems.size != 100 { panic("the problems are miscounted") }
 
   largest = file_of("largest", 1).pad_end(most_bytes, '\n')
-  if upload(analyst, largest + "\n").status != 413 { panic("too many bytes") }
-  if upload(analyst, largest).status != 201 { panic("the largest file was refused") }
-  _ = exec.stop(server, :kill, 0s)
+  if upload(office.analyst, largest + "\n").status != 413 { panic("too many bytes") }
+  if upload(office.analyst, largest).status != 201 { panic("the largest file was refused") }
+  office.close()
 }
 
 fn each_of_four_is_refused(analyst: Person) {
@@ -123,28 +124,31 @@ fn flood(analyst: Person) {
 }
 
 fn live_work_outlasts_imports() {
-  var server = start("full", "192M")
-  admin = log_in("root")
-  (analyst, handler) = (admin.hire("ada", "analyst"), admin.hire("ann", "handler"))
-  _ = admin.api.request("/teams/fallback/members/{handler.id}", web.Request { method: "PUT" })
+  var office = Office("full", "192M")
 
-  _ = tasks.all(() => each_of_four_is_refused(analyst), () => handler.settle_claims("during", 500))
-  _ = tasks.all(() => flood(analyst), () => handler.settle_claims("flooded", 500))
-  handler.settle_claims("after", 500)
+  _ = tasks.all(
+    () => each_of_four_is_refused(office.analyst),
+    () => office.handler.settle_claims("during", 500),
+  )
+  _ = tasks.all(() => flood(office.analyst), () => office.handler.settle_claims("flooded", 500))
+  office.handler.settle_claims("after", 500)
 
   // With less memory, the server has no room for a draft or for the smallest import.
-  _ = exec.stop(server, :kill, 0s)
-  server = start("full", "128M")
-  if upload(analyst, file_of("small", 1)).error != "no_room" { panic("there should be no room") }
+  office.restart(:kill, "128M")
+  if upload(office.analyst, file_of("small", 1)).error != "no_room" {
+    panic("there should be no room")
+  }
 
-  listed = analyst.api.get_json<Reply>("/imports").items
+  listed = office.analyst.api.get_json<Reply>("/imports").items
   if listed.is_empty() { panic("no import was saved") }
   for saved in listed {
     if saved.claim_count != most_claims { panic("an import isn't whole") }
-    if post(analyst, "/imports/{saved.id}/withdraw").status != 200 { panic("it wasn't withdrawn") }
+    if post(office.analyst, "/imports/{saved.id}/withdraw").status != 200 {
+      panic("it wasn't withdrawn")
+    }
   }
 
-  _ = exec.stop(server, :kill, 0s)
+  office.close()
 }
 
 fn main() {

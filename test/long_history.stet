@@ -1,8 +1,8 @@
 // Drafts and replays are never removed, so a server that has run for years, or whose analyst has a
 // script, has a great many. That mustn't stop the next table from being switched on.
-import exec
 import tasks
-import ./support/built { log_in, Made, Person, start }
+import ./support/office { Office }
+import ./support/person { Made, Person }
 
 const empty_draft = `{"name":"a draft","rules":[]}`
 
@@ -15,13 +15,13 @@ fn post_many(analyst: Person, path: Url, body: Str, count: Int) {
 fn draft(analyst: Person) -> Text { analyst.api.post_json<Made>("/tables", empty_draft).id }
 
 fn main() {
-  server = start()
-  analyst = log_in("root").hire("ada", "analyst")
+  office = Office()
+  analyst = office.analyst
   post_many(analyst, "/tables/{draft(analyst)}/replays", "\{}", 100_000)
   post_many(analyst, "/tables", empty_draft, 10_000)
 
   table = draft(analyst)
   _ = analyst.api.post("/tables/{table}/replays", :json("\{}"))
   _ = analyst.api.post("/tables/{table}/activate", :json("\{}"))
-  _ = exec.stop(server, :kill, 0s)
+  office.close()
 }

@@ -37,7 +37,7 @@ fn outlasts_activations(seed: u64, pace: Pace) {
   active = teams[tables.find(full.list("activations")[0].table) else panic("one is active")]
   full.work(active)
   for stop in Stop.all {
-    full.restart(stop, memory)
+    full.restart(stop)
     full.work(active)
   }
 

@@ -1,8 +1,7 @@
 // A claim can be reopened any number of times, and each saved replay still lists it as it was.
-import exec
 import json { Json }
-import web
-import ./support/built { log_in, Made, Person, start }
+import ./support/office { Office }
+import ./support/person { Made, Person }
 
 const rounds = 3_000
 
@@ -21,11 +20,9 @@ fn rows_at(analyst: Person, list: Url) -> Text {
 }
 
 fn main() {
-  var server = start()
-  admin = log_in("root")
-  api = admin.api
-  _ = api.request("/teams/fallback/members/{admin.id}", web.Request { method: "PUT" })
-  table = api.post_json<Made>("/tables", `{"name":"a draft","rules":[]}`).id
+  var office = Office()
+  (analyst, api) = (office.analyst, office.handler.api)
+  table = analyst.api.post_json<Made>("/tables", `{"name":"a draft","rules":[]}`).id
   new = `{"reference":"C1","product":"car","region":"north","amount_cents":1}`
   id = api.post_json<Made>("/claims", new).id
   longest = json.object().put("reason", "a".repeat(2_000)).finish()
@@ -35,18 +32,17 @@ fn main() {
     _ = api.post("/teams/fallback/next", :empty)
     _ = api.post("/claims/{id}/resolve", :empty)
     if round % 500 == 0 {
-      list = replay(admin, table)
-      seen.push((list, rows_at(admin, list)))
+      list = replay(analyst, table)
+      seen.push((list, rows_at(analyst, list)))
     }
 
     _ = api.post("/claims/{id}/reopen", if round % 2 == 0 { :empty } else { :json(longest) })
   }
 
-  _ = exec.stop(server, :kill, 0s)
-  server = start()
+  office.restart(:kill)
   for (list, rows) in seen {
-    if rows_at(admin, list) != rows { panic("a saved replay changed") }
+    if rows_at(office.analyst, list) != rows { panic("a saved replay changed") }
   }
 
-  _ = exec.stop(server, :kill, 0s)
+  office.close()
 }

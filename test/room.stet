@@ -1,10 +1,10 @@
 // Drafts and replays are kept for good, in the same memory as the claims. Only the built server has
 // a memory limit, so this is where they, and checks, are shown to leave room for live work.
-import exec
 import json { Json }
 import tasks
 import web
-import ./support/built { log_in, Made, Person, start }
+import ./support/office { Office }
+import ./support/person { Made, Person }
 
 data Rule is Json {
   team: Text = "fallback",
@@ -45,30 +45,25 @@ fn fill_memory(analyst: Person, hoard: Hoard, table: Str) {
 }
 
 fn live_work_outlasts(hoard: Hoard) {
-  var server = start(hoard.name, "256M")
-  admin = log_in("root")
-  (analyst, handler) = (admin.hire("ada", "analyst"), admin.hire("ann", "handler"))
-  _ = admin.api.request("/teams/fallback/members/{handler.id}", web.Request { method: "PUT" })
+  var office = Office(hoard.name, "256M")
 
   // Even a small server has room for the largest draft, and to replay the longest.
-  _ = analyst.api.post_json<Made>("/tables", draft(1, most_regions))
-  table = analyst.api.post_json<Made>("/tables", draft(500, 1)).id
-  _ = analyst.api.post_json<Made>("/tables/{table}/replays", "\{}")
+  _ = office.analyst.api.post_json<Made>("/tables", draft(1, most_regions))
+  table = office.analyst.api.post_json<Made>("/tables", draft(500, 1)).id
+  _ = office.analyst.api.post_json<Made>("/tables/{table}/replays", "\{}")
 
-  fill_memory(analyst, hoard, table)
-  handler.settle_claims("before")
-  _ = analyst.api.post("/tables/{table}/activate", :json("\{}"))
+  fill_memory(office.analyst, hoard, table)
+  office.handler.settle_claims("before")
+  _ = office.analyst.api.post("/tables/{table}/activate", :json("\{}"))
 
-  _ = exec.stop(server, :kill, 0s)
-  server = start(hoard.name, "256M")
-  handler.settle_claims("after")
+  office.restart(:kill)
+  office.handler.settle_claims("after")
 
   // With more memory, the analyst can go on.
-  _ = exec.stop(server, :kill, 0s)
-  server = start(hoard.name, "512M")
-  next = analyst.api.post_json<Made>("/tables", draft(1, most_regions)).id
-  _ = analyst.api.post_json<Made>("/tables/{next}/replays", "\{}")
-  _ = exec.stop(server, :kill, 0s)
+  office.restart(:kill, "512M")
+  next = office.analyst.api.post_json<Made>("/tables", draft(1, most_regions)).id
+  _ = office.analyst.api.post_json<Made>("/tables/{next}/replays", "\{}")
+  office.close()
 }
 
 // Gives each product a limit for large claims, and shares out the small ones by postcode.
@@ -131,10 +126,7 @@ fn try_at_once(analyst: Person, table: Str, body: Str) {
 }
 
 fn live_work_outlasts_checks() {
-  server = start("checks", "512M")
-  admin = log_in("root")
-  (analyst, handler) = (admin.hire("ada", "analyst"), admin.hire("ann", "handler"))
-  _ = admin.api.request("/teams/fallback/members/{handler.id}", web.Request { method: "PUT" })
+  office = Office("checks", "512M")
 
   // An ordinary table, and those with the longest report, the most areas and the most codes.
   bodies = [
@@ -146,40 +138,39 @@ fn live_work_outlasts_checks() {
     exceptions_below_large(code_size: 40),
   ]
 
-  tables = bodies.map(body => save_and_check(analyst, body))
+  tables = bodies.map(body => save_and_check(office.analyst, body))
 
   // These clients ask for the longest report, and never read it.
-  var stalled = List.filled_by(4, _ => analyst.api.open("/tables/{tables[1]}/check", get_report))
-  fill_memory(analyst, :drafts, "")
+  var stalled =
+    List.filled_by(4, _ => office.analyst.api.open("/tables/{tables[1]}/check", get_report))
+  fill_memory(office.analyst, :drafts, "")
   for at, table in tables {
     _ = tasks.all(
-      () => try_at_once(analyst, table, bodies[at]),
-      () => handler.settle_claims("during-{at}", count: 500),
+      () => try_at_once(office.analyst, table, bodies[at]),
+      () => office.handler.settle_claims("during-{at}", count: 500),
     )
   }
 
   stalled.clear()
 
   // A server that has no room for another draft can still check the ordinary one.
-  _ = analyst.api.request("/tables/{tables[0]}/check", get_report)
-  _ = exec.stop(server, :kill, 0s)
+  _ = office.analyst.api.request("/tables/{tables[0]}/check", get_report)
+  office.close()
 }
 
 // A saved table never turns too intricate, and an ordinary one needs less room than the largest.
 fn checks_fit_a_small_server() {
-  var server = start("small", "512M")
-  analyst = log_in("root")
-  ordinary = save_and_check(analyst, postcode_table(100, 12, 250, code_size: 1))
-  largest = save_and_check(analyst, exceptions_below_large(code_size: 40))
+  var office = Office("small", "512M")
+  ordinary = save_and_check(office.analyst, postcode_table(100, 12, 250, code_size: 1))
+  largest = save_and_check(office.analyst, exceptions_below_large(code_size: 40))
 
-  _ = exec.stop(server, :kill, 0s)
-  server = start("small", "96M")
-  if analyst.api.send("/tables/{largest}/check", get_report).status() != 507 {
+  office.restart(:kill, "96M")
+  if office.analyst.api.send("/tables/{largest}/check", get_report).status() != 507 {
     panic("there should be no room")
   }
 
-  _ = analyst.api.request("/tables/{ordinary}/check", get_report)
-  _ = exec.stop(server, :kill, 0s)
+  _ = office.analyst.api.request("/tables/{ordinary}/check", get_report)
+  office.close()
 }
 
 fn main() {

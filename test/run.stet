@@ -1,11 +1,10 @@
 // Runs the built server on real sockets and files, with the longest table that it allows and a
-// backlog that takes several batches to move. Tests of behavior are in src/main.tests.
-import exec
+// backlog that takes several batches to move. Tests of behavior are in src/scenes/.
 import json { Json }
 import tasks
-import unix
 import web
-import ./support/built { log_in, Made, start }
+import ./support/office { Office }
+import ./support/person { Made }
 
 data Rule is Json { team: Text, products: List<Text>?, regions: List<Text>?, min_cents: Int = 0 }
 data NewTable is Json { name: Text, rules: List<Rule> }
@@ -67,14 +66,11 @@ fn make_work(api: web.Client) {
 }
 
 fn main() {
-  var server = start()
-  admin = log_in("root")
-  api = admin.api
-  _ = api.post("/teams", :json(`{"team":"motor","name":"Motor"}`))
-  _ = api.request("/teams/fallback/members/{admin.id}", web.Request { method: "PUT" })
-  make_work(api)
-  _ = api.post_json<Made>("/teams/fallback/next", "\{}")
+  var office = Office()
+  make_work(office.handler.api)
+  _ = office.handler.api.post_json<Made>("/teams/fallback/next", "\{}")
 
+  api = office.analyst.api
   intricate = web.Request { method: "POST", body: :json(json.encode(intricate_table())) }
   if api.send("/tables", intricate).status() != 422 { panic("the intricate table wasn't refused") }
 
@@ -89,22 +85,18 @@ fn main() {
 
   // The activation is really on the disk, and goes on after the crash.
   _ = api.post("/tables/{table}/activate", :json("\{}"))
-  _ = exec.stop(server, :kill, 0s)
-  server = start()
+  office.restart(:kill)
   expected = [
     Team { team: "fallback", waiting: 0, claimed: 1 },
+    Team { team: "home", waiting: 0, claimed: 0 },
     Team { team: "motor", waiting: filed - resolved - 1, claimed: 0 },
   ]
 
   deadline = Clock.monotonic() + 30s
-  while api.get_json<Teams>("/teams").teams != expected {
+  while office.analyst.api.get_json<Teams>("/teams").teams != expected {
     if Clock.monotonic() > deadline { panic("the backlog wasn't moved") }
     _ = tasks.sleep(50ms)
   }
 
-  // On Windows, :term is a kill.
-  stopped = exec.stop(server, :term, 10s)
-  if stopped is not :exited(0) and Process.system() is not :windows {
-    panic("the server didn't stop cleanly")
-  }
+  office.close_cleanly()
 }

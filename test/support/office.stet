@@ -1,26 +1,49 @@
-// A built server with the teams motor and home, an analyst and a handler, for the scripts that fill
-// its memory.
+// What every script runs on: the built server, with the teams motor and home, an analyst, and a
+// handler who is in every team. A script starts in an empty folder, with the program's path in
+// PROGRAM and its address in URL.
 import exec
 import json { Json }
+import settings
 import tasks
+import unix
 import web
-import ./built { log_in, Made, Person, start }
+import ./person { log_in, Made, Person }
+
+// Starts the server, and waits until it says that it's ready.
+fn start(folder: Str, memory: Str) -> exec.Child {
+  program = settings.program("PROGRAM") else panic("PROGRAM isn't set")
+  options = exec.Start {
+    output: :pipe,
+    env: [
+      exec.Variable { name: "ADMIN_NAME", value: "root" },
+      exec.Variable { name: "ADMIN_PASSWORD", value: person.password },
+      exec.Variable { name: "DATA", value: folder },
+      exec.Variable { name: "STET_MEMORY", value: memory },
+    ],
+    overrides: exec.any_environment(),
+  }
+
+  :started(server) = exec.start(program, options) else panic("the server didn't start")
+  if Exec.stream(server, :output)?.next() is none { panic("the server didn't start") }
+  server
+}
 
 // `shifts` counts the times that the handler has worked, so that each has its own references.
 pub type Office {
   folder: Text,
+  memory: Text,
   server: exec.Child,
   admin: Person,
   pub readonly analyst: Person,
-  handler_id: Text,
+  pub readonly handler: Person,
   shifts: Int = 0,
 }
 
-pub fn Office.new(folder: Str, memory: Str) -> Office {
+pub fn Office.new(folder: Str = "data", memory: Str = "2G") -> Office {
   server = start(folder, memory)
   admin = log_in("root")
   (analyst, handler) = (admin.hire("ada", "analyst"), admin.hire("ann", "handler"))
-  office = Office { folder, server, admin, analyst, handler_id: handler.id }
+  office = Office { folder, memory, server, admin, analyst, handler }
   office.seat_handler("fallback")
   for team in ["motor", "home"] { office.add_team(team) }
   office
@@ -33,17 +56,27 @@ pub fn Office.add_team(self, team: Str) {
 }
 
 fn Office.seat_handler(self, team: Str) {
-  _ = @admin.api.request("/teams/{team}/members/{@handler_id}", web.Request { method: "PUT" })
+  _ = @admin.api.request("/teams/{team}/members/{@handler.id}", web.Request { method: "PUT" })
 }
 
 pub type Stop = term | kill
 
-pub fn Office.restart(edit self, stop: Stop, memory: Str) {
+// It has as much memory as before, unless this says otherwise.
+pub fn Office.restart(edit self, stop: Stop, memory: Str? = none) {
   _ = exec.stop(@server, if stop is :term { :term } else { :kill }, 60s)
-  @server = start(@folder, memory)
+  if memory is some(limit) { @memory = limit }
+  @server = start(@folder, @memory)
 }
 
 pub fn Office.close(self) { _ = exec.stop(@server, :kill, 0s) }
+
+pub fn Office.close_cleanly(self) {
+  // On Windows, :term is a kill.
+  stopped = exec.stop(@server, :term, 10s)
+  if stopped is not :exited(0) and Process.system() is not :windows {
+    panic("the server didn't stop cleanly")
+  }
+}
 
 // The handler logs in, and files, takes and resolves claims, which the active table has to send to
 // this team. It fails if any of that does.

@@ -1,6 +1,4 @@
-// Runs the built server for a script. A script starts in an empty folder, with the program's path
-// in PROGRAM and its address in URL.
-import exec
+// Someone who is logged in to the built server.
 import json { Json }
 import settings
 import tasks
@@ -8,40 +6,23 @@ import web
 
 pub data Made is Json { id: Text }
 
-// Starts the server, and waits until it says that it's ready.
-pub fn start(folder: Str = "data", memory: Str = "2G") -> exec.Child {
-  program = settings.program("PROGRAM") else panic("PROGRAM isn't set")
-  options = exec.Start {
-    output: :pipe,
-    env: [
-      exec.Variable { name: "ADMIN_NAME", value: "root" },
-      exec.Variable { name: "ADMIN_PASSWORD", value: "a long password" },
-      exec.Variable { name: "DATA", value: folder },
-      exec.Variable { name: "STET_MEMORY", value: memory },
-    ],
-    overrides: exec.any_environment(),
-  }
-
-  :started(server) = exec.start(program, options) else panic("the server didn't start")
-  if Exec.stream(server, :output)?.next() is none { panic("the server didn't start") }
-  server
-}
+pub const password = "a long password"
 
 pub data Person { id: Text, api: web.Client }
 
-data Login is Json { name: Text, password: Text = "a long password" }
+data Login is Json { name: Text, password: Text }
 data LoggedIn is Json { id: Text, token: Text }
 
 pub fn log_in(name: Str) -> Person {
   url = settings.url("URL") else panic("URL isn't set")
   var api = web.Client { site: web.site(url) }
-  reply = api.post_json<LoggedIn>("/login", json.encode(Login { name }))
+  reply = api.post_json<LoggedIn>("/login", json.encode(Login { name, password }))
   api.auth = web.bearer_from_secret(copy reply.token, url)
   Person { id: reply.id, api }
 }
 
 pub fn Person.hire(self, name: Str, role: Str) -> Person {
-  new = json.object().put("name", name).put("password", "a long password").put("role", role)
+  new = json.object().put("name", name).put("password", password).put("role", role)
   _ = @api.post_json<Made>("/people", new.finish())
   log_in(name)
 }
