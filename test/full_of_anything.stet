@@ -1,7 +1,8 @@
 // Whatever an analyst has stored, it takes no more memory after a restart than it did before. This
 // draws imports, drafts and replays of many shapes.
 import random { Rng }
-import ./support/office { draft_of, header, Office, Rule, Stop }
+import ./support/bodies { csv_header, draft_of, Rule }
+import ./support/office { Office, Stop }
 import ./support/person { Made }
 
 // With 256M, they're accepted until 115 MiB is in use. With 184M, a handler is refused from 129. So
@@ -22,7 +23,7 @@ const team_count = 900
 // Each team resolved one claim, in a year of its own, so a replay's period chooses how many it has.
 // Returns the tables to replay.
 fn prepare_replays(full: Office) -> List<Text> {
-  var file = "{header}\n"
+  var file = "{csv_header}\n"
   for i in 0..team_count {
     full.add_team("t{i}")
     file.add("T-{i},car,north,5,t{i},t{i},{1_000 + i}-01-01\n")
@@ -40,7 +41,7 @@ fn has_added(full: Office, hoard: Hoard, tables: [Text], edit rng: Rng) -> Bool 
   width = size_up_to(edit rng, 40)
   match hoard {
     :imports => {
-      var file = "{header}\n"
+      var file = "{csv_header}\n"
       code = "c".repeat(width)
       for _ in 0..size_up_to(edit rng, 30_000) {
         reference = "{rng.next()}".pad_end(width * 5 / 2, '-')

@@ -1,5 +1,6 @@
 // A server that has accepted all the drafts that it will is as good after a restart as before.
-import ./support/office { draft_of, Office, Rule, Stop }
+import ./support/bodies { draft_of, Rule }
+import ./support/office { Office, Stop }
 
 fn survives_restarts(folder: Str, rule_at: fn(Int) -> Rule) {
   var full = Office(folder, "512M"), drafts = 0

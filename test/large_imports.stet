@@ -3,17 +3,17 @@
 import json { Json }
 import tasks
 import web
+import ./support/bodies { csv_header, draft_of, Rule }
 import ./support/office { Office }
 import ./support/person { Made, Person }
 
-const header = "reference,product,region,amount_cents,routed_to,resolved_in,resolved_at"
 const most_claims = 50_000
 const most_bytes = 8 << 20
 
 // With long references and codes, the most claims come to just under the most bytes.
 fn file_of(batch: Str, count: Int = most_claims, is_long: Bool = false) -> Text {
   (reference_size, code_size) = if is_long { (100, 16) } else { (1, 1) }
-  var file = "{header}\n"
+  var file = "{csv_header}\n"
   for i in 0..count {
     reference = "{batch}-{i}".pad_end(reference_size, '-')
     (product, region) = ("p{i % 20}".pad_end(code_size, '-'), "r{i}".pad_end(code_size, '-'))
@@ -55,18 +55,13 @@ fn in_time(call: fn() -> Reply fails json.Error) -> Reply {
   reply
 }
 
-data Rule is Json { team: Text = "fallback", products: List<Text>, regions: List<Text> }
-data NewTable is Json { name: Text = "a draft", rules: List<Rule> }
-
 // The most rules. Each takes the claim's product but not its region, so all of them are tried.
 fn slowest_table(is_long: Bool) -> Text {
   size = if is_long { 16 } else { 1 }
   products = List.filled_by(20, i => "p{i}".pad_end(size, '-'))
-  json.encode(NewTable {
-    rules: List.filled_by(500, i => {
-      Rule { products, regions: List.filled_by(50, j => "x{i}-{j}".pad_end(size, '-')) }
-    }),
-  })
+  draft_of(List.filled_by(500, i => {
+    Rule { products, regions: List.filled_by(50, j => "x{i}-{j}".pad_end(size, '-')) }
+  }))
 }
 
 fn holds_four_files(is_long: Bool) {
@@ -112,8 +107,8 @@ fn each_of_four_is_refused(analyst: Person) {
 fn flood(analyst: Person) {
   files = [
     file_of("flood", most_claims, is_long: true),
-    "{header}\n".pad_end(most_bytes, ','),
-    header.pad_end(most_bytes - 2, ',') + "\nH",
+    "{csv_header}\n".pad_end(most_bytes, ','),
+    csv_header.pad_end(most_bytes - 2, ',') + "\nH",
   ]
 
   _ = tasks.map_index(24, i => {

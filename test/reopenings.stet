@@ -1,5 +1,6 @@
 // A claim can be reopened any number of times, and each saved replay still lists it as it was.
 import json { Json }
+import ./support/bodies { claim_of, draft_of }
 import ./support/office { Office }
 import ./support/person { Made, Person }
 
@@ -22,9 +23,8 @@ fn rows_at(analyst: Person, list: Url) -> Text {
 fn main() {
   var office = Office()
   (analyst, api) = (office.analyst, office.handler.api)
-  table = analyst.api.post_json<Made>("/tables", `{"name":"a draft","rules":[]}`).id
-  new = `{"reference":"C1","product":"car","region":"north","amount_cents":1}`
-  id = api.post_json<Made>("/claims", new).id
+  table = analyst.api.post_json<Made>("/tables", draft_of([])).id
+  id = api.post_json<Made>("/claims", claim_of("C1", 1)).id
   longest = json.object().put("reason", "a".repeat(2_000)).finish()
 
   var seen = List<(Url, Text)>()

@@ -1,28 +1,10 @@
 // Drafts and replays are kept for good, in the same memory as the claims. Only the built server has
 // a memory limit, so this is where they, and checks, are shown to leave room for live work.
-import json { Json }
 import tasks
 import web
+import ./support/bodies { draft_of, draft_with_regions, most_regions, Rule }
 import ./support/office { Office }
 import ./support/person { Made, Person }
-
-data Rule is Json {
-  team: Text = "fallback",
-  products: List<Text>? = none,
-  regions: List<Text>? = none,
-  min_cents: Int = 0,
-  max_cents: Int? = none,
-}
-
-data NewTable is Json { name: Text = "a draft", rules: List<Rule> }
-
-// The most regions that fit in a table, near enough.
-const most_regions = 150_000
-
-fn draft(rules: Int, regions: Int) -> Text {
-  rule = Rule { regions: List.filled_by(regions, i => i.to_radix(36, 1)) }
-  json.encode(NewTable { rules: List.filled(rules, rule) })
-}
 
 // Sends this from several tasks at once, each until it's refused.
 fn repeat(analyst: Person, path: Url, body: Str) {
@@ -38,7 +20,7 @@ type Hoard = drafts | replays
 fn fill_memory(analyst: Person, hoard: Hoard, table: Str) {
   match hoard {
     :drafts => for regions in [most_regions, 10_000, 500] {
-      repeat(analyst, "/tables", draft(1, regions))
+      repeat(analyst, "/tables", draft_with_regions(1, regions))
     }
     :replays => repeat(analyst, "/tables/{table}/replays", "\{}")
   }
@@ -48,8 +30,8 @@ fn live_work_outlasts(hoard: Hoard) {
   var office = Office(hoard.name, "256M")
 
   // Even a small server has room for the largest draft, and to replay the longest.
-  _ = office.analyst.api.post_json<Made>("/tables", draft(1, most_regions))
-  table = office.analyst.api.post_json<Made>("/tables", draft(500, 1)).id
+  _ = office.analyst.api.post_json<Made>("/tables", draft_with_regions(1, most_regions))
+  table = office.analyst.api.post_json<Made>("/tables", draft_with_regions(500, 1)).id
   _ = office.analyst.api.post_json<Made>("/tables/{table}/replays", "\{}")
 
   fill_memory(office.analyst, hoard, table)
@@ -61,7 +43,7 @@ fn live_work_outlasts(hoard: Hoard) {
 
   // With more memory, the analyst can go on.
   office.restart(:kill, "512M")
-  next = office.analyst.api.post_json<Made>("/tables", draft(1, most_regions)).id
+  next = office.analyst.api.post_json<Made>("/tables", draft_with_regions(1, most_regions)).id
   _ = office.analyst.api.post_json<Made>("/tables/{next}/replays", "\{}")
   office.close()
 }
@@ -77,14 +59,14 @@ fn postcode_table(products: Int, teams: Int, postcodes: Int, code_size: Int) -> 
     Rule { regions, max_cents: 50_000 }
   })
 
-  json.encode(NewTable { rules: limits + shares })
+  draft_of(limits + shares)
 }
 
 // Gives each of 100 products a rule for one team's postcodes, above the 12 teams' rules.
 fn exceptions_above_teams(code_size: Int) -> Text {
   groups = List.filled_by(12, k => postcodes(250 * k, 250, code_size))
   exceptions = List.filled_by(100, i => Rule { products: ["p{i}"], regions: groups[i % 12] })
-  json.encode(NewTable { rules: exceptions + groups.map(regions => Rule { regions }) })
+  draft_of(exceptions + groups.map(regions => Rule { regions }))
 }
 
 // Gives each a rule for five postcodes, below a rule for large claims in all 3,000.
@@ -92,7 +74,7 @@ fn exceptions_below_large(code_size: Int) -> Text {
   large: List<Rule> = [Rule { regions: postcodes(0, 3_000, code_size), min_cents: 1_000_000 }]
   exceptions =
     List.filled_by(100, i => Rule { products: ["p{i}"], regions: postcodes(5 * i, 5, code_size) })
-  json.encode(NewTable { rules: large + exceptions })
+  draft_of(large + exceptions)
 }
 
 fn postcodes(first: Int, count: Int, code_size: Int) -> List<Text> {
@@ -133,7 +115,7 @@ fn live_work_outlasts_checks() {
     postcode_table(100, 12, 250, code_size: 1),
     postcode_table(100, 12, 250, code_size: 40),
     postcode_table(250, 250, 1, code_size: 20),
-    draft(1, most_regions),
+    draft_with_regions(1, most_regions),
     exceptions_above_teams(code_size: 34),
     exceptions_below_large(code_size: 40),
   ]

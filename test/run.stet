@@ -3,12 +3,10 @@
 import json { Json }
 import tasks
 import web
+import ./support/bodies { claim_of, draft_of, Rule }
 import ./support/office { Office }
 import ./support/person { Made }
 
-data Rule is Json { team: Text, products: List<Text>?, regions: List<Text>?, min_cents: Int = 0 }
-data NewTable is Json { name: Text, rules: List<Rule> }
-data NewClaim is Json { reference: Text, product: Text, region: Text, amount_cents: Int }
 data DeadRule is Json { rule: Int }
 data Check is Json { dead_rules: List<DeadRule> }
 data Report is Json { replayed: Int }
@@ -19,44 +17,36 @@ const filed = 4_000
 const resolved = 500
 
 // 498 rules that each take a different pair of product and region, a catch-all, and a dead rule.
-fn longest_table() -> NewTable {
+fn longest_table() -> Text {
   var rules = List.filled_by(498, i => {
     Rule { team: "motor", products: ["p{i % 40}"], regions: ["r{i % 61}"], min_cents: i }
   })
 
-  for _ in 0..2 {
-    rules.push(Rule { team: "motor", products: none, regions: none })
-  }
+  for _ in 0..2 { rules.push(Rule { team: "motor" }) }
 
-  NewTable { name: "longest", rules }
+  draft_of(rules)
 }
 
 // Rules that each cut every piece that the ones before have left.
-fn intricate_table() -> NewTable {
+fn intricate_table() -> Text {
   var rules = List<Rule>()
   for i in 0..250 {
-    rules.push(Rule { team: "motor", products: ["p{i}"], regions: none, min_cents: 1_000 })
+    rules.push(Rule { team: "motor", products: ["p{i}"], min_cents: 1_000 })
   }
 
   for i in 0..250 {
     regions = List.filled_by(20, j => "r{i}-{j}")
-    rules.push(Rule { team: "motor", products: none, regions, min_cents: 1 })
+    rules.push(Rule { team: "motor", regions, min_cents: 1 })
   }
 
-  NewTable { name: "intricate", rules }
+  draft_of(rules)
 }
 
 fn make_work(api: web.Client) {
   _ = tasks.map_index(20, clerk => {
     for i in clerk..filed by 20 {
-      new = NewClaim {
-        reference: "C{i}",
-        product: "p{i % 50}",
-        region: "r{i % 70}",
-        amount_cents: i,
-      }
-
-      _ = api.post_json<Made>("/claims", json.encode(new))
+      new = claim_of("C{i}", i, "p{i % 50}", "r{i % 70}")
+      _ = api.post_json<Made>("/claims", new)
       if i < resolved {
         taken = api.post_json<Made>("/teams/fallback/next", "\{}")
         _ = api.post_json<Made>("/claims/{taken.id}/resolve", "\{}")
@@ -71,10 +61,10 @@ fn main() {
   _ = office.handler.api.post_json<Made>("/teams/fallback/next", "\{}")
 
   api = office.analyst.api
-  intricate = web.Request { method: "POST", body: :json(json.encode(intricate_table())) }
+  intricate = web.Request { method: "POST", body: :json(intricate_table()) }
   if api.send("/tables", intricate).status() != 422 { panic("the intricate table wasn't refused") }
 
-  table = api.post_json<Made>("/tables", json.encode(longest_table())).id
+  table = api.post_json<Made>("/tables", longest_table()).id
   if api.get_json<Check>("/tables/{table}/check").dead_rules != [DeadRule { rule: 500 }] {
     panic("only the last rule is dead")
   }

@@ -7,6 +7,7 @@ import settings
 import tasks
 import unix
 import web
+import ./bodies { claim_of, csv_header, draft_of, Rule }
 import ./person { log_in, Made, Person }
 
 // Starts the server, and waits until it says that it's ready.
@@ -99,13 +100,11 @@ pub fn Office.has_accepted(self, path: Url, body: web.Body = :empty) -> Bool {
   panic("a request failed, and not with no_room")
 }
 
-pub const header = "reference,product,region,amount_cents,routed_to,resolved_in,resolved_at"
-
 // Imports files of this many rows until there's no room, and returns how many were accepted.
 pub fn Office.fill_with_imports(self, rows: Int) -> Int {
   var files = 0
   loop {
-    var file = "{header}\n"
+    var file = "{csv_header}\n"
     for i in 0..rows {
       file.add("H-{(files * rows + i).zero_pad(7)},car,north,5,motor,motor,2020-01-01\n")
     }
@@ -136,18 +135,6 @@ pub fn Office.list(self, name: Str) -> List<Item> {
   }
 }
 
-pub data Rule {
-  team: Text = "motor",
-  products: List<Text>? = none,
-  regions: List<Text>? = none,
-  min_cents: Int? = none,
-  max_cents: Int? = none,
-}
-
-data NewTable is Json { name: Text = "a draft", rules: List<Rule> }
-
-pub fn draft_of(take rules: List<Rule>) -> Text { json.encode(NewTable { rules }) }
-
 // Saves and replays a table that sends everything to this team, and returns its id.
 pub fn Office.table_for(self, team: Str) -> Text {
   id = @analyst.api.post_json<Made>("/tables", draft_of([Rule { team }])).id
@@ -155,14 +142,11 @@ pub fn Office.table_for(self, team: Str) -> Text {
   id
 }
 
-data NewClaim is Json { reference: Text, product: Text, region: Text, amount_cents: Int }
-
 // Files claims, and leaves them waiting. It can be called once.
 pub fn Office.file_backlog(self, count: Int) {
   _ = tasks.map_index(50, clerk => {
     for i in clerk..count by 50 {
-      new = NewClaim { reference: "C-{i}", product: "car", region: "north", amount_cents: i }
-      _ = @analyst.api.post("/claims", :json(json.encode(new)))
+      _ = @analyst.api.post("/claims", :json(claim_of("C-{i}", i)))
     }
   })
 }

@@ -3,6 +3,7 @@ import json { Json }
 import settings
 import tasks
 import web
+import ./bodies { claim_of }
 
 pub data Made is Json { id: Text }
 
@@ -27,8 +28,6 @@ pub fn Person.hire(self, name: Str, role: Str) -> Person {
   log_in(name)
 }
 
-data NewClaim is Json { reference: Text, product: Text, region: Text, amount_cents: Int }
-
 // An idempotency key takes memory too, and is the first thing that a full server refuses.
 fn post_once(handler: Person, path: Url, body: Str, key: Str) -> Text {
   request = web.Request { method: "POST", body: :json(body), headers: [("idempotency-key", key)] }
@@ -40,8 +39,7 @@ pub fn Person.settle_claims(self, batch: Str, count: Int = 2_000, team: Str = "f
   _ = tasks.map_index(20, clerk => {
     for i in clerk..count by 20 {
       reference = "{batch}-{i}"
-      new = NewClaim { reference, product: "car", region: "north", amount_cents: i }
-      _ = post_once(self, "/claims", json.encode(new), "file-{reference}")
+      _ = post_once(self, "/claims", claim_of(reference, i), "file-{reference}")
       taken = post_once(self, "/teams/{team}/next", "\{}", "take-{reference}")
       _ = post_once(self, "/claims/{taken}/resolve", "\{}", "resolve-{reference}")
     }
