@@ -7,7 +7,7 @@ import settings
 import tasks
 import unix
 import web
-import ./bodies { claim_of, csv_header, draft_of, Rule }
+import ./bodies { claim_of, csv_header, draft_of, draft_with_regions, most_regions, Rule }
 import ./person { log_in, Made, Person }
 
 // Starts the server, and waits until it says that it's ready.
@@ -98,6 +98,21 @@ pub fn Office.has_accepted(self, path: Url, body: web.Body = :empty) -> Bool {
   }
 
   panic("a request failed, and not with no_room")
+}
+
+// Posts as the analyst from several tasks at once, each until it's refused.
+pub fn Office.post_until_refused(self, path: Url, body: Str) {
+  request = web.Request { method: "POST", body: :json(body) }
+  _ = tasks.map_index(4, _ => {
+    while @analyst.api.send(path, request).status() == 201 {}
+  })
+}
+
+// The largest drafts come first, and smaller ones take the room that those leave.
+pub fn Office.fill_with_drafts(self) {
+  for regions in [most_regions, 10_000, 500] {
+    @post_until_refused("/tables", draft_with_regions(1, regions))
+  }
 }
 
 // Imports files of this many rows until there's no room, and returns how many were accepted.

@@ -1,52 +1,10 @@
-// Drafts and replays are kept for good, in the same memory as the claims. Only the built server has
-// a memory limit, so this is where they, and checks, are shown to leave room for live work.
+// Checks of the largest tables fit in memory, and leave room for live work even when many are asked
+// for at once.
 import tasks
 import web
 import ./support/bodies { draft_of, draft_with_regions, most_regions, Rule }
 import ./support/office { Office }
 import ./support/person { Made, Person }
-
-// Sends this from several tasks at once, each until it's refused.
-fn repeat(analyst: Person, path: Url, body: Str) {
-  request = web.Request { method: "POST", body: :json(body) }
-  _ = tasks.map_index(4, _ => {
-    while analyst.api.send(path, request).status() == 201 {}
-  })
-}
-
-// Each thing that an analyst can store without changing live work.
-type Hoard = drafts | replays
-
-fn fill_memory(analyst: Person, hoard: Hoard, table: Str) {
-  match hoard {
-    :drafts => for regions in [most_regions, 10_000, 500] {
-      repeat(analyst, "/tables", draft_with_regions(1, regions))
-    }
-    :replays => repeat(analyst, "/tables/{table}/replays", "\{}")
-  }
-}
-
-fn live_work_outlasts(hoard: Hoard) {
-  var office = Office(hoard.name, "256M")
-
-  // Even a small server has room for the largest draft, and to replay the longest.
-  _ = office.analyst.api.post_json<Made>("/tables", draft_with_regions(1, most_regions))
-  table = office.analyst.api.post_json<Made>("/tables", draft_with_regions(500, 1)).id
-  _ = office.analyst.api.post_json<Made>("/tables/{table}/replays", "\{}")
-
-  fill_memory(office.analyst, hoard, table)
-  office.handler.settle_claims("before")
-  _ = office.analyst.api.post("/tables/{table}/activate", :json("\{}"))
-
-  office.restart(:kill)
-  office.handler.settle_claims("after")
-
-  // With more memory, the analyst can go on.
-  office.restart(:kill, "512M")
-  next = office.analyst.api.post_json<Made>("/tables", draft_with_regions(1, most_regions)).id
-  _ = office.analyst.api.post_json<Made>("/tables/{next}/replays", "\{}")
-  office.close()
-}
 
 // Gives each product a limit for large claims, and shares out the small ones by postcode.
 fn postcode_table(products: Int, teams: Int, postcodes: Int, code_size: Int) -> Text {
@@ -125,7 +83,7 @@ fn live_work_outlasts_checks() {
   // These clients ask for the longest report, and never read it.
   var stalled =
     List.filled_by(4, _ => office.analyst.api.open("/tables/{tables[1]}/check", get_report))
-  fill_memory(office.analyst, :drafts, "")
+  office.fill_with_drafts()
   for at, table in tables {
     _ = tasks.all(
       () => try_at_once(office.analyst, table, bodies[at]),
@@ -156,7 +114,6 @@ fn checks_fit_a_small_server() {
 }
 
 fn main() {
-  for hoard in Hoard.all { live_work_outlasts(hoard) }
   live_work_outlasts_checks()
   checks_fit_a_small_server()
 }

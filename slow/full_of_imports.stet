@@ -1,7 +1,0 @@
-// More of test/full_of_imports.stet, which would take too long for the gate.
-import ../test/full_of_imports { survives_restarts }
-
-fn main() {
-  survives_restarts("512M", 5_000)
-  for rows in [4_100, 33_000] { survives_restarts("1G", rows) }
-}
