@@ -11,5 +11,5 @@ limits src/main.stet
   only src/main may use saved_state.Database.change
   // This lets the head admin change other admins, and skips every check of rank.
   only src/accounts may use members.allowed_by_app
-  // Routes check a table through src/trials, where checks take turns.
-  only src/trials may use src/coverage.check
+  // Routes check a table through src/checks, with a size that memory has room for.
+  only src/checks may use src/coverage.check

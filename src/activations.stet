@@ -6,13 +6,14 @@ import server/jobs
 import server/saved_state { Tx }
 import server/verbs { Verbs }
 import ./access { Analyst }
+import ./memory
 import ./paging { Page, Wanted }
 import ./state { Activation, Active, database, State }
-import ./trials
+import ./turns
 import ./work
 
 pub fn add_routes(edit router: http.Router<Text>) {
-  router.with(trials.long_work, group => group.write("POST /tables/:id/activate", activate))
+  router.with(turns.long_work, group => group.write("POST /tables/:id/activate", activate))
   router.read("GET /activations", list)
   router.background(() => {
     jobs.when_due(
@@ -38,8 +39,8 @@ fn view(number: Int, activation: Activation) -> ActivationView {
 }
 
 fn activate(analyst: Analyst, request: Request, id: Str) -> Response {
-  trials.in_turn(() => {
-    has_room = trials.has_room_to_activate()
+  turns.in_memory_line(() => {
+    has_room = memory.has_room_to_activate()
     database.write(request, analyst.caller, (state, tx) => {
       make_active(edit state, tx, id, has_room)
       reply(state)
@@ -63,7 +64,7 @@ fn make_active(edit state: State, tx: Tx, id: Str, has_room: Bool) {
     fail error.conflict("replay the table before you activate it", code: "not_replayed")
   }
 
-  if not has_room { fail trials.no_room() }
+  if not has_room { fail memory.no_room() }
   switch_to(edit state, tx, id, batch_size)
 }
 

@@ -12,12 +12,12 @@ pub data Coverage {
 
 // This bounds the check's time and memory. Lowering it could leave a saved table with no check. It
 // allows each of 100 products its own list of 3,000 postcodes.
-pub const usual_max_size = 350_000
+pub const largest_size = 350_000
 
 // A report spells out the regions that its gaps share, so it has a limit of its own.
 const max_gap_bytes = 30_000_000
 
-pub fn check(rules: [Rule], max_size: Int = usual_max_size) -> Coverage {
+pub fn check(rules: [Rule], max_size: Int = largest_size) -> Coverage {
   claim if succeeds { result.examples.size == rules.size }
   claim if succeeds {
     every at in 0..rules.size { is_verdict_on(rules, at + 1, result.examples[at]) }

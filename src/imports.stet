@@ -1,17 +1,16 @@
 // The routes that load past claims from an earlier system, for replays to use, and take them back.
 import error
 import json { Json }
-import semaphore
-import tasks
 import server/http { Created, Reply, Request, Response }
 import server/saved_state { Tx }
 import server/verbs { Verbs }
 import ./access { Analyst }
 import ./fitted { Fitted }
 import ./import_file { BadRows, GoodRows, Problem, Rows }
+import ./memory
 import ./paging { Page, Wanted }
-import ./state { database, Import, ImportedClaim, Name, Place, State, Withdrawal }
-import ./trials
+import ./state { database, Import, Name, Place, State, Withdrawal }
+import ./turns
 
 pub fn add_routes(edit router: http.Router<Text>) {
   router.read("GET /imports", list)
@@ -67,12 +66,6 @@ fn show(_: Analyst, request: Request, id: Str) -> ImportView {
 
 data Label is http.Query { name: Name }
 
-pub locked port UploadTurns = semaphore.Semaphore
-
-// There are two so that one slow client holds up nobody.
-pub fn new_turns() -> semaphore.Semaphore { semaphore.Semaphore.new(2) }
-
-// A file isn't received until its turn, or those that were waiting would take live work's memory.
 fn receive(
   analyst: Analyst,
   edit out: http.Stream,
@@ -80,27 +73,25 @@ fn receive(
   label: Label,
   sent: http.Later<http.Body>,
 ) {
-  reply = semaphore.with_permit(UploadTurns, () => {
-    if not trials.has_room_to_check() { fail trials.no_room() }
+  reply = turns.in_upload_line(() => {
+    if not memory.has_room_to_receive_file() { fail memory.no_room() }
     out.with_full_body(
       sent,
       file => create(analyst, request, label, import_file.text_of(file.bytes)),
     )
-  }) catch tasks.CancelReason(_) {
-    fail error.new(503, "too many imports are waiting")
-  }
+  })
 
   out.send(reply)
 }
 
 // The turn lasts until the import is saved, or the next one would count on the same free memory.
 fn create(analyst: Analyst, request: Request, label: Label, file: Str) -> Response {
-  trials.in_turn(() => {
+  turns.in_memory_line(() => {
     rows = read_if_room(request, file)
 
     // An idempotency key is matched with the request's body, which a stream doesn't keep.
     database.write(request.with_body(file), analyst.caller, (state, tx) => {
-      good = match rows else fail trials.no_room() {
+      good = match rows else fail memory.no_room() {
         :good(good) => good
         :bad(bad) => return refusal(bad)
       }
@@ -125,23 +116,11 @@ fn create(analyst: Analyst, request: Request, label: Label, file: Str) -> Respon
 
 // Returns none if memory has no room for this import.
 fn read_if_room(request: Request, file: Str) -> Rows? {
-  if not trials.has_room() { return none }
+  if not memory.has_room_to_save() { return none }
   now = Clock.now()
   rows = database.read(request, state => import_file.read(file, state, now))
-
-  // The claims are Frozen, so they count toward the store's memory already.
-  if rows is :good(good) and not trials.has_room(bytes_to_save(database.state(), good.claims)) {
-    return none
-  }
-
+  if rows is :good(good) and not memory.has_room_to_import(good.claims) { return none }
   rows
-}
-
-// An estimate for these claims' rows in `last_imported`, and for their neighbors there, which the
-// change copies. With long, scattered references, that was measured at up to 50 MB.
-fn bytes_to_save(state: State, claims: [ImportedClaim]) -> Int {
-  neighbors = min(state.last_imported.size(), 5 * claims.size)
-  claims.sum(imported => imported.reference.size + 100) + 200 * neighbors
 }
 
 fn save(edit state: State, id: Str, new: Import) {

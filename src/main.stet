@@ -12,19 +12,20 @@ import server/saved_state
 import ./access { Role }
 import ./accounts
 import ./activations
+import ./checks
 import ./claims
 import ./imports
 import ./replays
 import ./state { database }
 import ./tables
 import ./teams
-import ./trials
+import ./turns
 
 fn add_routes(edit router: http.Router<Text>) {
   accounts.add_routes(edit router)
   teams.add_routes(edit router)
   tables.add_routes(edit router)
-  trials.add_routes(edit router)
+  checks.add_routes(edit router)
   replays.add_routes(edit router)
   imports.add_routes(edit router)
   activations.add_routes(edit router)
@@ -52,8 +53,8 @@ fn main() {
     members.add_admin_from_env("ADMIN_NAME", "ADMIN_PASSWORD", database, Role.admin.rank)
     head_admin = accounts.find_head_admin()
     with settings.Given = settings.give(head_admin),
-        trials.CheckTurns = trials.new_turns(),
-        imports.UploadTurns = imports.new_turns() {
+        turns.MemoryLine = turns.new_memory_line(),
+        turns.UploadLine = turns.new_upload_line() {
       cores.each(config.core_count(port), _ => {
         http.serve(
           host,

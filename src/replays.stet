@@ -5,16 +5,17 @@ import url
 import server/http { Created, Reply, Request, Response }
 import server/verbs { Verbs }
 import ./access { Analyst }
+import ./memory
 import ./paging { Page, Wanted }
 import ./replay { counts_toward, Figure, Hits, Load, Outcome, Outcomes, Past, Tally }
 import ./routing { Code, Facts, Rule }
 import ./state { database, Import, ImportedClaim, is_between, Job, Place, Replay, Scope, State }
-import ./trials
+import ./turns
 
 pub fn add_routes(edit router: http.Router<Text>) {
   router.read("GET /tables/:id/replays", list)
   router.read("GET /tables/:id/replays/:replay_id", show)
-  router.with(trials.long_work, group => {
+  router.with(turns.long_work, group => {
     group.write("POST /tables/:id/replays", run)
     group.read("GET /tables/:id/replays/:replay_id/claims", list_claims)
   })
@@ -323,7 +324,7 @@ fn run(analyst: Analyst, request: Request, id: Str, period: Period, body: http.B
   // covers ever changes, so its result is still true when it's saved.
   (scope, tally, imported) = database.read(request, state => work_out(state, id, period))
 
-  has_room = trials.has_room()
+  has_room = memory.has_room_to_save()
   database.write(request, analyst.caller, (state, tx) => {
     saved = Replay { by: tx.user_id, at: tx.now, scope, tally, imported }
     replay_id = tx.new_id()
@@ -337,7 +338,7 @@ fn save(edit state: State, key: (Text, Text), saved: Replay, has_room: Bool) {
   claim succeeds == has_room
   claim if succeeds { identical(state.replays.row(key), some(saved)) }
 
-  if not has_room { fail trials.no_room() }
+  if not has_room { fail memory.no_room() }
   state.replays.insert(key, saved)
 }
 

@@ -4,17 +4,19 @@ import json { Json }
 import server/http { Created, Reply, Request, Response, SignedIn }
 import server/verbs { Verbs }
 import ./access { Analyst }
+import ./checks
 import ./fitted { Fitted }
+import ./memory
 import ./paging { Page, Wanted }
 import ./routing { Rule }
 import ./state { database, Name, State, Table }
-import ./trials
+import ./turns
 
 pub fn add_routes(edit router: http.Router<Text>) {
   router.read("GET /tables", list)
   router.read("GET /tables/:id", show)
   router.with(
-    http.Options { ..trials.long_work, max_body: 1 << 20 },
+    http.Options { ..turns.long_work, max_body: 1 << 20 },
     group => group.write("POST /tables", create),
   )
 }
@@ -68,9 +70,9 @@ data NewTable is Json { name: Name, rules: Rules }
 data Checked { name: Name, rules: Frozen<List<Rule>>, dead_rule_count: Int, gap_count: Int }
 
 fn check(request: Request, take new: NewTable) -> Checked {
-  max_size = trials.max_check_size()
+  max_size = memory.max_check_size()
   (dead_rule_count, gap_count) = request.compute(() => {
-    found = trials.coverage_of(new.rules, max_size)
+    found = checks.coverage_of(new.rules, max_size)
     (found.examples.count(example => example is none), found.gaps.size)
   })
 
@@ -80,13 +82,13 @@ fn check(request: Request, take new: NewTable) -> Checked {
 
 fn create(analyst: Analyst, request: Request, sent: http.Later<NewTable>) -> Response {
   // A body takes ten times its size once it's read, so that waits for the turn too.
-  checked = trials.in_turn(() => {
-    if trials.has_room_to_check() { some(check(request, sent.read())) } else { none }
+  checked = turns.in_memory_line(() => {
+    if memory.has_room_to_check() { some(check(request, sent.read())) } else { none }
   })
 
-  has_room = trials.has_room()
+  has_room = memory.has_room_to_save()
   database.write(request, analyst.caller, (state, tx) => {
-    Checked { name, rules, dead_rule_count, gap_count } = checked else fail trials.no_room()
+    Checked { name, rules, dead_rule_count, gap_count } = checked else fail memory.no_room()
     id = tx.new_id()
     table = Table {
       name,
@@ -109,7 +111,7 @@ fn save(edit state: State, id: Str, table: Table, has_room: Bool) {
   claim if succeeds { identical(state.tables.row(id), some(table)) }
 
   check_teams(state, table.rules.items)
-  if not has_room { fail trials.no_room() }
+  if not has_room { fail memory.no_room() }
   state.tables.insert(id, table)
 }
 
