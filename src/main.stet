@@ -15,7 +15,7 @@ import ./activations
 import ./checks
 import ./claims
 import ./imports
-import ./replays
+import ./replay_routes
 import ./state { database }
 import ./tables
 import ./teams
@@ -26,7 +26,7 @@ fn add_routes(edit router: http.Router<Text>) {
   teams.add_routes(edit router)
   tables.add_routes(edit router)
   checks.add_routes(edit router)
-  replays.add_routes(edit router)
+  replay_routes.add_routes(edit router)
   imports.add_routes(edit router)
   activations.add_routes(edit router)
   claims.add_routes(edit router)
