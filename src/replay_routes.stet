@@ -7,10 +7,13 @@ import server/verbs { Verbs }
 import ./access { Analyst }
 import ./memory
 import ./paging { Page, Wanted }
-import ./replay { counts_toward, Figure, Outcome, Past, Tally }
+import ./replay { Figure, Outcome, Past }
+import ./replay_counting
 import ./replay_report { Report, report }
+import ./replay_scope { is_in, is_in_period, past, stood }
+import ./replay_true_counts { imported_share, share }
 import ./routing { Facts, Rule }
-import ./state { database, Import, ImportedClaim, is_between, Job, Place, Replay, Scope, State }
+import ./state { database, ImportedClaim, Job, Place, Replay, Scope, State }
 import ./turns
 
 pub fn add_routes(edit router: http.Router<Text>) {
@@ -20,223 +23,6 @@ pub fn add_routes(edit router: http.Router<Text>) {
     group.write("POST /tables/:id/replays", run)
     group.read("GET /tables/:id/replays/:replay_id/claims", list_claims)
   })
-}
-
-fn is_in(scope: Scope, job: Job) -> Bool {
-  claim result == scope.covers(job)
-
-  job.status is :resolved(resolution)
-    and resolution.number <= scope.last_resolution
-    and is_in_period(scope, resolution.at)
-}
-
-fn is_in_period(scope: Scope, at: Moment) -> Bool {
-  claim result == is_between(at, scope.from, scope.until)
-
-  at >= (scope.from else at) and (scope.until is not some(until) or at < until)
-}
-
-// Whether this import stood when the replay ran.
-fn stood(state: State, scope: Scope, import_id: Str, saved: Import) -> Bool {
-  claim if identical(state.imports.row(import_id), some(saved)) {
-    result == state.stood_in(scope, import_id)
-  }
-
-  saved.step <= scope.last_import_step
-    and (state.withdrawals.get(import_id) is not some(ended) or scope.last_import_step < ended.step)
-}
-
-fn past(job: Job) -> Past {
-  claim result == past_of(job)
-
-  Past { facts: job.facts, routed_to: job.routed.team, resolved_in: job.team }
-}
-
-// `State.rules` fixes `routed` once a claim is transferred, and `team` while it's resolved. This is
-// kept apart from `past`, which it checks.
-spec fn past_of(job: Job) -> Past {
-  Past {
-    facts: job.facts,
-    routed_to: if job.transfers == 0 { job.team } else { job.routed.team },
-    resolved_in: job.team,
-  }
-}
-
-spec fn share(figure: Figure, rules: [Rule], scope: Scope, job: Job) -> Int {
-  Int(scope.covers(job) and counts_toward(figure, rules, past_of(job)))
-}
-
-// How many of these claims a replay should count toward this figure.
-spec fn true_count(figure: Figure, rules: [Rule], scope: Scope, jobs: SpecMap<Text, Job>) -> Int {
-  jobs.entry_list().sum(entry => share(figure, rules, scope, entry.value))
-}
-
-proof fn one_less(figure: Figure, rules: [Rule], scope: Scope, jobs: SpecMap<Text, Job>, id: Text) {
-  claim if jobs.get(id) is some(job) {
-    true_count(figure, rules, scope, jobs)
-      == true_count(figure, rules, scope, jobs.without(id)) + share(figure, rules, scope, job)
-  }
-}
-
-fn tally_of(state: State, rules: [Rule], scope: Scope) -> Tally {
-  claim result.rules.size == rules.size
-  claim every figure: Figure {
-    result.count(figure) == true_count(figure, rules, scope, state.jobs.contents())
-  }
-
-  var tally = Tally(rules)
-  spec var left = state.jobs.contents()
-  for row in state.jobs.all() {
-    invariant tally.rules.size == rules.size
-    invariant every id: Text { identical(left.get(id), _rest.rows_left().get(id)) }
-    invariant every figure: Figure {
-      tally.count(figure) + true_count(figure, rules, scope, left)
-        == true_count(figure, rules, scope, state.jobs.contents())
-    }
-
-    job = row.value()
-    if is_in(scope, job) { tally.add(rules, past(job)) }
-    prove every figure: Figure {
-      true_count(figure, rules, scope, left)
-        == true_count(figure, rules, scope, left.without(row.key()))
-          + share(figure, rules, scope, job)
-    } by {
-      one_less(figure, rules, scope, left, row.key())
-    }
-
-    spec left = left.without(row.key())
-  }
-
-  tally
-}
-
-// The same as `share`, for a claim of an import that stood.
-spec fn imported_share(
-  figure: Figure,
-  rules: [Rule],
-  scope: Scope,
-  imported: ImportedClaim,
-) -> Int {
-  Int(
-    is_between(imported.resolved_at, scope.from, scope.until)
-      and counts_toward(figure, rules, imported.past)
-  )
-}
-
-spec fn count_among(figure: Figure, rules: [Rule], scope: Scope, claims: [ImportedClaim]) -> Int {
-  claims.sum(imported => imported_share(figure, rules, scope, imported))
-}
-
-// How many of these imports' claims a replay should count toward this figure.
-spec fn imported_count(
-  figure: Figure,
-  rules: [Rule],
-  scope: Scope,
-  state: State,
-  imports: SpecMap<Text, Import>,
-) -> Int {
-  imports.entry_list()
-    .sum(entry => count_of_import(figure, rules, scope, state, entry.key, entry.value))
-}
-
-spec fn count_of_import(
-  figure: Figure,
-  rules: [Rule],
-  scope: Scope,
-  state: State,
-  id: Text,
-  saved: Import,
-) -> Int {
-  if state.stood_in(scope, id) { count_among(figure, rules, scope, saved.claims.items) } else { 0 }
-}
-
-proof fn one_import_less(
-  figure: Figure,
-  rules: [Rule],
-  scope: Scope,
-  state: State,
-  imports: SpecMap<Text, Import>,
-  id: Text,
-) {
-  claim if imports.get(id) is some(saved) {
-    imported_count(figure, rules, scope, state, imports)
-      == imported_count(figure, rules, scope, state, imports.without(id))
-        + count_of_import(figure, rules, scope, state, id, saved)
-  }
-}
-
-// Adds the imported claims that a scope covers.
-fn add_imported(edit tally: Tally, state: State, rules: [Rule], scope: Scope) {
-  require tally.rules.size == rules.size
-  claim every figure: Figure {
-    tally.count(figure)
-      == (old tally).count(figure)
-        + imported_count(figure, rules, scope, state, state.imports.contents())
-  }
-
-  spec var left = state.imports.contents()
-  for row in state.imports.all() {
-    invariant tally.rules.size == rules.size
-    invariant every id: Text { identical(left.get(id), _rest.rows_left().get(id)) }
-    invariant every figure: Figure {
-      tally.count(figure) + imported_count(figure, rules, scope, state, left)
-        == (old tally).count(figure)
-          + imported_count(figure, rules, scope, state, state.imports.contents())
-    }
-
-    saved = row.value()
-    if stood(state, scope, row.key(), saved) {
-      add_claims(edit tally, rules, scope, saved.claims.items)
-    }
-
-    prove every figure: Figure {
-      imported_count(figure, rules, scope, state, left)
-        == imported_count(figure, rules, scope, state, left.without(row.key()))
-          + count_of_import(figure, rules, scope, state, row.key(), saved)
-    } by {
-      one_import_less(figure, rules, scope, state, left, row.key())
-    }
-
-    spec left = left.without(row.key())
-  }
-}
-
-fn add_claims(edit tally: Tally, rules: [Rule], scope: Scope, claims: [ImportedClaim]) {
-  require tally.rules.size == rules.size
-  claim tally.rules.size == rules.size
-  claim every figure: Figure {
-    tally.count(figure) == (old tally).count(figure) + count_among(figure, rules, scope, claims)
-  }
-
-  for at, imported in claims {
-    invariant every figure: Figure {
-      tally.count(figure)
-        == (old tally).count(figure) + count_among(figure, rules, scope, claims[..at])
-    }
-
-    if is_in_period(scope, imported.resolved_at) { tally.add(rules, imported.past) }
-  }
-}
-
-// How many claims a replay should count toward this figure, wherever they came from.
-spec fn full_count(figure: Figure, rules: [Rule], scope: Scope, state: State) -> Int {
-  true_count(figure, rules, scope, state.jobs.contents())
-    + imported_count(figure, rules, scope, state, state.imports.contents())
-}
-
-// Counts all that a scope covers. The Int is how many of those claims were imported.
-fn count_all(state: State, rules: [Rule], scope: Scope) -> (Tally, Int) {
-  claim every figure: Figure {
-    result.0.count(figure) == full_count(figure, rules, scope, state)
-  }
-
-  claim result.1 == imported_count(:replayed, rules, scope, state, state.imports.contents())
-
-  var tally = tally_of(state, rules, scope)
-  filed = tally.replayed
-  add_imported(edit tally, state, rules, scope)
-  imported = tally.replayed - filed
-  (tally, imported)
 }
 
 data Period { from: Moment?, until: Moment? }
@@ -258,63 +44,6 @@ fn refuse_unread(request: Request, body: http.Body) {
   }
 }
 
-// Replays the table with this id against the claims that were resolved in the period. The Int
-// is how many of them were imported.
-fn work_out(state: State, id: Str, period: Period) -> (Scope, Tally, Int) {
-  claim succeeds == (state.tables.row(id) is not none)
-  claim if succeeds and state.resolutions_are_counted() {
-    every job_id: Text {
-      if state.jobs.row(job_id) is some(job) {
-        result.0.covers(job) == job.was_resolved_between(period.from, period.until)
-      }
-    }
-  }
-
-  claim if succeeds and state.reopenings_are_counted() {
-    every job_id: Text {
-      every job: Job {
-        state.shows_as(result.0, job_id, job) == identical(state.jobs.row(job_id), some(job))
-      }
-    }
-  }
-
-  claim if succeeds and state.import_steps_are_counted() {
-    every import_id: Text {
-      state.stood_in(result.0, import_id) == state.stands(import_id)
-    }
-  }
-
-  claim if succeeds {
-    result.0 == Scope {
-      from: period.from,
-      until: period.until,
-      last_resolution: state.resolved_count,
-      last_import_step: state.import_steps,
-      last_reopening: state.reopened_count,
-    }
-  }
-
-  claim if succeeds and state.tables.row(id) is some(table) {
-    result.2
-        == imported_count(:replayed, table.rules.items, result.0, state, state.imports.contents())
-      and every figure: Figure {
-        result.1.count(figure) == full_count(figure, table.rules.items, result.0, state)
-      }
-  }
-
-  table = error.found(state.tables.get(id))
-  scope = Scope {
-    from: period.from,
-    until: period.until,
-    last_resolution: state.resolved_count,
-    last_import_step: state.import_steps,
-    last_reopening: state.reopened_count,
-  }
-
-  (tally, imported) = count_all(state, table.rules.items, scope)
-  (scope, tally, imported)
-}
-
 fn run(analyst: Analyst, request: Request, id: Str, period: Period, body: http.Body) -> Response {
   refuse_unread(request, body)
   if period.from is some(from) and period.until is some(until) and until <= from {
@@ -323,7 +52,8 @@ fn run(analyst: Analyst, request: Request, id: Str, period: Period, body: http.B
 
   // The long part is a read, so live work goes on meanwhile. Neither a table nor what a scope
   // covers ever changes, so its result is still true when it's saved.
-  (scope, tally, imported) = database.read(request, state => work_out(state, id, period))
+  (scope, tally, imported) =
+    database.read(request, state => replay_counting.work_out(state, id, period.from, period.until))
 
   has_room = memory.has_room_to_save()
   database.write(request, analyst.caller, (state, tx) => {
@@ -341,15 +71,6 @@ fn save(edit state: State, key: (Text, Text), saved: Replay, has_room: Bool) {
 
   if not has_room { fail memory.no_room() }
   state.replays.insert(key, saved)
-}
-
-// From the stored claims to the report: each count is the number of claims that really have it.
-pub proof fn reports_are_true(state: State, rules: [Rule], scope: Scope, figure: Figure) {
-  claim every saved: Replay {
-    if identical(saved.tally, count_all(state, rules, scope).0) {
-      report("", saved).shows(figure) == full_count(figure, rules, scope, state)
-    }
-  }
 }
 
 fn list(_: Analyst, request: Request, id: Str, wanted: Wanted) -> Page<Report> {

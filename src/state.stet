@@ -104,7 +104,7 @@ pub spec fn Job.was_resolved_between(self, from: Moment?, until: Moment?) -> Boo
   @status is :resolved(resolution) and is_between(resolution.at, from, until)
 }
 
-// What the claims mean by a replay's scope. It's kept apart from `replay_routes.is_in`, which it
+// What the claims mean by a replay's scope. It's kept apart from `replay_scope.is_in`, which it
 // checks.
 pub spec fn Scope.covers(self, job: Job) -> Bool {
   job.was_resolved_between(@from, @until) and job.is_among_first(@last_resolution)
@@ -218,7 +218,7 @@ pub spec fn State.stands(self, import_id: Text) -> Bool {
   @imports.row(import_id) is not none and @withdrawals.row(import_id) is none
 }
 
-// Whether a scope has this import. It's kept apart from `replay_routes.stood`, which it checks.
+// Whether a scope has this import. It's kept apart from `replay_scope.stood`, which it checks.
 pub spec fn State.stood_in(self, scope: Scope, import_id: Text) -> Bool {
   @imports.row(import_id) is some(saved)
     and saved.step <= scope.last_import_step
