@@ -4,20 +4,22 @@ import ./replay { Figure, Tally }
 import ./replay_report { report }
 import ./replay_scope { is_in, is_in_period, past, stood }
 import ./replay_true_counts {
-  count_among, count_of_import, full_count, imported_count, one_import_less, one_less, share,
-  true_count,
+  filed_and_imported_count, filed_count, filed_share, imported_count, imported_count_among,
+  imported_count_from, one_filed_claim_less, one_import_less,
 }
 import ./routing { Rule }
 import ./state { ImportedClaim, Job, Replay, Scope, State }
 
-// Replays the table with this id against the claims that were resolved in this period. The Int
-// is how many of them were imported.
-pub fn work_out(state: State, id: Str, from: Moment?, until: Moment?) -> (Scope, Tally, Int) {
+// `imported` is how many of the tally's claims came from imports.
+pub data Counts { scope: Scope, tally: Tally, imported: Int }
+
+// Replays the table with this id against the claims that were resolved in this period.
+pub fn work_out(state: State, id: Str, from: Moment?, until: Moment?) -> Counts {
   claim succeeds == (state.tables.row(id) is not none)
   claim if succeeds and state.resolutions_are_counted() {
     every job_id: Text {
       if state.jobs.row(job_id) is some(job) {
-        result.0.covers(job) == job.was_resolved_between(from, until)
+        result.scope.covers(job) == job.was_resolved_between(from, until)
       }
     }
   }
@@ -25,19 +27,19 @@ pub fn work_out(state: State, id: Str, from: Moment?, until: Moment?) -> (Scope,
   claim if succeeds and state.reopenings_are_counted() {
     every job_id: Text {
       every job: Job {
-        state.shows_as(result.0, job_id, job) == identical(state.jobs.row(job_id), some(job))
+        state.shows_as(result.scope, job_id, job) == identical(state.jobs.row(job_id), some(job))
       }
     }
   }
 
   claim if succeeds and state.import_steps_are_counted() {
     every import_id: Text {
-      state.stood_in(result.0, import_id) == state.stands(import_id)
+      state.stood_in(result.scope, import_id) == state.stands(import_id)
     }
   }
 
   claim if succeeds {
-    result.0 == Scope {
+    result.scope == Scope {
       from,
       until,
       last_resolution: state.resolved_count,
@@ -47,10 +49,16 @@ pub fn work_out(state: State, id: Str, from: Moment?, until: Moment?) -> (Scope,
   }
 
   claim if succeeds and state.tables.row(id) is some(table) {
-    result.2
-        == imported_count(:replayed, table.rules.items, result.0, state, state.imports.contents())
+    result.imported == imported_count(
+      :replayed,
+      table.rules.items,
+      result.scope,
+      state,
+      state.imports.contents(),
+    )
       and every figure: Figure {
-        result.1.count(figure) == full_count(figure, table.rules.items, result.0, state)
+        result.tally.count(figure)
+          == filed_and_imported_count(figure, table.rules.items, result.scope, state)
       }
   }
 
@@ -63,38 +71,38 @@ pub fn work_out(state: State, id: Str, from: Moment?, until: Moment?) -> (Scope,
     last_reopening: state.reopened_count,
   }
 
-  (tally, imported) = count_all(state, table.rules.items, scope)
-  (scope, tally, imported)
+  count_all(state, table.rules.items, scope)
 }
 
-// Counts all that a scope covers. The Int is how many of those claims were imported.
-fn count_all(state: State, rules: [Rule], scope: Scope) -> (Tally, Int) {
+// Counts all that a scope covers.
+fn count_all(state: State, rules: [Rule], scope: Scope) -> Counts {
+  claim result.scope == scope
   claim every figure: Figure {
-    result.0.count(figure) == full_count(figure, rules, scope, state)
+    result.tally.count(figure) == filed_and_imported_count(figure, rules, scope, state)
   }
 
-  claim result.1 == imported_count(:replayed, rules, scope, state, state.imports.contents())
+  claim result.imported == imported_count(:replayed, rules, scope, state, state.imports.contents())
 
-  var tally = tally_of(state, rules, scope)
+  var tally = tally_filed(state, rules, scope)
   filed = tally.replayed
-  add_imported(edit tally, state, rules, scope)
+  add_imports(edit tally, state, rules, scope)
   imported = tally.replayed - filed
-  (tally, imported)
+  Counts { scope, tally, imported }
 }
 
 // From the stored claims to the report: each count is the number of claims that really have it.
 pub proof fn reports_are_true(state: State, rules: [Rule], scope: Scope, figure: Figure) {
   claim every saved: Replay {
-    if identical(saved.tally, count_all(state, rules, scope).0) {
-      report("", saved).shows(figure) == full_count(figure, rules, scope, state)
+    if identical(saved.tally, count_all(state, rules, scope).tally) {
+      report("", saved).shows(figure) == filed_and_imported_count(figure, rules, scope, state)
     }
   }
 }
 
-fn tally_of(state: State, rules: [Rule], scope: Scope) -> Tally {
+fn tally_filed(state: State, rules: [Rule], scope: Scope) -> Tally {
   claim result.rules.size == rules.size
   claim every figure: Figure {
-    result.count(figure) == true_count(figure, rules, scope, state.jobs.contents())
+    result.count(figure) == filed_count(figure, rules, scope, state.jobs.contents())
   }
 
   var tally = Tally(rules)
@@ -103,18 +111,18 @@ fn tally_of(state: State, rules: [Rule], scope: Scope) -> Tally {
     invariant tally.rules.size == rules.size
     invariant every id: Text { identical(left.get(id), _rest.rows_left().get(id)) }
     invariant every figure: Figure {
-      tally.count(figure) + true_count(figure, rules, scope, left)
-        == true_count(figure, rules, scope, state.jobs.contents())
+      tally.count(figure) + filed_count(figure, rules, scope, left)
+        == filed_count(figure, rules, scope, state.jobs.contents())
     }
 
     job = row.value()
     if is_in(scope, job) { tally.add(rules, past(job)) }
     prove every figure: Figure {
-      true_count(figure, rules, scope, left)
-        == true_count(figure, rules, scope, left.without(row.key()))
-          + share(figure, rules, scope, job)
+      filed_count(figure, rules, scope, left)
+        == filed_count(figure, rules, scope, left.without(row.key()))
+          + filed_share(figure, rules, scope, job)
     } by {
-      one_less(figure, rules, scope, left, row.key())
+      one_filed_claim_less(figure, rules, scope, left, row.key())
     }
 
     spec left = left.without(row.key())
@@ -124,7 +132,7 @@ fn tally_of(state: State, rules: [Rule], scope: Scope) -> Tally {
 }
 
 // Adds the imported claims that a scope covers.
-fn add_imported(edit tally: Tally, state: State, rules: [Rule], scope: Scope) {
+fn add_imports(edit tally: Tally, state: State, rules: [Rule], scope: Scope) {
   require tally.rules.size == rules.size
   claim every figure: Figure {
     tally.count(figure)
@@ -144,13 +152,13 @@ fn add_imported(edit tally: Tally, state: State, rules: [Rule], scope: Scope) {
 
     saved = row.value()
     if stood(state, scope, row.key(), saved) {
-      add_claims(edit tally, rules, scope, saved.claims.items)
+      add_imported_claims(edit tally, rules, scope, saved.claims.items)
     }
 
     prove every figure: Figure {
       imported_count(figure, rules, scope, state, left)
         == imported_count(figure, rules, scope, state, left.without(row.key()))
-          + count_of_import(figure, rules, scope, state, row.key(), saved)
+          + imported_count_from(figure, rules, scope, state, row.key(), saved)
     } by {
       one_import_less(figure, rules, scope, state, left, row.key())
     }
@@ -159,17 +167,18 @@ fn add_imported(edit tally: Tally, state: State, rules: [Rule], scope: Scope) {
   }
 }
 
-fn add_claims(edit tally: Tally, rules: [Rule], scope: Scope, claims: [ImportedClaim]) {
+fn add_imported_claims(edit tally: Tally, rules: [Rule], scope: Scope, claims: [ImportedClaim]) {
   require tally.rules.size == rules.size
   claim tally.rules.size == rules.size
   claim every figure: Figure {
-    tally.count(figure) == (old tally).count(figure) + count_among(figure, rules, scope, claims)
+    tally.count(figure)
+      == (old tally).count(figure) + imported_count_among(figure, rules, scope, claims)
   }
 
   for at, imported in claims {
     invariant every figure: Figure {
       tally.count(figure)
-        == (old tally).count(figure) + count_among(figure, rules, scope, claims[..at])
+        == (old tally).count(figure) + imported_count_among(figure, rules, scope, claims[..at])
     }
 
     if is_in_period(scope, imported.resolved_at) { tally.add(rules, imported.past) }

@@ -4,7 +4,7 @@ import json { Json }
 import ./paging { Page, Wanted }
 import ./replay { Figure, Outcome, Past }
 import ./replay_scope { is_in, is_in_period, past, stood }
-import ./replay_true_counts { imported_share, share }
+import ./replay_true_counts { filed_share, imported_share }
 import ./routing { Facts, Rule }
 import ./state { ImportedClaim, Job, Place, Scope, State }
 
@@ -44,7 +44,7 @@ pub fn page_of(
     Page<ReplayedClaim> { items: [], next: none }
   } else {
     paging.reply(state.jobs.all().page(wanted.from, wanted.limit, (job_id, job) => {
-      listed_as_replayed(state, rules, scope, only, job_id, job)
+      filed_row_as_replayed(state, rules, scope, only, job_id, job)
     }))
   }
 
@@ -86,7 +86,7 @@ fn fill_from_imports(
 
     first = if start is some(place) and place.import_id == import_id { place.at } else { 0 }
     for at in first..saved.claims.items.size {
-      item = listed_import(rules, scope, only, import_id, saved.claims.items[at]) else continue
+      item = imported_row(rules, scope, only, import_id, saved.claims.items[at]) else continue
       if page.items.size >= limit {
         page.next = cursor_at(Place { import_id, at })
         return
@@ -110,7 +110,7 @@ spec fn adds_only_what_stood(
 
 // A claim that has been reopened since the replay ran is listed as it was just before the first
 // time. If it was open when the replay ran, that resolution is too late for the scope.
-fn listed_as_replayed(
+fn filed_row_as_replayed(
   state: State,
   rules: [Rule],
   scope: Scope,
@@ -120,15 +120,15 @@ fn listed_as_replayed(
 ) -> ReplayedClaim? {
   claim if identical(state.jobs.row(id), some(job)) {
     (any seen: Job { state.shows_as(scope, id, seen) }) and every seen: Job {
-      if state.shows_as(scope, id, seen) { result == listed(rules, scope, only, id, seen) }
+      if state.shows_as(scope, id, seen) { result == filed_row(rules, scope, only, id, seen) }
     }
   }
 
   (number, earlier) =
-    next_reopening(state, scope, id) else return listed(rules, scope, only, id, job)
+    next_reopening(state, scope, id) else return filed_row(rules, scope, only, id, job)
 
   prove state.is_next_reopening(scope, id, number, earlier)
-  listed(rules, scope, only, id, earlier)
+  filed_row(rules, scope, only, id, earlier)
 }
 
 // A claim's first reopening since the replay ran, as its number and the job as it was.
@@ -147,9 +147,13 @@ fn next_reopening(state: State, scope: Scope, id: Str) -> (Int, Job)? {
 
 // A claim's row in a replay's list, or none if it's left out. The list has just the claims that the
 // report counted, and going by what its rows say, a reader would count each as the report did.
-fn listed(rules: [Rule], scope: Scope, only: Outcome?, id: Str, job: Job) -> ReplayedClaim? {
-  claim Int(result is not none)
-    == share(if only is some(outcome) { :outcome(outcome) } else { :replayed }, rules, scope, job)
+fn filed_row(rules: [Rule], scope: Scope, only: Outcome?, id: Str, job: Job) -> ReplayedClaim? {
+  claim Int(result is not none) == filed_share(
+    if only is some(outcome) { :outcome(outcome) } else { :replayed },
+    rules,
+    scope,
+    job,
+  )
   claim if result is some(row) {
     row.id == id
       and row.import_id is none
@@ -157,7 +161,9 @@ fn listed(rules: [Rule], scope: Scope, only: Outcome?, id: Str, job: Job) -> Rep
       and job.status is :resolved(resolution)
       and row.resolved_at == resolution.at
       and row.transfers == job.transfers
-      and every figure: Figure { Int(row.shows(figure)) == share(figure, rules, scope, job) }
+      and every figure: Figure {
+        Int(row.shows(figure)) == filed_share(figure, rules, scope, job)
+      }
   }
 
   if not is_in(scope, job) { return none }
@@ -183,7 +189,7 @@ fn listed(rules: [Rule], scope: Scope, only: Outcome?, id: Str, job: Job) -> Rep
 }
 
 // The same for a claim of an import that stood.
-fn listed_import(
+fn imported_row(
   rules: [Rule],
   scope: Scope,
   only: Outcome?,

@@ -8,7 +8,7 @@ import ./access { Analyst }
 import ./memory
 import ./paging { Page, Wanted }
 import ./replay { Outcome }
-import ./replay_counting
+import ./replay_counting { Counts }
 import ./replay_list { ReplayedClaim }
 import ./replay_report { Report, report }
 import ./state { database, Replay, State }
@@ -50,7 +50,7 @@ fn run(analyst: Analyst, request: Request, id: Str, period: Period, body: http.B
 
   // The long part is a read, so live work goes on meanwhile. Neither a table nor what a scope
   // covers ever changes, so its result is still true when it's saved.
-  (scope, tally, imported) =
+  Counts { scope, tally, imported } =
     database.read(request, state => replay_counting.work_out(state, id, period.from, period.until))
 
   has_room = memory.has_room_to_save()
