@@ -2,7 +2,7 @@
 // the same claims again, whatever has happened since.
 import json { Json }
 import ./paging { Page, Wanted }
-import ./replay { Figure, Outcome, Past }
+import ./replay { Figure, Outcome, Past, Verdict }
 import ./replay_scope { is_in, is_in_period, past, stood }
 import ./replay_true_counts { filed_share, imported_share }
 import ./routing { Facts, Rule }
@@ -167,25 +167,9 @@ fn filed_row(rules: [Rule], scope: Scope, only: Outcome?, id: Str, job: Job) -> 
   }
 
   if not is_in(scope, job) { return none }
-  replay.Verdict { route, outcome } = replay.judge(rules, past(job))
-  if only is not none and only != outcome { return none }
-
   :resolved(resolution) = job.status else panic("a scope has only resolved claims")
-  ReplayedClaim {
-    id,
-    import_id: none,
-    reference: job.reference,
-    product: job.facts.product,
-    region: job.facts.region,
-    amount_cents: job.facts.amount_cents,
-    routed_to: job.routed.team,
-    transfers: job.transfers,
-    resolved_in: job.team,
-    resolved_at: resolution.at,
-    would_go_to: route.team,
-    rule: route.rule,
-    outcome,
-  }
+  row = try judged_row(rules, only, job.reference, past(job), resolution.at)
+  ReplayedClaim { ..row, id, transfers: job.transfers }
 }
 
 // The same for a claim of an import that stood.
@@ -214,21 +198,33 @@ fn imported_row(
   }
 
   if not is_in_period(scope, imported.resolved_at) { return none }
-  replay.Verdict { route, outcome } = replay.judge(rules, imported.past)
-  if only is not none and only != outcome { return none }
+  row = try judged_row(rules, only, imported.reference, imported.past, imported.resolved_at)
+  ReplayedClaim { ..row, import_id }
+}
 
-  Past { facts, routed_to, resolved_in } = imported.past
+// A row that doesn't yet say where its claim came from, or none if another outcome was asked for.
+fn judged_row(
+  rules: [Rule],
+  only: Outcome?,
+  reference: Str,
+  resolved: Past,
+  resolved_at: Moment,
+) -> ReplayedClaim? {
+  Verdict { route, outcome } = replay.judge(rules, resolved)
+  if only is some(wanted) and outcome != wanted { return none }
+
+  Past { facts, routed_to, resolved_in } = resolved
   ReplayedClaim {
     id: none,
-    import_id,
-    reference: imported.reference,
+    import_id: none,
+    reference,
     product: facts.product,
     region: facts.region,
     amount_cents: facts.amount_cents,
     routed_to,
     transfers: none,
     resolved_in,
-    resolved_at: imported.resolved_at,
+    resolved_at,
     would_go_to: route.team,
     rule: route.rule,
     outcome,
