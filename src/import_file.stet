@@ -6,10 +6,20 @@ import time
 import ./cells
 import ./replay { Past }
 import ./routing { Cents, Code, Facts }
-import ./state { ImportedClaim, is_padded, Reference, State }
+import ./state { ImportedClaim, is_padded, NewReference, Reference, State }
 
 const max_claims = 50_000
 const max_problems = 100
+
+// A bad cell is refused in the words that a filing would get. Only a type's `where` can hold those,
+// so they're read from it as the program is built.
+const not_code_message: Text = message_for<Code>(`"not a code"`)
+const padded_message: Text = message_for<NewReference>(`" padded "`)
+
+fn message_for<T: Json + Owned>(bad_json: Str) -> Text {
+  _ = json.decode<T>(bad_json) catch json.Error(e) { return "{e.reason}" }
+  panic("that value is refused")
+}
 
 // A row's problem is with the first of these that's bad.
 pub type Column =
@@ -22,9 +32,9 @@ pub type Column =
   | resolved_at
 
 // `column` is none if the row has the wrong number of cells.
-data Flaw { column: Column?, message: Literal }
+data Flaw { column: Column?, message: Text }
 
-pub data Problem { line: Int, column: Column?, message: Literal }
+pub data Problem { line: Int, column: Column?, message: Text }
 pub Problem is Json { writes_null = true }
 
 // How many rows are bad, and the first of them.
@@ -155,9 +165,7 @@ fn claim_in(row: Row, edit earlier: Set<Text>, state: State, now: Moment) -> Imp
 
   reference = Reference.of(row.at(:reference))
     else fail Flaw { column: :reference, message: "must be 1 to 100 bytes" }
-  if is_padded(reference) {
-    fail Flaw { column: :reference, message: "can't begin or end with white space" }
-  }
+  if is_padded(reference) { fail Flaw { column: :reference, message: padded_message } }
 
   if earlier.has(reference) {
     fail Flaw { column: :reference, message: "is in an earlier row" }
@@ -193,7 +201,7 @@ fn clash(state: State, reference: Str) -> Flaw? {
 }
 
 fn Row.code(self, column: Column) -> Code {
-  Code.of(@at(column)) else fail Flaw { column, message: "must be 1 to 40 of a-z, 0-9, - and _" }
+  Code.of(@at(column)) else fail Flaw { column, message: not_code_message }
 }
 
 fn Row.team(self, column: Column, state: State) -> Code {

@@ -132,3 +132,10 @@ test "a file can have 50,000 claims, counting the bad ones but not blank lines" 
   expect refusal_of(file) == "none"
   expect refusal_of(file + "H") == "413 too_large: an import can have at most 50000 claims"
 }
+
+test "a bad code and a padded reference are refused in the words of their rules" {
+  rows = row_for("H1").replace("car", "Car") + row_for("H2 ")
+  :bad(bad) = read_now("{header}\n{rows}") else panic("the rows are bad")
+  expect bad.problems.map(problem => problem.message)
+    == ["must be 1 to 40 of a-z, 0-9, - and _", "can't begin or end with white space"]
+}

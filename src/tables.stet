@@ -10,6 +10,7 @@ import ./memory
 import ./paging { Page, Wanted }
 import ./routing { Rule }
 import ./state { database, Name, State, Table }
+import ./teams
 import ./turns
 
 pub fn add_routes(edit router: http.Router<Text>) {
@@ -119,9 +120,6 @@ fn check_teams(state: State, rules: [Rule]) {
   claim succeeds == every rule in rules { state.has_team(rule.team) }
 
   for at, rule in rules {
-    if not state.has_team(rule.team) {
-      unknown = error.bad_request("there is no such team", code: "unknown_team")
-      fail error.with_field(unknown, "rules[{at}].team")
-    }
+    if not state.has_team(rule.team) { fail teams.unknown_team("rules[{at}].team") }
   }
 }

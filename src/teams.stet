@@ -14,6 +14,11 @@ pub fn add_routes(edit router: http.Router<Text>) {
   router.write("DELETE /teams/:team/members/:id", remove_member)
 }
 
+// For a request whose body names a team that doesn't exist, in this field.
+pub fn unknown_team(field: Str) -> error.Error {
+  error.with_field(error.bad_request("there is no such team", code: "unknown_team"), field)
+}
+
 data NewTeam is Json { team: Code, name: Name }
 
 const max_teams = 1_000

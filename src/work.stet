@@ -4,6 +4,7 @@ import server/saved_state { Tx }
 import ./access { Role }
 import ./routing { Code, Facts }
 import ./state { Action, Event, Job, NewReference, Reason, Resolution, State }
+import ./teams
 
 // Returns the new claim's id.
 pub fn file(edit state: State, edit tx: Tx, reference: NewReference, facts: Facts) -> Text {
@@ -77,10 +78,7 @@ pub fn transfer(edit state: State, tx: Tx, id: Str, to: Code, reason: Reason?) {
   }
 
   job = held_by_caller(state, tx, id)
-  if not state.has_team(to) {
-    fail error.with_field(error.bad_request("there is no such team", code: "unknown_team"), "team")
-  }
-
+  if not state.has_team(to) { fail teams.unknown_team("team") }
   if to == job.team {
     fail error.conflict("it's in that team already", code: "same_team")
   }
