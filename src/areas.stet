@@ -198,6 +198,9 @@ data Remains {
 }
 
 // Each block may get its own copy of the rule's products, so this gives up past `max_size`.
+//
+// `has_outside` is whether the band has any regions that the rule leaves out. If it has none,
+// `outside` stays empty, since its blocks would hold no claim but still count toward `max_size`.
 fn cut(take blocks: List<Block>, rule: Rule, has_outside: Bool, max_size: Int) -> Remains {
   claim if succeeds { result.is_left_of(old blocks, rule, has_outside) }
 

@@ -110,7 +110,8 @@ pub spec fn Scope.covers(self, job: Job) -> Bool {
   job.was_resolved_between(@from, @until) and job.is_among_first(@last_resolution)
 }
 
-// Whether it's one of the first `count` claims to have been resolved.
+// Whether it's resolved, by one of the first `count` resolutions. A claim that was reopened has had
+// several, and only its latest matters here.
 spec fn Job.is_among_first(self, count: Int) -> Bool {
   @status is :resolved(resolution) and resolution.number <= count
 }
