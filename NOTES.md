@@ -28,11 +28,8 @@ None.
 14. Only the head admin can change another admin, and there's always an enabled admin.
 
 ## Other rules
-- A queue is in the order of filing. A transferred, released, reopened or rerouted claim keeps its age.
-- A handler may hold several claims, and holds each until it's transferred, resolved or released.
-  Disabling their account doesn't release them, and they can't leave a team while holding its claims.
-- The fallback queue is a team like any other: it has members, and can be named by a rule or a
-  transfer. Before the first activation, every claim goes there.
+- A transferred, released or rerouted claim keeps its age, and so its place in a queue.
+- A handler may hold several claims. Disabling their account or logging out doesn't release them.
 - A replay of any period lets a table be activated, even an empty one. Gaps, dead rules and a poor
   replay don't block it.
 - An activation routes 1,000 claims at once, and the rest in the background, during which it shows
@@ -41,7 +38,6 @@ None.
 - A claim that's released after an activation is routed by the new table, unless it was ever
   transferred. That doesn't count toward the activation's `moved`.
 - An activation that's replaced while it's rerouting stops, and the newer one routes all that's left.
-- To roll back, activate an older table.
 - A team can't be edited.
 - A load shift is measured against what really happened: the team that the rules gave each replayed
   claim. To compare two tables, replay both over the same period.
@@ -53,8 +49,7 @@ None.
 - An imported amount is written as it would be for filing, so `12.0` is 12, and `+12` and `012` are bad.
 - A bad row's reference still counts against later rows, unless it has the wrong number of cells.
   Bad rows count toward the limit of 50,000.
-- Teams, products and regions are codes: 1 to 40 of `a-z`, `0-9`, `-` and `_`. Amounts are whole
-  cents of one currency, from 0 to 10^15.
+- All amounts are in one currency.
 - There's no list of products or regions, so a claim may have any. A table has a gap unless some rule
   takes those that it doesn't name.
 - An empty list of products or regions matches nothing, and so does a minimum above the maximum. Such
@@ -62,13 +57,13 @@ None.
 - Everyone who is signed in can see every claim, table, team and person.
 - An admin chooses a person's first password, and can't reset it later. Any admin can add an admin, or
   promote someone to one. `ADMIN_NAME` ignores case, as a login does.
-- Drafts and replays get 507 `no_room` once stored data is within 64 MiB of 70% of the memory limit,
-  well before claims are refused. So a server needs about 128 MiB. Raising `STET_MEMORY` makes room.
+- Drafts and replays get 507 `no_room` once stored data is within 64 MiB of 70% of the memory limit.
 - So does an import, before its rows are checked, and also if saving it would take the data that far.
   Within 32 MiB of that 70%, its file isn't even received, so a retry of a saved import gets 507 too.
 - An activation gets 507 `no_room` unless 8 MiB would be left below that 70% if it moved every waiting
-  claim that follows the rules, whichever it would really move. Until it finishes, drafts, checks,
-  replays and imports can't have the room that it still needs.
+  claim that follows the rules, whichever it would really move. It asks for 200 to 400 bytes for
+  each, and up to 4 KB more where there's a long history. Until it finishes, drafts, checks, replays
+  and imports can't have the room that it still needs.
 - Two imports' files are received at a time, and the others wait. Each has 10 minutes in all.
 - Tables are checked one at a time, as they're saved or on request, and imports and activations wait
   in the same line. A check gets 507 `no_room` unless there's room below that 70% for 32 MiB and
@@ -76,4 +71,4 @@ None.
 - A check of over 200,000 areas and codes needs the 64 MiB that a draft does, beside what other
   requests hold. Without that it gets 507 `no_room`, even if it would turn out `too_intricate`.
 - An idempotency key lasts a day, and a person who has 100,000 gets 429 for the next.
-- There can be 1,000 teams, and any number of tables, replays and imports.
+- There can be 1,000 teams beside the fallback team, and any number of tables, replays and imports.
