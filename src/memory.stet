@@ -1,7 +1,7 @@
 // Who may use how much memory, and why.
 //
-// The store may fill 70% of the memory limit, and then refuses everyone, even a handler. Nothing
-// that it holds is ever removed. So all other work is refused sooner, unless this much is free:
+// The store may fill 70% of the memory limit, and then refuses everyone, even a handler. Drafts,
+// replays and imports are never removed. So all but live work is refused sooner:
 //
 //   To                          There has to be room for
 //   save a draft or a replay    `kept_for_live_work`
