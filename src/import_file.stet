@@ -31,8 +31,22 @@ pub type Column =
   | resolved_in
   | resolved_at
 
+table Mistake | message: Str {
+  wrong_width | "the row doesn't have as many cells as the header"
+  bad_size    | "must be 1 to 100 bytes"
+  padded      | padded_message
+  repeated    | "is in an earlier row"
+  filed       | "belongs to a claim that was filed here"
+  imported    | "is in an import that stands"
+  not_code    | not_code_message
+  not_cents   | "must be a whole number from 0 to 10^15"
+  not_team    | "there is no such team"
+  not_time    | "must be an RFC 3339 time, or a date"
+  in_future   | "can't be in the future"
+}
+
 // `column` is none if the row has the wrong number of cells.
-data Flaw { column: Column?, message: Text }
+data Flaw { column: Column?, mistake: Mistake }
 
 pub data Problem { line: Int, column: Column?, message: Text }
 pub Problem is Json { writes_null = true }
@@ -43,7 +57,7 @@ pub data BadRows { problem_count: Int = 0, problems: List<Problem> = [] }
 fn BadRows.add(edit self, line: Int, flaw: Flaw) {
   @problem_count += 1
   if @problems.size < max_problems {
-    @problems.push(Problem { line, column: flaw.column, message: flaw.message })
+    @problems.push(Problem { line, column: flaw.column, message: flaw.mistake.message })
   }
 }
 
@@ -144,9 +158,7 @@ fn Header.read_row(self, edit reader: cells.Reader) -> Row {
     if @positions.find(at) is some(column) { row.cells[column] = cell }
   })
 
-  if width != @width {
-    fail Flaw { column: none, message: "the row doesn't have as many cells as the header" }
-  }
+  if width != @width { fail Flaw { column: none, mistake: :wrong_width } }
 
   row
 }
@@ -164,12 +176,10 @@ fn claim_in(row: Row, edit earlier: Set<Text>, state: State, now: Moment) -> Imp
   claim if succeeds { not is_padded(result.reference) }
 
   reference = Reference.of(row.at(:reference))
-    else fail Flaw { column: :reference, message: "must be 1 to 100 bytes" }
-  if is_padded(reference) { fail Flaw { column: :reference, message: padded_message } }
+    else fail Flaw { column: :reference, mistake: :bad_size }
+  if is_padded(reference) { fail Flaw { column: :reference, mistake: :padded } }
 
-  if earlier.has(reference) {
-    fail Flaw { column: :reference, message: "is in an earlier row" }
-  }
+  if earlier.has(reference) { fail Flaw { column: :reference, mistake: :repeated } }
 
   earlier.add(reference)
   if clash(state, reference) is some(flaw) { fail flaw }
@@ -177,14 +187,12 @@ fn claim_in(row: Row, edit earlier: Set<Text>, state: State, now: Moment) -> Imp
   product = row.code(:product)
   region = row.code(:region)
   amount_cents = cents_in(row.at(:amount_cents))
-    else fail Flaw { column: :amount_cents, message: "must be a whole number from 0 to 10^15" }
+    else fail Flaw { column: :amount_cents, mistake: :not_cents }
   routed_to = row.team(:routed_to, state)
   resolved_in = row.team(:resolved_in, state)
   resolved_at = time_in(row.at(:resolved_at))
-    else fail Flaw { column: :resolved_at, message: "must be an RFC 3339 time, or a date" }
-  if resolved_at > now {
-    fail Flaw { column: :resolved_at, message: "can't be in the future" }
-  }
+    else fail Flaw { column: :resolved_at, mistake: :not_time }
+  if resolved_at > now { fail Flaw { column: :resolved_at, mistake: :in_future } }
 
   facts = Facts { product, region, amount_cents }
   ImportedClaim { reference, past: Past { facts, routed_to, resolved_in }, resolved_at }
@@ -192,21 +200,21 @@ fn claim_in(row: Row, edit earlier: Set<Text>, state: State, now: Moment) -> Imp
 
 fn clash(state: State, reference: Str) -> Flaw? {
   if state.is_filed(reference) {
-    Flaw { column: :reference, message: "belongs to a claim that was filed here" }
+    Flaw { column: :reference, mistake: :filed }
   } else if state.is_imported(reference) {
-    Flaw { column: :reference, message: "is in an import that stands" }
+    Flaw { column: :reference, mistake: :imported }
   } else {
     none
   }
 }
 
 fn Row.code(self, column: Column) -> Code {
-  Code.of(@at(column)) else fail Flaw { column, message: not_code_message }
+  Code.of(@at(column)) else fail Flaw { column, mistake: :not_code }
 }
 
 fn Row.team(self, column: Column, state: State) -> Code {
   if Code.of(@at(column)) is some(team) and state.has_team(team) { return team }
-  fail Flaw { column, message: "there is no such team" }
+  fail Flaw { column, mistake: :not_team }
 }
 
 // An amount is read as it is for filing, but no cell may be padded.
